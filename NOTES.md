@@ -1,0 +1,14 @@
+# Notes
+
+## Open questions
+- **What should the 33rd copy do?** The spec asks for a short list of active ranges, and a copy has to stay on it until its tag is waited for, or lucky timing would hide a race. So the list holds 32 copies, and queueing another is a fault. Real hardware would stall instead, but then a program's waiting would depend on unrelated tags.
+- **Do copies share a bus?** Here they don't, since a wait would then be held up by unrelated tags. The price is that many small copies at once are faster than they'd be on real hardware.
+- **Is the program in the local store?** Here it isn't, so a copy can't overwrite code.
+
+## Rules that must always hold
+1. A fenced copy never starts before every earlier copy with its tag has finished.
+2. If I touch bytes that a copy will write, and I haven't waited for its tag, I'm told, even if the timing was lucky. The same goes for changing bytes that it will read.
+3. Waiting on a tag lasts until that tag's copies have finished, and no longer, whatever other tags are doing.
+4. I'm never told of a race that isn't one, and a program that halts with no races gives the same results for every seed.
+5. The same program, data and seed always give the same report.
+6. No program, however wrong, reaches outside its memories, crashes my program or hangs it.
