@@ -1,0 +1,91 @@
+// The instruction set, and how it's written as bytes. Each instruction takes eight:
+//
+//   2 bytes   the opcode, which is a position in the table of operations
+//   2 bytes   four fields of four bits, lowest first, with a register for each operand
+//   4 bytes   a constant
+//
+// Numbers are little-endian, and a field that an operation has no use for is ignored.
+
+pub const instruction_size = 8
+
+pub type Field = u8 where it < 16
+
+pub type Operand =
+  | output   // A scalar register that's written. It can't be r0, which is always 0.
+  | input    // A scalar register that's read.
+  | value    // A scalar register plus the constant.
+  | address  // A value that's an address in the local store.
+  | target   // The constant, as the position of an instruction.
+
+// Add new operations at the end, since moving a row changes its opcode.
+pub table Operation | mnemonic: Str | operands: [Operand] {
+  halt              | "halt"        | []
+  set               | "set"         | [:output, :value]
+  add               | "add"         | [:output, :input, :value]
+  subtract          | "sub"         | [:output, :input, :value]
+  multiply          | "mul"         | [:output, :input, :value]
+  minimum           | "min"         | [:output, :input, :value]
+  bit_and           | "and"         | [:output, :input, :value]
+  bit_or            | "or"          | [:output, :input, :value]
+  bit_xor           | "xor"         | [:output, :input, :value]
+  shift_left        | "shl"         | [:output, :input, :value]
+  shift_right       | "shr"         | [:output, :input, :value]
+  jump              | "jump"        | [:target]
+  jump_if_equal     | "jeq"         | [:input, :input, :target]
+  jump_if_unequal   | "jne"         | [:input, :input, :target]
+  jump_if_less      | "jlt"         | [:input, :input, :target]
+  jump_if_not_less  | "jge"         | [:input, :input, :target]
+  load              | "load"        | [:output, :address]
+  store             | "store"       | [:input, :address]
+}
+
+pub data Instruction { operation: Operation, fields: [Field; 4], constant: u32 }
+
+// Each case but the first has the position of the instruction, counting from 0.
+pub type BadProgram =
+  | partial_instruction
+  | unknown_opcode(Size)
+  | writes_r0(Size)
+  | jumps_outside(Size)
+
+pub BadProgram is Shown {
+  fn text(self) -> Text {
+    match self {
+      :partial_instruction => "the program's size isn't a multiple of {instruction_size} bytes"
+      :unknown_opcode(at) => "instruction {at} has an unknown opcode"
+      :writes_r0(at) => "instruction {at} writes to r0, which is always 0"
+      :jumps_outside(at) => "instruction {at} jumps outside the program"
+    }
+  }
+}
+
+pub fn encode(program: [Instruction]) -> List<u8> {
+  var bytes = List<u8>()
+  for instruction in program {
+    [a, b, c, d] = instruction.fields
+    bytes.put_le16(u16(Int(instruction.operation)))
+    bytes.extend([a + 16 * b, c + 16 * d])
+    bytes.put_le32(instruction.constant)
+  }
+
+  bytes
+}
+
+// A jump may go to just past the last instruction, which ends the program.
+pub fn decode(bytes: [u8]) -> List<Instruction> fails BadProgram {
+  if bytes.size % instruction_size != 0 { fail :partial_instruction }
+
+  count = bytes.size / instruction_size
+  var program = List<Instruction>()
+  for at in 0..count {
+    word = bytes[at * instruction_size..][..instruction_size]
+    operation = Operation.all.get(word.load_le16(0)) else fail :unknown_opcode(at)
+    fields: [Field; 4] = [word[2] & 15, word[2] >> 4, word[3] & 15, word[3] >> 4]
+    constant = word.load_le32(4)
+    if operation.operands.first() == :output and fields[0] == 0 { fail :writes_r0(at) }
+    if operation.operands.has(:target) and constant > count { fail :jumps_outside(at) }
+    program.push(Instruction { operation, fields, constant })
+  }
+
+  program
+}
