@@ -1,0 +1,140 @@
+// Turns assembly text into program bytes. A line may have a label, an instruction and a comment,
+// or it may name a number:
+//
+//   stride = 16
+//   next: add r1, r1, stride  ; a comment
+
+import ./instructions { Field, Instruction, Operand, Operation }
+
+// `lines` has the line that each instruction came from, counting from 1.
+pub data Assembly { bytes: List<u8>, lines: List<Size> }
+
+pub data BadSource { line: Size, problem: Text }
+
+pub BadSource is Shown {
+  fn text(self) -> Text { "line {@line}: {@problem}" }
+}
+
+data Mistake { problem: Text }
+
+type Names { labels: Map<Text, Size> = Map(), numbers: Map<Text, u32> = Map() }
+
+pub fn assemble(source: Str) -> Assembly fails BadSource {
+  var names = Names {}, statements = List<(Size, Str)>()
+  for index, line in source.lines() {
+    statement = names.define(line.cut(';').0, statements.size) catch e {
+      fail BadSource { line: index + 1, problem: e.problem }
+    }
+
+    if not statement.is_empty() { statements.push((index + 1, statement)) }
+  }
+
+  program = statements.map(((line, statement)) => {
+    names.instruction(statement) catch e { fail BadSource { line, problem: e.problem } }
+  })
+
+  Assembly { bytes: instructions.encode(program), lines: statements.map(((line, _)) => line) }
+}
+
+// Records the label or the number that a line defines, and returns what's left of the line.
+fn Names.define(edit self, line: Str, position: Size) -> Str {
+  from line
+
+  if line.cut('=') is (name, some(number)) {
+    @check_new(name.trim())
+    @numbers[name.trim()] = @number(number.trim())
+    return ""
+  }
+
+  (label, some(statement)) = line.cut(':') else return line.trim()
+  @check_new(label.trim())
+  @labels[label.trim()] = position
+  statement.trim()
+}
+
+fn Names.check_new(self, name: Str) {
+  is_word = name.bytes.all(c => c.is_letter() or c.is_digit() or c == '_')
+  if name.is_empty() or not is_word or name[0].is_digit() or register('r', name) is not none {
+    fail Mistake { problem: "'{name}' can't be a name" }
+  }
+
+  if @labels.has(name) or @numbers.has(name) {
+    fail Mistake { problem: "'{name}' is already defined" }
+  }
+}
+
+fn Names.instruction(self, statement: Str) -> Instruction {
+  mnemonic = statement[..statement.find_in(blank) else statement.size]
+  operation = Operation.all.first_where(each => each.mnemonic == mnemonic)
+    else fail Mistake { problem: "there's no instruction called '{mnemonic}'" }
+
+  rest = statement[mnemonic.size..]
+  texts = if rest.is_empty() { List<Str>() } else { rest.split(',').list() }
+  if texts.size != operation.operands.size {
+    fail Mistake { problem: "{mnemonic} takes {operation.operands.size.with_noun("operand")}" }
+  }
+
+  var instruction = Instruction { operation, fields: [0; 4], constant: 0 }
+  for at, operand in operation.operands {
+    (field, constant) = @operand(operand, texts[at].trim())
+    instruction.fields[at] = field
+    instruction.constant |= constant  // No operation has two operands that use the constant.
+  }
+
+  instruction
+}
+
+const blank = ascii_set(" \t")
+
+// Returns an operand's register and its constant, with 0 for whichever it lacks.
+fn Names.operand(self, operand: Operand, text: Str) -> (Field, u32) {
+  match operand {
+    :output | :input => {
+      field = register('r', text) else fail expected("a register from r0 to r15", text)
+      if operand is :output and field == 0 { fail Mistake { problem: "r0 is always 0" } }
+      (field, 0)
+    }
+    :value => @value(text)
+    :address => {
+      inside = text.strip_prefix("[")?.strip_suffix("]") else fail expected("an [address]", text)
+      @value(inside.trim())
+    }
+    :target => {
+      position = @labels.get(text) else fail expected("a label", text)
+      (0, u32.of(position) else fail Mistake { problem: "'{text}' is too far to jump to" })
+    }
+  }
+}
+
+// Reads a register, a number, or a register plus or minus a number.
+fn Names.value(self, text: Str) -> (Field, u32) {
+  if register('r', text) is some(field) { return (field, 0) }
+
+  if text.cut('+') is (base, some(offset)) and register('r', base.trim()) is some(field) {
+    return (field, @number(offset.trim()))
+  }
+
+  if text.cut('-') is (base, some(offset)) and register('r', base.trim()) is some(field) {
+    return (field, u32(0) -% @number(offset.trim()))
+  }
+
+  (0, @number(text))
+}
+
+// A negative number is stored in two's complement.
+fn Names.number(self, text: Str) -> u32 {
+  if @numbers.get(text) is some(number) { return number }
+
+  parsed = if text.strip_prefix("0x") is some(hex) { hex.parse_digits(16) } else { text.to_int() }
+  if parsed is some(number) and -(1 << 31) <= number < 1 << 32 { return u32.wrap(number) }
+  fail expected("a 32-bit number", text)
+}
+
+fn register(prefix: u8, text: Str) -> Field? {
+  if text.get(0) != prefix { return none }
+  Field.of(try u8.of(try text.bytes[1..].parse_digits(10)))
+}
+
+fn expected(wanted: Str, found: Str) -> Mistake {
+  Mistake { problem: "expected {wanted}, but found '{found}'" }
+}
