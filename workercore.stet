@@ -5,9 +5,39 @@
 pub module
 
 import ./core/assembler
+import ./core/faults
+import ./core/instructions
+import ./core/machine
+import ./core/report
+import ./core/spans
+
+pub type Offset = spans.Offset
+
+pub type Steps = machine.Steps
 
 pub type Assembly = assembler.Assembly
 pub type BadSource = assembler.BadSource
+pub type BadProgram = instructions.BadProgram
+pub type Options = machine.Options
+pub type Report = report.Report
+pub type Ending = report.Ending
+pub type Fault = faults.Fault
+pub type Span = spans.Span
+
+// A register has to be able to hold the data's size.
+pub data TooMuchData {}
+
+pub TooMuchData is Shown {
+  fn text(self) -> Text { "the data has to be smaller than 4 GiB" }
+}
 
 // Turns assembly text into program bytes.
 pub fn assemble(source: Str) -> Assembly fails BadSource { assembler.assemble(source) }
+
+// Runs a program, with the data as its main memory. It only fails if it can't start. Whatever the
+// program then does wrong is in the report.
+pub fn run(program: [u8], take data: List<u8>, options: Options = Options {}) -> Report
+    fails BadProgram | TooMuchData {
+  if data.size > u32.max_value() { fail TooMuchData {} }
+  machine.run(instructions.decode(program), data, options)
+}

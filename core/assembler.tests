@@ -8,19 +8,20 @@ test "labels, named numbers and comments" {
       jne r1, r0, end
 
     back: jump top
-    end:
+    end: halt
     """
 
-  expect assemble(source).lines == [3, 4, 6]
+  expect assemble(source).lines == [3, 4, 6, 7]
   expect parsed(source) == [
     Instruction { operation: :add, fields: [1, 2, 0, 0], constant: 16 },
     Instruction { operation: :jump_if_unequal, fields: [1, 0, 0, 0], constant: 3 },
     Instruction { operation: :jump, fields: [0, 0, 0, 0], constant: 0 },
+    Instruction { operation: :halt, fields: [0, 0, 0, 0], constant: 0 },
   ]
 }
 
 fn value_in(source: Str) -> (Int, Int) {
-  instruction = parsed(source)[0]
+  instruction = parsed("{source}\nhalt")[0]
   (instruction.fields[1], instruction.constant)
 }
 

@@ -41,9 +41,10 @@ pub table Operation | mnemonic: Str | operands: [Operand] {
 
 pub data Instruction { operation: Operation, fields: [Field; 4], constant: u32 }
 
-// Each case but the first has the position of the instruction, counting from 0.
+// A number is the position of the instruction, counting from 0.
 pub type BadProgram =
   | partial_instruction
+  | no_ending
   | unknown_opcode(Size)
   | writes_r0(Size)
   | jumps_outside(Size)
@@ -52,6 +53,7 @@ pub BadProgram is Shown {
   fn text(self) -> Text {
     match self {
       :partial_instruction => "the program's size isn't a multiple of {instruction_size} bytes"
+      :no_ending => "the program's last instruction has to be halt or jump"
       :unknown_opcode(at) => "instruction {at} has an unknown opcode"
       :writes_r0(at) => "instruction {at} writes to r0, which is always 0"
       :jumps_outside(at) => "instruction {at} jumps outside the program"
@@ -71,7 +73,7 @@ pub fn encode(program: [Instruction]) -> List<u8> {
   bytes
 }
 
-// A jump may go to just past the last instruction, which ends the program.
+// A program that's accepted can't leave its own instructions, so a run needn't check for that.
 pub fn decode(bytes: [u8]) -> List<Instruction> fails BadProgram {
   if bytes.size % instruction_size != 0 { fail :partial_instruction }
 
@@ -83,9 +85,10 @@ pub fn decode(bytes: [u8]) -> List<Instruction> fails BadProgram {
     fields: [Field; 4] = [word[2] & 15, word[2] >> 4, word[3] & 15, word[3] >> 4]
     constant = word.load_le32(4)
     if operation.operands.first() == :output and fields[0] == 0 { fail :writes_r0(at) }
-    if operation.operands.has(:target) and constant > count { fail :jumps_outside(at) }
+    if operation.operands.has(:target) and constant >= count { fail :jumps_outside(at) }
     program.push(Instruction { operation, fields, constant })
   }
 
+  if program.last()?.operation is not some(:halt | :jump) { fail :no_ending }
   program
 }

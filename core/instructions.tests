@@ -1,21 +1,24 @@
+const halt: [u8] = [0, 0, 0, 0, 0, 0, 0, 0]
+const halting = Instruction { operation: :halt, fields: [0; 4], constant: 0 }
+
 test "the format, worked by hand" {
   add = Instruction { operation: :add, fields: [1, 2, 3, 4], constant: 0x0a0b_0c0d }
   expect encode([add]) == [2, 0, 0x21, 0x43, 0x0d, 0x0c, 0x0b, 0x0a]
-  expect decode([2, 0, 0x21, 0x43, 0x0d, 0x0c, 0x0b, 0x0a]) == [add]
-  expect decode([]).is_empty()
+  expect decode([2, 0, 0x21, 0x43, 0x0d, 0x0c, 0x0b, 0x0a] + halt) == [add, halting]
 }
 
 test "decoding undoes encoding" (operation: Operation, b: Field, c: Field, d: Field, n: u32) {
   constant = if operation.operands.has(:target) { n % 2 } else { n }
-  program = [Instruction { operation, fields: [15, b, c, d], constant }]
+  program = [Instruction { operation, fields: [15, b, c, d], constant }, halting]
   expect decode(encode(program)) == program
 }
 
 test "a program that can't be run is refused, with the place" {
-  halt: [u8] = [0, 0, 0, 0, 0, 0, 0, 0]
+  expect decode([]) fails :no_ending
+  expect decode(halt + [12, 0, 0, 0, 0, 0, 0, 0]) fails :no_ending
   expect decode(halt[..7]) fails :partial_instruction
   expect decode(halt + [0, 1, 0, 0, 0, 0, 0, 0]) fails :unknown_opcode(1)
   expect decode(halt + [1, 0, 0x10, 0, 0, 0, 0, 0]) fails :writes_r0(1)
-  expect decode(halt + [11, 0, 0, 0, 3, 0, 0, 0]) fails :jumps_outside(1)
-  expect decode(halt + [11, 0, 0, 0, 2, 0, 0, 0]) succeeds
+  expect decode(halt + [11, 0, 0, 0, 2, 0, 0, 0]) fails :jumps_outside(1)
+  expect decode(halt + [11, 0, 0, 0, 1, 0, 0, 0]) succeeds
 }

@@ -1,0 +1,69 @@
+// The processor, which runs a program one instruction at a time.
+
+import ./faults { Fault }
+import ./instructions { Instruction }
+import ./memory { Memory }
+import ./report { Ending, Report }
+
+// The upper limit keeps the clock within an Int. A run of that many steps would take days.
+pub type Steps = Int where 0 <= it <= 1 << 48
+
+pub data Options {
+  // A run that would take more instructions than this is stopped, since it may never halt.
+  max_steps: Steps = 1_000_000_000,
+}
+
+type Core { scalars: [u32; 16] = [0; 16], position: Size = 0, steps: Steps = 0 }
+
+pub fn run(program: [Instruction], take data: List<u8>, options: Options) -> Report {
+  require data.size <= u32.max_value()
+
+  var core = Core {}
+  core.scalars[1] = u32(data.size)
+  var memory = Memory.new(data)
+  ending = core.execute(program, edit memory, options.max_steps) catch fault { :faulted(fault) }
+
+  contents = memory.into_contents()
+  Report {
+    ending,
+    instruction: core.position,
+    main: contents.main,
+    local: contents.local,
+    registers: core.scalars,
+    cycles: core.steps,
+  }
+}
+
+fn Core.execute(edit self, program: [Instruction], edit memory: Memory, max_steps: Steps) -> Ending
+    fails Fault {
+  while @steps < max_steps {
+    Instruction { operation, fields, constant } = program[@position]
+    [a, b, c, _] = fields
+    var next = @position + 1
+    match operation {
+      :halt => return :halted
+      :set => @scalars[a] = @scalars[b] +% constant
+      :add => @scalars[a] = @scalars[b] +% (@scalars[c] +% constant)
+      :subtract => @scalars[a] = @scalars[b] -% (@scalars[c] +% constant)
+      :multiply => @scalars[a] = @scalars[b] *% (@scalars[c] +% constant)
+      :minimum => @scalars[a] = min(@scalars[b], @scalars[c] +% constant)
+      :bit_and => @scalars[a] = @scalars[b] & (@scalars[c] +% constant)
+      :bit_or => @scalars[a] = @scalars[b] | (@scalars[c] +% constant)
+      :bit_xor => @scalars[a] = @scalars[b] ^ (@scalars[c] +% constant)
+      :shift_left => @scalars[a] = @scalars[b] <<% ((@scalars[c] +% constant) % 32)
+      :shift_right => @scalars[a] = @scalars[b] >> ((@scalars[c] +% constant) % 32)
+      :jump => next = constant
+      :jump_if_equal => if @scalars[a] == @scalars[b] { next = constant }
+      :jump_if_unequal => if @scalars[a] != @scalars[b] { next = constant }
+      :jump_if_less => if @scalars[a] < @scalars[b] { next = constant }
+      :jump_if_not_less => if @scalars[a] >= @scalars[b] { next = constant }
+      :load => @scalars[a] = memory.load<4>(@scalars[b] +% constant).load_le32(0)
+      :store => memory.store(@scalars[b] +% constant, @scalars[a].le_bytes())
+    }
+
+    @position = next
+    @steps += 1
+  }
+
+  :out_of_steps
+}

@@ -1,0 +1,14 @@
+// What a run returns.
+
+import ./faults { Fault }
+
+pub type Ending = halted | faulted(Fault) | out_of_steps
+
+pub data Report {
+  ending: Ending,
+  instruction: Size,     // The one that halted or faulted, or that there was no step left for.
+  main: List<u8>,        // Main memory, which began as the run's data.
+  local: List<u8>,       // The local store.
+  registers: [u32; 16],  // The scalar ones.
+  cycles: Int,
+}

@@ -1,0 +1,13 @@
+// Ranges of bytes, in either memory.
+
+// An address is 32 bits, and so is a size, so a range that a program asks for can end past 2^32.
+pub type Offset = Int where 0 <= it < 1 << 33
+
+// The bytes from `start` up to, but not including, `end`.
+pub data Span { start: Offset, end: Offset } where start <= end
+
+pub Span is Shown {
+  fn text(self) -> Text { "0x{@start.hex(4)}..0x{@end.hex(4)}" }
+}
+
+pub fn Span.at(start: u32, size: u32) -> Span { Span { start, end: Int(start) + size } }
