@@ -103,6 +103,12 @@ fn Names.operand(self, operand: Operand, text: Str) -> (Field, u32) {
       position = @labels.get(text) else fail expected("a label", text)
       (0, u32.of(position) else fail Mistake { problem: "'{text}' is too far to jump to" })
     }
+    :vector => (register('v', text) else fail expected("a register from v0 to v15", text), 0)
+    :lane => {
+      lane = ["x", "y", "z", "w"].find(text) else fail expected("x, y, z or w", text)
+      (u8(lane), 0)
+    }
+    :float => (0, (text.to_f32() else fail expected("a float", text)).bits())
   }
 }
 

@@ -50,6 +50,9 @@ test complaint {
   "set r1, -2147483649" => "line 1: expected a 32-bit number, but found '-2147483649'"
   "set r1, r2 + r3"     => "line 1: expected a 32-bit number, but found 'r3'"
   "load r1, r2"         => "line 1: expected an [address], but found 'r2'"
+  "vset r1, 1"          => "line 1: expected a register from v0 to v15, but found 'r1'"
+  "vset v1, one"        => "line 1: expected a float, but found 'one'"
+  "vsplat v1, v1, 4"    => "line 1: expected x, y, z or w, but found '4'"
   "jump nowhere"        => "line 1: expected a label, but found 'nowhere'"
   "a:\na = 1"           => "line 2: 'a' is already defined"
   "r3 = 1"              => "line 1: 'r3' can't be a name"
@@ -60,6 +63,6 @@ test complaint {
 test "no operation has more operands than an instruction can hold" {
   for operation in Operation.all {
     expect operation.operands.size <= 4
-    expect operation.operands.count(each => each is not (:output | :input)) <= 1
+    expect operation.operands.count(each => each is not (:output | :input | :vector | :lane)) <= 1
   }
 }

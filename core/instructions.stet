@@ -16,27 +16,43 @@ pub type Operand =
   | value    // A scalar register plus the constant.
   | address  // A value that's an address in the local store.
   | target   // The constant, as the position of an instruction.
+  | vector   // A vector register.
+  | lane     // A lane's number, which is the low two bits of the field.
+  | float    // The constant, as a float's bits.
 
 // Add new operations at the end, since moving a row changes its opcode.
-pub table Operation | mnemonic: Str | operands: [Operand] {
-  halt              | "halt"        | []
-  set               | "set"         | [:output, :value]
-  add               | "add"         | [:output, :input, :value]
-  subtract          | "sub"         | [:output, :input, :value]
-  multiply          | "mul"         | [:output, :input, :value]
-  minimum           | "min"         | [:output, :input, :value]
-  bit_and           | "and"         | [:output, :input, :value]
-  bit_or            | "or"          | [:output, :input, :value]
-  bit_xor           | "xor"         | [:output, :input, :value]
-  shift_left        | "shl"         | [:output, :input, :value]
-  shift_right       | "shr"         | [:output, :input, :value]
-  jump              | "jump"        | [:target]
-  jump_if_equal     | "jeq"         | [:input, :input, :target]
-  jump_if_unequal   | "jne"         | [:input, :input, :target]
-  jump_if_less      | "jlt"         | [:input, :input, :target]
-  jump_if_not_less  | "jge"         | [:input, :input, :target]
-  load              | "load"        | [:output, :address]
-  store             | "store"       | [:input, :address]
+pub table Operation   | mnemonic: Str | operands: [Operand] {
+  halt                | "halt"        | []
+  set                 | "set"         | [:output, :value]
+  add                 | "add"         | [:output, :input, :value]
+  subtract            | "sub"         | [:output, :input, :value]
+  multiply            | "mul"         | [:output, :input, :value]
+  minimum             | "min"         | [:output, :input, :value]
+  bit_and             | "and"         | [:output, :input, :value]
+  bit_or              | "or"          | [:output, :input, :value]
+  bit_xor             | "xor"         | [:output, :input, :value]
+  shift_left          | "shl"         | [:output, :input, :value]
+  shift_right         | "shr"         | [:output, :input, :value]
+  jump                | "jump"        | [:target]
+  jump_if_equal       | "jeq"         | [:input, :input, :target]
+  jump_if_unequal     | "jne"         | [:input, :input, :target]
+  jump_if_less        | "jlt"         | [:input, :input, :target]
+  jump_if_not_less    | "jge"         | [:input, :input, :target]
+  load                | "load"        | [:output, :address]
+  store               | "store"       | [:input, :address]
+  vector_load         | "vload"       | [:vector, :address]
+  vector_store        | "vstore"      | [:vector, :address]
+  vector_unpack       | "vunpack"     | [:vector, :address]
+  vector_pack         | "vpack"       | [:vector, :address]
+  vector_set          | "vset"        | [:vector, :float]
+  vector_splat        | "vsplat"      | [:vector, :vector, :lane]
+  vector_add          | "vadd"        | [:vector, :vector, :vector]
+  vector_subtract     | "vsub"        | [:vector, :vector, :vector]
+  vector_multiply     | "vmul"        | [:vector, :vector, :vector]
+  vector_divide       | "vdiv"        | [:vector, :vector, :vector]
+  vector_minimum      | "vmin"        | [:vector, :vector, :vector]
+  vector_maximum      | "vmax"        | [:vector, :vector, :vector]
+  vector_multiply_add | "vmadd"       | [:vector, :vector, :vector, :vector]
 }
 
 pub data Instruction { operation: Operation, fields: [Field; 4], constant: u32 }

@@ -4,6 +4,7 @@ import ./faults { Fault }
 import ./instructions { Instruction }
 import ./memory { Memory }
 import ./report { Ending, Report }
+import ./vectors { Vector }
 
 // The upper limit keeps the clock within an Int. A run of that many steps would take days.
 pub type Steps = Int where 0 <= it <= 1 << 48
@@ -13,7 +14,12 @@ pub data Options {
   max_steps: Steps = 1_000_000_000,
 }
 
-type Core { scalars: [u32; 16] = [0; 16], position: Size = 0, steps: Steps = 0 }
+type Core {
+  scalars: [u32; 16] = [0; 16],
+  vectors: [Vector; 16] = [[0; 4]; 16],
+  position: Size = 0,
+  steps: Steps = 0,
+}
 
 pub fn run(program: [Instruction], take data: List<u8>, options: Options) -> Report {
   require data.size <= u32.max_value()
@@ -38,7 +44,7 @@ fn Core.execute(edit self, program: [Instruction], edit memory: Memory, max_step
     fails Fault {
   while @steps < max_steps {
     Instruction { operation, fields, constant } = program[@position]
-    [a, b, c, _] = fields
+    [a, b, c, d] = fields
     var next = @position + 1
     match operation {
       :halt => return :halted
@@ -59,6 +65,20 @@ fn Core.execute(edit self, program: [Instruction], edit memory: Memory, max_step
       :jump_if_not_less => if @scalars[a] >= @scalars[b] { next = constant }
       :load => @scalars[a] = memory.load<4>(@scalars[b] +% constant).load_le32(0)
       :store => memory.store(@scalars[b] +% constant, @scalars[a].le_bytes())
+      :vector_load => @vectors[a] = vectors.from_bytes(memory.load<16>(@scalars[b] +% constant))
+      :vector_store => memory.store(@scalars[b] +% constant, vectors.to_bytes(@vectors[a]))
+      :vector_unpack => @vectors[a] = vectors.unpack(memory.load<8>(@scalars[b] +% constant))
+      :vector_pack => memory.store(@scalars[b] +% constant, vectors.pack(@vectors[a]))
+      :vector_set => @vectors[a] = [constant; 4]
+      :vector_splat => @vectors[a] = [@vectors[b][c % 4]; 4]
+      :vector_add => @vectors[a] = vectors.combine(@vectors[b], @vectors[c], (x, y) => x + y)
+      :vector_subtract => @vectors[a] = vectors.combine(@vectors[b], @vectors[c], (x, y) => x - y)
+      :vector_multiply => @vectors[a] = vectors.combine(@vectors[b], @vectors[c], (x, y) => x * y)
+      :vector_divide => @vectors[a] = vectors.combine(@vectors[b], @vectors[c], (x, y) => x / y)
+      :vector_minimum => @vectors[a] = vectors.minimum(@vectors[b], @vectors[c])
+      :vector_maximum => @vectors[a] = vectors.maximum(@vectors[b], @vectors[c])
+      :vector_multiply_add =>
+        @vectors[a] = vectors.multiply_add(@vectors[b], @vectors[c], @vectors[d])
     }
 
     @position = next
