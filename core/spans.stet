@@ -11,3 +11,5 @@ pub Span is Shown {
 }
 
 pub fn Span.at(start: u32, size: u32) -> Span { Span { start, end: Int(start) + size } }
+
+pub fn Span.size(self) -> Offset { @end - @start }

@@ -1,0 +1,66 @@
+// Decides when each background copy starts and finishes, and which ones are still active.
+//
+// A copy is active until the program waits for its tag, even if it finished long before, since a
+// program that hasn't waited can't know that.
+
+import random
+import ./faults { Fault }
+import ./spans { Span }
+
+pub const tag_count = 32
+pub const max_active = 32
+
+// A copy takes the latency, a delay of up to max_jitter cycles, and then the time for its bytes.
+const latency = 64
+const max_jitter = 255
+const bytes_per_cycle = 16
+
+pub type Tag = u8 where it < tag_count
+
+// A get copies from main memory to the local store, and a put copies the other way.
+pub type Direction = get | put
+
+// What a program asked for. `instruction` is the position of the one that asked.
+pub data Request {
+  instruction: Size,
+  direction: Direction,
+  tag: Tag,
+  is_fenced: Bool,
+  local: Span,
+  main: Span,
+}
+
+// A copy, with the cycles at which it was queued, starts and finishes.
+pub data Transfer { request: Request, queued: Int, start: Int, finish: Int }
+
+// `finish` is when every copy so far with this tag will have finished. Each tag draws its own
+// delays, so that copies with other tags can't change how long its copies take.
+type TagState { finish: Int, delays: random.Rng }
+
+pub type Queue { pub readonly active: List<Transfer>, tags: List<TagState> }
+  where tags.size == tag_count
+
+pub fn Queue.new(seed: u64) -> Queue {
+  tags = List.filled_by(tag_count, tag => TagState { finish: 0, delays: random.stream(seed, tag) })
+  Queue { active: [], tags }
+}
+
+pub fn Queue.add(edit self, request: Request, now: Int) -> Transfer fails Fault {
+  if @active.size >= max_active { fail :too_many_copies }
+
+  edit tag = @tags[request.tag]
+  start = if request.is_fenced { max(now, tag.finish) } else { now }
+  jitter = tag.delays.between(0, max_jitter)
+  finish = start + latency + jitter + request.local.size().ceil_div(bytes_per_cycle)
+  tag.finish = max(tag.finish, finish)
+
+  transfer = Transfer { request, queued: now, start, finish }
+  @active.push(transfer)
+  transfer
+}
+
+// Retires the copies with this tag, and returns the cycle at which the program may go on.
+pub fn Queue.wait(edit self, tag: Tag, now: Int) -> Int {
+  @active.retain(transfer => transfer.request.tag != tag)
+  max(now, @tags[tag].finish)
+}
