@@ -8,6 +8,7 @@ import ./core/assembler
 import ./core/faults
 import ./core/instructions
 import ./core/machine
+import ./core/queue
 import ./core/report
 import ./core/spans
 
@@ -22,6 +23,10 @@ pub type Options = machine.Options
 pub type Report = report.Report
 pub type Ending = report.Ending
 pub type Fault = faults.Fault
+pub type Transfer = queue.Transfer
+pub type Request = queue.Request
+pub type Direction = queue.Direction
+pub type Tag = queue.Tag
 pub type Span = spans.Span
 
 // A register has to be able to hold the data's size.
@@ -34,10 +39,10 @@ pub TooMuchData is Shown {
 // Turns assembly text into program bytes.
 pub fn assemble(source: Str) -> Assembly fails BadSource { assembler.assemble(source) }
 
-// Runs a program, with the data as its main memory. It only fails if it can't start. Whatever the
-// program then does wrong is in the report.
-pub fn run(program: [u8], take data: List<u8>, options: Options = Options {}) -> Report
+// Runs a program, with the data as its main memory. The seed decides how long each copy takes. It
+// only fails if the program can't start. Whatever the program then does wrong is in the report.
+pub fn run(program: [u8], take data: List<u8>, seed: u64, options: Options = Options {}) -> Report
     fails BadProgram | TooMuchData {
   if data.size > u32.max_value() { fail TooMuchData {} }
-  machine.run(instructions.decode(program), data, options)
+  machine.run(instructions.decode(program), data, seed, options)
 }

@@ -53,6 +53,11 @@ pub table Operation   | mnemonic: Str | operands: [Operand] {
   vector_minimum      | "vmin"        | [:vector, :vector, :vector]
   vector_maximum      | "vmax"        | [:vector, :vector, :vector]
   vector_multiply_add | "vmadd"       | [:vector, :vector, :vector, :vector]
+  get                 | "get"         | [:input, :input, :input, :value]
+  put                 | "put"         | [:input, :input, :input, :value]
+  fenced_get          | "getf"        | [:input, :input, :input, :value]
+  fenced_put          | "putf"        | [:input, :input, :input, :value]
+  wait                | "wait"        | [:value]
 }
 
 pub data Instruction { operation: Operation, fields: [Field; 4], constant: u32 }

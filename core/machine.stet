@@ -3,7 +3,9 @@
 import ./faults { Fault }
 import ./instructions { Instruction }
 import ./memory { Memory }
+import ./queue { Request, Tag, Transfer }
 import ./report { Ending, Report }
+import ./spans { Span }
 import ./vectors { Vector }
 
 // The upper limit keeps the clock within an Int. A run of that many steps would take days.
@@ -12,6 +14,9 @@ pub type Steps = Int where 0 <= it <= 1 << 48
 pub data Options {
   // A run that would take more instructions than this is stopped, since it may never halt.
   max_steps: Steps = 1_000_000_000,
+
+  // Whether the report lists every copy, which takes memory for each one.
+  lists_transfers: Bool = false,
 }
 
 type Core {
@@ -19,30 +24,36 @@ type Core {
   vectors: [Vector; 16] = [[0; 4]; 16],
   position: Size = 0,
   steps: Steps = 0,
+  waiting: Int = 0,
+  transfers: List<Transfer> = [],
 }
 
-pub fn run(program: [Instruction], take data: List<u8>, options: Options) -> Report {
+fn Core.now(self) -> Int { @steps + @waiting }
+
+pub fn run(program: [Instruction], take data: List<u8>, seed: u64, options: Options) -> Report {
   require data.size <= u32.max_value()
 
   var core = Core {}
   core.scalars[1] = u32(data.size)
-  var memory = Memory.new(data)
-  ending = core.execute(program, edit memory, options.max_steps) catch fault { :faulted(fault) }
+  var memory = Memory.new(data, seed)
+  ending = core.execute(program, edit memory, options) catch fault { :faulted(fault) }
 
-  contents = memory.into_contents()
+  contents = memory.into_contents(core.now())
   Report {
     ending,
     instruction: core.position,
     main: contents.main,
     local: contents.local,
     registers: core.scalars,
-    cycles: core.steps,
+    cycles: core.now(),
+    waiting: core.waiting,
+    transfers: core.transfers,
   }
 }
 
-fn Core.execute(edit self, program: [Instruction], edit memory: Memory, max_steps: Steps) -> Ending
+fn Core.execute(edit self, program: [Instruction], edit memory: Memory, options: Options) -> Ending
     fails Fault {
-  while @steps < max_steps {
+  while @steps < options.max_steps {
     Instruction { operation, fields, constant } = program[@position]
     [a, b, c, d] = fields
     var next = @position + 1
@@ -63,12 +74,14 @@ fn Core.execute(edit self, program: [Instruction], edit memory: Memory, max_step
       :jump_if_unequal => if @scalars[a] != @scalars[b] { next = constant }
       :jump_if_less => if @scalars[a] < @scalars[b] { next = constant }
       :jump_if_not_less => if @scalars[a] >= @scalars[b] { next = constant }
-      :load => @scalars[a] = memory.load<4>(@scalars[b] +% constant).load_le32(0)
-      :store => memory.store(@scalars[b] +% constant, @scalars[a].le_bytes())
-      :vector_load => @vectors[a] = vectors.from_bytes(memory.load<16>(@scalars[b] +% constant))
-      :vector_store => memory.store(@scalars[b] +% constant, vectors.to_bytes(@vectors[a]))
-      :vector_unpack => @vectors[a] = vectors.unpack(memory.load<8>(@scalars[b] +% constant))
-      :vector_pack => memory.store(@scalars[b] +% constant, vectors.pack(@vectors[a]))
+      :load => @scalars[a] = memory.load<4>(@scalars[b] +% constant, @now()).load_le32(0)
+      :store => memory.store(@scalars[b] +% constant, @scalars[a].le_bytes(), @now())
+      :vector_load =>
+        @vectors[a] = vectors.from_bytes(memory.load<16>(@scalars[b] +% constant, @now()))
+      :vector_store => memory.store(@scalars[b] +% constant, vectors.to_bytes(@vectors[a]), @now())
+      :vector_unpack =>
+        @vectors[a] = vectors.unpack(memory.load<8>(@scalars[b] +% constant, @now()))
+      :vector_pack => memory.store(@scalars[b] +% constant, vectors.pack(@vectors[a]), @now())
       :vector_set => @vectors[a] = [constant; 4]
       :vector_splat => @vectors[a] = [@vectors[b][c % 4]; 4]
       :vector_add => @vectors[a] = vectors.combine(@vectors[b], @vectors[c], (x, y) => x + y)
@@ -79,6 +92,11 @@ fn Core.execute(edit self, program: [Instruction], edit memory: Memory, max_step
       :vector_maximum => @vectors[a] = vectors.maximum(@vectors[b], @vectors[c])
       :vector_multiply_add =>
         @vectors[a] = vectors.multiply_add(@vectors[b], @vectors[c], @vectors[d])
+      :get | :put | :fenced_get | :fenced_put => {
+        transfer = memory.copy_later(@request(program[@position]), @now())
+        if options.lists_transfers { @transfers.push(transfer) }
+      }
+      :wait => @waiting += memory.wait(tag_for(@scalars[a] +% constant), @now()) - @now()
     }
 
     @position = next
@@ -86,4 +104,21 @@ fn Core.execute(edit self, program: [Instruction], edit memory: Memory, max_step
   }
 
   :out_of_steps
+}
+
+fn Core.request(self, instruction: Instruction) -> Request fails Fault {
+  Instruction { operation, fields: [local, main, size, tag], constant } = instruction
+  Request {
+    instruction: @position,
+    direction: if operation is :get | :fenced_get { :get } else { :put },
+    tag: tag_for(@scalars[tag] +% constant),
+    is_fenced: operation is :fenced_get | :fenced_put,
+    local: Span.at(@scalars[local], @scalars[size]),
+    main: Span.at(@scalars[main], @scalars[size]),
+  }
+}
+
+fn tag_for(number: u32) -> Tag fails Fault {
+  if number >= queue.tag_count { fail :no_such_tag(number) }
+  u8(number)
 }
