@@ -9,6 +9,7 @@ import ./core/faults
 import ./core/instructions
 import ./core/machine
 import ./core/queue
+import ./core/races
 import ./core/report
 import ./core/spans
 
@@ -23,6 +24,9 @@ pub type Options = machine.Options
 pub type Report = report.Report
 pub type Ending = report.Ending
 pub type Fault = faults.Fault
+pub type Race = races.Race
+pub type Action = races.Action
+pub type Place = races.Place
 pub type Transfer = queue.Transfer
 pub type Request = queue.Request
 pub type Direction = queue.Direction

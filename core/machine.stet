@@ -2,7 +2,7 @@
 
 import ./faults { Fault }
 import ./instructions { Instruction }
-import ./memory { Memory }
+import ./memory { Memory, Step }
 import ./queue { Request, Tag, Transfer }
 import ./report { Ending, Report }
 import ./spans { Span }
@@ -30,6 +30,8 @@ type Core {
 
 fn Core.now(self) -> Int { @steps + @waiting }
 
+fn Core.step(self) -> Step { Step { instruction: @position, now: @now() } }
+
 pub fn run(program: [Instruction], take data: List<u8>, seed: u64, options: Options) -> Report {
   require data.size <= u32.max_value()
 
@@ -42,6 +44,7 @@ pub fn run(program: [Instruction], take data: List<u8>, seed: u64, options: Opti
   Report {
     ending,
     instruction: core.position,
+    races: contents.races,
     main: contents.main,
     local: contents.local,
     registers: core.scalars,
@@ -58,7 +61,10 @@ fn Core.execute(edit self, program: [Instruction], edit memory: Memory, options:
     [a, b, c, d] = fields
     var next = @position + 1
     match operation {
-      :halt => return :halted
+      :halt => {
+        memory.halt(@step())
+        return :halted
+      }
       :set => @scalars[a] = @scalars[b] +% constant
       :add => @scalars[a] = @scalars[b] +% (@scalars[c] +% constant)
       :subtract => @scalars[a] = @scalars[b] -% (@scalars[c] +% constant)
@@ -74,14 +80,14 @@ fn Core.execute(edit self, program: [Instruction], edit memory: Memory, options:
       :jump_if_unequal => if @scalars[a] != @scalars[b] { next = constant }
       :jump_if_less => if @scalars[a] < @scalars[b] { next = constant }
       :jump_if_not_less => if @scalars[a] >= @scalars[b] { next = constant }
-      :load => @scalars[a] = memory.load<4>(@scalars[b] +% constant, @now()).load_le32(0)
-      :store => memory.store(@scalars[b] +% constant, @scalars[a].le_bytes(), @now())
+      :load => @scalars[a] = memory.load<4>(@scalars[b] +% constant, @step()).load_le32(0)
+      :store => memory.store(@scalars[b] +% constant, @scalars[a].le_bytes(), @step())
       :vector_load =>
-        @vectors[a] = vectors.from_bytes(memory.load<16>(@scalars[b] +% constant, @now()))
-      :vector_store => memory.store(@scalars[b] +% constant, vectors.to_bytes(@vectors[a]), @now())
+        @vectors[a] = vectors.from_bytes(memory.load<16>(@scalars[b] +% constant, @step()))
+      :vector_store => memory.store(@scalars[b] +% constant, vectors.to_bytes(@vectors[a]), @step())
       :vector_unpack =>
-        @vectors[a] = vectors.unpack(memory.load<8>(@scalars[b] +% constant, @now()))
-      :vector_pack => memory.store(@scalars[b] +% constant, vectors.pack(@vectors[a]), @now())
+        @vectors[a] = vectors.unpack(memory.load<8>(@scalars[b] +% constant, @step()))
+      :vector_pack => memory.store(@scalars[b] +% constant, vectors.pack(@vectors[a]), @step())
       :vector_set => @vectors[a] = [constant; 4]
       :vector_splat => @vectors[a] = [@vectors[b][c % 4]; 4]
       :vector_add => @vectors[a] = vectors.combine(@vectors[b], @vectors[c], (x, y) => x + y)

@@ -3,37 +3,54 @@
 
 import ./faults { Fault }
 import ./queue { Queue, Request, Tag, Transfer }
+import ./races { Access, Action, Place, Race, Races }
 import ./spans { Span }
 
 pub const local_size = 1 << 16
+
+// Which instruction is running, and at which cycle.
+pub data Step { instruction: Size, now: Int }
 
 pub type Memory {
   local: List<u8>,
   main: List<u8>,
   queue: Queue,
   in_flight: List<Transfer>,  // The copies whose bytes haven't been moved, earliest finish first.
+  races: Races,
 } where local.size == local_size
 
 pub fn Memory.new(take main: List<u8>, seed: u64) -> Memory {
-  Memory { local: List.filled(local_size, u8(0)), main, queue: Queue.new(seed), in_flight: [] }
+  Memory {
+    local: List.filled(local_size, u8(0)),
+    main,
+    queue: Queue.new(seed),
+    in_flight: [],
+    races: Races.new(),
+  }
 }
 
-pub inline fn Memory.load<n>(edit self, address: u32, now: Int) -> [u8; n] fails Fault {
+pub inline fn Memory.load<n>(edit self, address: u32, step: Step) -> [u8; n] fails Fault {
   span = Span.at(address, u32(n))
-  if span.end > local_size { fail :outside_local(span) }
+  @touch(:reads, span, step)
 
-  @land(now)
   var bytes = [u8(0); n]
   bytes.copy_from(@local[span.start..span.end])
   bytes
 }
 
-pub inline fn Memory.store<n>(edit self, address: u32, bytes: [u8; n], now: Int) fails Fault {
+pub inline fn Memory.store<n>(edit self, address: u32, bytes: [u8; n], step: Step) fails Fault {
   span = Span.at(address, u32(n))
+  @touch(:writes, span, step)
+  @local[span.start..span.end].copy_from(bytes)
+}
+
+// Checks an access to the local store. Only one that races can tell whether a finished copy's bytes
+// have been moved yet, so the others leave that for later.
+inline fn Memory.touch(edit self, action: Action, span: Span, step: Step) fails Fault {
   if span.end > local_size { fail :outside_local(span) }
 
-  @land(now)
-  @local[span.start..span.end].copy_from(bytes)
+  access = Access { instruction: step.instruction, action, place: :local, span }
+  if @races.check(access, @queue.active, step.now) { @land(step.now) }
 }
 
 pub fn Memory.copy_later(edit self, request: Request, now: Int) -> Transfer fails Fault {
@@ -41,6 +58,11 @@ pub fn Memory.copy_later(edit self, request: Request, now: Int) -> Transfer fail
   if request.main.end > @main.size { fail :outside_main(request.main) }
 
   transfer = @queue.add(request, now)
+  earlier = @queue.active[..@queue.active.size - 1]
+  for place in Place.all {
+    _ = @races.check(races.access_by(request, place), earlier, now)
+  }
+
   @in_flight.insert(@in_flight.partition_point(each => each.finish <= transfer.finish), transfer)
   transfer
 }
@@ -50,6 +72,19 @@ pub fn Memory.wait(edit self, tag: Tag, now: Int) -> Int {
   resumed = @queue.wait(tag, now)
   @land(resumed)
   resumed
+}
+
+pub fn Memory.halt(edit self, step: Step) {
+  for place in Place.all {
+    access = Access {
+      instruction: step.instruction,
+      action: :halts,
+      place,
+      span: Span.everything(),
+    }
+
+    _ = @races.check(access, @queue.active, step.now)
+  }
 }
 
 // Moves the bytes of the copies that have finished. A copy reads and writes all of its bytes at its
@@ -67,11 +102,10 @@ fn Memory.land(edit self, now: Int) {
   @in_flight.remove_range(0, finished)
 }
 
-pub data Contents { local: List<u8>, main: List<u8> }
+pub data Contents { local: List<u8>, main: List<u8>, races: List<Race> }
 
 // A copy that hasn't finished by now is lost.
 pub fn Memory.into_contents(take self, now: Int) -> Contents {
   @land(now)
-  Memory { local, main, .. } = take self
-  Contents { local, main }
+  Contents { local: take @local, main: take @main, races: @races.list() }
 }

@@ -12,4 +12,12 @@ pub Span is Shown {
 
 pub fn Span.at(start: u32, size: u32) -> Span { Span { start, end: Int(start) + size } }
 
+pub fn Span.everything() -> Span { Span { start: 0, end: (1 << 33) - 1 } }
+
 pub fn Span.size(self) -> Offset { @end - @start }
+
+// Returns the bytes that are in both spans, if there are any.
+pub inline fn Span.shared_with(self, other: Span) -> Span? {
+  (start, end) = (max(@start, other.start), min(@end, other.end))
+  if start < end { Span { start, end } } else { none }
+}

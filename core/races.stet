@@ -1,0 +1,71 @@
+// Decides whether an access races with a copy, and keeps the races that a run has found.
+//
+// The decision never looks at the clock, so lucky timing can't hide a race.
+
+import ./queue { Request, Tag, Transfer }
+import ./spans { Span }
+
+pub type Place = local | main
+
+// A halt hands both memories to the caller, so it counts as reading every byte.
+pub type Action = reads | writes | halts
+
+// `fence` is the tag whose earlier copies are sure to have finished first, if it's a fenced copy.
+pub data Access { instruction: Size, action: Action, place: Place, span: Span, fence: Tag? = none }
+
+// An instruction used bytes that a copy hadn't been seen to finish with. A race in a loop is listed
+// once, with the bytes, the copy and the cycle of the first time that it happened.
+pub data Race {
+  instruction: Size,
+  action: Action,
+  place: Place,
+  bytes: Span,  // Those that the instruction and the copy both use.
+  transfer: Transfer,
+  cycle: Int,
+  times: Int,
+}
+
+// Whether the copy happened to have finished, so that no harm was done that first time.
+pub fn Race.was_lucky(self) -> Bool { @transfer.finish <= @cycle }
+
+// Returns what a copy does to one of the two memories.
+pub inline fn access_by(request: Request, place: Place) -> Access {
+  is_written = (place is :local) == (request.direction is :get)
+  Access {
+    instruction: request.instruction,
+    action: if is_written { :writes } else { :reads },
+    place,
+    span: if place is :local { request.local } else { request.main },
+    fence: if request.is_fenced { request.tag } else { none },
+  }
+}
+
+// Returns the bytes on which an access races with an active copy, if there are any.
+inline fn contested(access: Access, earlier: Request) -> Span? {
+  other = access_by(earlier, access.place)
+  if access.action is not :writes and other.action is not :writes { return none }
+  if access.fence == earlier.tag { return none }
+  access.span.shared_with(other.span)
+}
+
+// Each key has the positions of the racing instruction and of the one that queued the copy.
+pub type Races { found: Map<(Size, Size, Place), Race> = Map() }
+
+pub fn Races.new() -> Races { Races {} }
+
+// Records the access's race with each of the active copies, and returns whether it had any.
+pub fn Races.check(edit self, access: Access, active: [Transfer], now: Int) -> Bool {
+  Access { instruction, action, place, .. } = access
+  var has_raced = false
+  for transfer in active {
+    bytes = contested(access, transfer.request) else continue
+    first = Race { instruction, action, place, bytes, transfer, cycle: now, times: 0 }
+    @found.get_or_insert((instruction, transfer.request.instruction, place), first).times += 1
+    has_raced = true
+  }
+
+  has_raced
+}
+
+// Returns the races in the order they were first seen.
+pub fn Races.list(self) -> List<Race> { @found.values() }
