@@ -1,7 +1,7 @@
 import workercore { Options, Span }
 import ./helpers { run }
 
-const listing = Options { lists_transfers: true }
+const listing = Options { max_steps: 100_000, lists_transfers: true }
 
 test "data goes in, is changed and comes back out" (seed: u64) {
   lines = "get r0, r0, r1, 5 | wait 5 | load r2, [0] | add r2, r2, 1 | store r2, [0]"

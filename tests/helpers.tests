@@ -1,7 +1,12 @@
 import workercore { Options, Report }
 
 // Runs some lines and then a halt. They can be separated by " | ", to keep a short test short.
-pub fn run(lines: Str, data: [u8] = [], seed: u64 = 0, options: Options = Options {}) -> Report {
+pub fn run(
+  lines: Str,
+  data: [u8] = [],
+  seed: u64 = 0,
+  options: Options = Options { max_steps: 100_000 },
+) -> Report {
   source = "{lines.replace(" | ", "\n")}\nhalt"
   workercore.run(workercore.assemble(source).bytes, data, seed, options)
 }

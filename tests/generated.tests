@@ -1,0 +1,109 @@
+// Runs random programs, which crowd their accesses into a few hundred bytes and three tags.
+
+import random { Rng }
+import workercore { Options, Report }
+import ./model
+
+const data_size = 300
+const options = Options { max_steps: 1500, lists_transfers: true }
+
+fn pick(edit rng: Rng, words: Str) -> Text {
+  rng.choice(words.words().list()) else panic("no words")
+}
+
+// A copy's operands are set just before it, and r13 is kept for delays, so that few programs fault.
+fn statement(edit rng: Rng, label: Int, label_count: Int) -> Text {
+  (a, b, c) = (2 + rng.below(4), rng.below(6), rng.below(6))
+  address = if rng.chance(0.01) { 65520 + rng.below(20) } else { rng.below(data_size) }
+  match rng.below(12) {
+    0..=2 => {
+      size = if rng.chance(0.1) { 0 } else { rng.below(50) }
+      setup = "set r10, {address}\nset r11, {rng.below(data_size - 48)}\nset r12, {size}"
+      "{setup}\n{pick(edit rng, "get put getf putf")} r10, r11, r12, {rng.below(3)}"
+    }
+    3 | 4 => "wait {rng.below(3)}"
+    5 => "set r13, {1 + rng.below(150)}\nspin{label}: sub r13, r13, 1\njne r13, r0, spin{label}"
+    6 => "{pick(edit rng, "load store")} r{a}, [{address}]"
+    7 | 8 => "{pick(edit rng, "vload vstore vunpack vpack")} v{a}, [{address}]"
+    9 => "{pick(edit rng, "add sub mul min and or xor shl shr")} r{a}, r{b}, r{c} + {rng.below(99)}"
+    10 => match rng.below(6) {
+      0 => "vset v{a}, {rng.normal() * 100.0}"
+      1 => "vsplat v{a}, v{b}, {pick(edit rng, "x y z w")}"
+      2 => "vmadd v{a}, v{b}, v{c}, v{rng.below(6)}"
+      else => "{pick(edit rng, "vadd vsub vmul vdiv vmin vmax")} v{a}, v{b}, v{c}"
+    }
+    else => "{pick(edit rng, "jeq jne jlt jge")} r{b}, r{c}, at{rng.below(label_count)}"
+  }
+}
+
+// Most programs end by waiting for everything. All of them then store their vector registers.
+fn program(edit rng: Rng, length: Int) -> List<u8> {
+  var lines = List.filled_by(length, at => "at{at}: {statement(edit rng, at, length)}")
+  if rng.chance(0.8) { lines.push("wait 0\nwait 1\nwait 2") }
+  for v in 2..6 { lines.push("vstore v{v}, [{1000 + 16 * v}]") }
+  workercore.assemble("{lines.join("\n")}\nhalt").bytes
+}
+
+fn expect_agreement(bytes: [u8], data: [u8], seed: u64) {
+  report = workercore.run(bytes, data, seed, options)
+  plain = model.run(bytes, data, seed, options.max_steps)
+  ending = match report.ending {
+    :halted => "halted"
+    :faulted(_) => "faulted"
+    :out_of_steps => "out of steps"
+  }
+
+  expect (ending, report.instruction) == (plain.ending, plain.position)
+  expect (report.cycles, report.waiting) == (plain.cycle, plain.waiting)
+  expect report.registers == plain.scalars
+  expect report.main == plain.main and report.local == plain.local
+  expect report.transfers.map(each => (each.start, each.finish))
+    == plain.jobs.map(job => (job.start, job.finish))
+
+  races = report.races.map(race => {
+    (
+      (Int(race.instruction), Int(race.transfer.request.instruction), race.place is :local),
+      race.times,
+    )
+  })
+
+  expect races == plain.races.map((pair, times) => (pair, times))
+}
+
+test "the machine agrees with a plain model" (seed: u64) {
+  var rng = random.new(seed)
+  for length in [4, 12, 40] {
+    expect_agreement(program(edit rng, length), rng.bytes(data_size), seed)
+  }
+}
+
+test "a damaged program is refused, or runs as the model does" (seed: u64) {
+  var rng = random.new(seed)
+  var bytes = program(edit rng, 20)
+  for _ in 0..3 { bytes[rng.below(bytes.size)] = u8(rng.below(each(36, 256))) }
+  data = rng.bytes(data_size)
+  _ = workercore.run(bytes, data, seed, options) catch _ { return }
+  expect_agreement(bytes, data, seed)
+}
+
+fn results(report: Report) -> (List<u8>, List<u8>, [u32; 16]) {
+  (report.main, report.local, report.registers)
+}
+
+// This doesn't depend on what the model calls a race. If timing can change the results at all, then
+// a race was missed.
+test "no seed changes a clean run's results, or hides a program's first race" (seed: u64) {
+  var rng = random.new(seed)
+  for length in [3, 6, 9, 12, 15] {
+    (bytes, data) = (program(edit rng, length), rng.bytes(data_size))
+    first = workercore.run(bytes, data, 0, options)
+    expect workercore.run(bytes, data, 0, options) == first
+    for _ in 0..4 {
+      other = workercore.run(bytes, data, rng.next(), options)
+      expect other.races.first()?.instruction == first.races.first()?.instruction
+      if first.ending is :halted and first.races.is_empty() {
+        expect results(other) == results(first)
+      }
+    }
+  }
+}

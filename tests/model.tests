@@ -1,0 +1,189 @@
+// A slow and obvious machine to compare the real one with. It shares no code with the package: it
+// reads the program's bytes itself, lets the cycles pass one by one, remembers every copy for ever,
+// and looks for races a byte at a time.
+
+import random
+
+pub data Job {
+  instruction: Int,
+  is_get: Bool,
+  tag: Int,
+  local: Int,
+  main: Int,
+  size: Int,
+  start: Int,
+  finish: Int,
+  is_waited: Bool = false,
+}
+
+// A race's instruction, its copy's instruction, and whether it's in the local store.
+pub type Pair = (Int, Int, Bool)
+
+pub data Model {
+  main: List<u8>,
+  delays: List<random.Rng>,
+  local: List<u8> = List.filled(65536, u8(0)),
+  scalars: [u32; 16] = [0; 16],
+  vectors: [[u32; 4]; 16] = [[0; 4]; 16],
+  jobs: List<Job> = [],
+  races: Map<Pair, Int> = Map(),
+  position: Int = 0,
+  cycle: Int = 0,
+  waiting: Int = 0,
+  ending: Text = "out of steps",
+}
+
+data Stop { ending: Text }
+
+pub fn run(program: [u8], data: [u8], seed: u64, max_steps: Int) -> Model {
+  var model = Model { main: data, delays: List.filled_by(32, tag => random.stream(seed, tag)) }
+  model.scalars[1] = u32(data.size)
+  for _ in 0..max_steps {
+    model.execute(program[8 * model.position..][..8]) catch stop {
+      model.ending = stop.ending
+      break
+    }
+
+    model.tick()
+  }
+
+  model
+}
+
+fn Model.tick(edit self) {
+  @cycle += 1
+  for job in @jobs {
+    if job.finish != @cycle { continue }
+    for i in 0..job.size {
+      if job.is_get {
+        @local[job.local + i] = @main[job.main + i]
+      } else {
+        @main[job.main + i] = @local[job.local + i]
+      }
+    }
+  }
+}
+
+fn Model.execute(edit self, word: [u8]) {
+  (a, b, c, d) = (word[2] % 16, word[2] / 16, word[3] % 16, word[3] / 16)
+  constant = word.load_le32(4)
+  (x, y) = (i128(@scalars[b]), i128(@scalars[c] +% constant))
+  address = Int(@scalars[b] +% constant)
+  jumps = [true, @scalars[a] == x, @scalars[a] != x, @scalars[a] < x, @scalars[a] >= x]
+  power = i128(2.pow(Int(y % 32)))
+  opcode = word[0]
+  match opcode {
+    0 => {
+      @use(true, 0, @local.size, false)
+      @use(false, 0, @main.size, false)
+      fail Stop { ending: "halted" }
+    }
+    1 => @scalars[a] = u32(address)
+    2..=10 => {
+      answers = [x + y, x - y, x * y, min(x, y), x & y, x | y, x ^ y, x * power, x / power]
+      @scalars[a] = u32.wrap(answers[opcode - 2])
+    }
+    11..=15 => if jumps[opcode - 11] { @position = Int(constant) - 1 }
+    16 => @scalars[a] = @load(address, 4).load_le32(0)
+    17 => @store(address, @scalars[a].le_bytes())
+    18 => @vectors[a].copy_from(@load(address, 16).load_le32s(bits => bits))
+    19 => @store(address, @vectors[a].flat_map(bits => copy bits.le_bytes()[..]))
+    20 => @vectors[a].copy_from(@load(address, 8).load_le16s(n => F32(i16.wrap(n)).bits()))
+    21 => @store(address, @vectors[a].flat_map(bits => copy narrowed(bits).le_bytes()[..]))
+    22 => @vectors[a] = [constant; 4]
+    23 => @vectors[a] = [@vectors[b][c % 4]; 4]
+    24..=30 => for lane in 0..4 {
+      p = F32.from_bits(@vectors[b][lane])
+      q = F32.from_bits(@vectors[c][lane])
+      r = F32.from_bits(@vectors[d][lane])
+      answers = [
+        p + q,
+        p - q,
+        p * q,
+        p / q,
+        if q < p { q } else { p },
+        if q > p { q } else { p },
+        p * q + r,
+      ]
+      @vectors[a][lane] = answers[opcode - 24].bits()
+    }
+    31..=34 => {
+      tag = checked_tag(@scalars[d] +% constant)
+      @queue(opcode is 31 | 33, opcode >= 33, @scalars[a], @scalars[b], @scalars[c], tag)
+    }
+    else => @wait(checked_tag(@scalars[a] +% constant))
+  }
+
+  @position += 1
+}
+
+fn narrowed(bits: u32) -> u16 {
+  number = F32.from_bits(bits)
+  if number.is_nan() {
+    0
+  } else {
+    u16.wrap(number.round_half_even().to_int_clamped(-32768, 32767))
+  }
+}
+
+fn checked_tag(tag: Int) -> Int {
+  if tag > 31 { fail Stop { ending: "faulted" } }
+  tag
+}
+
+fn Model.load(edit self, address: Int, size: Int) -> List<u8> {
+  if address + size > 65536 { fail Stop { ending: "faulted" } }
+  @use(true, address, size, false)
+  copy @local[address..address + size]
+}
+
+fn Model.store(edit self, address: Int, bytes: [u8]) {
+  if address + bytes.size > 65536 { fail Stop { ending: "faulted" } }
+  @use(true, address, bytes.size, true)
+  for i, byte in bytes { @local[address + i] = byte }
+}
+
+fn Model.use(edit self, is_local: Bool, from: Int, size: Int, writes: Bool, fence: Int = -1) {
+  for job in @jobs {
+    if job.is_waited or job.tag == fence { continue }
+    base = if is_local { job.local } else { job.main }
+    job_writes = if is_local { job.is_get } else { not job.is_get }
+    shares = List.filled_by(job.size, i => base + i).any(byte => from <= byte < from + size)
+    if shares and (writes or job_writes) {
+      @races.increment((@position, job.instruction, is_local))
+    }
+  }
+}
+
+fn Model.queue(
+  edit self,
+  is_get: Bool,
+  is_fenced: Bool,
+  local: Int,
+  main: Int,
+  size: Int,
+  tag: Int,
+) {
+  is_full = @jobs.count(job => not job.is_waited) == 32
+  if local + size > 65536 or main + size > @main.size or is_full { fail Stop { ending: "faulted" } }
+
+  fence = if is_fenced { tag } else { -1 }
+  @use(true, local, size, is_get, fence)
+  @use(false, main, size, not is_get, fence)
+
+  var start = @cycle
+  while @jobs.any(job => job.tag == fence and job.finish > start) { start += 1 }
+  finish = start + 64 + @delays[tag].between(0, 255) + (size + 15) / 16
+  @jobs.push(Job { instruction: @position, is_get, tag, local, main, size, start, finish })
+}
+
+fn Model.wait(edit self, tag: Int) {
+  while @jobs.any(job => job.tag == tag and job.finish > @cycle) {
+    @tick()
+    @waiting += 1
+  }
+
+  for edit job in @jobs {
+    if job.tag == tag { job.is_waited = true }
+  }
+}
