@@ -12,6 +12,7 @@ import ./core/queue
 import ./core/races
 import ./core/report
 import ./core/spans
+import ./core/wording
 
 pub type Offset = spans.Offset
 
@@ -50,3 +51,7 @@ pub fn run(program: [u8], take data: List<u8>, seed: u64, options: Options = Opt
   if data.size > u32.max_value() { fail TooMuchData {} }
   machine.run(instructions.decode(program), data, seed, options)
 }
+
+// Says how a run ended and how long it waited, with a line for each race. Give it the `lines` of
+// the program's Assembly to have it name lines of the source.
+pub fn explain(report: Report, lines: [Size] = []) -> Text { wording.explain(report, lines) }

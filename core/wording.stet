@@ -1,0 +1,45 @@
+// Puts a report into words.
+
+import ./races { Race }
+import ./report { Report }
+
+// `lines` has each instruction's line in the source. Without it, they go by their positions.
+pub fn explain(report: Report, lines: [Size]) -> Text {
+  last = location(report.instruction, lines)
+  ending: Text = match report.ending {
+    :halted => "Halted"
+    :faulted(fault) => "Faulted at {last} ({fault})"
+    :out_of_steps => "Reached max_steps at {last}"
+  }
+
+  time = "{report.cycles.with_noun("cycle")}, {report.waiting.with_commas()} of them waiting"
+  var text = "{ending} after {time}, with {report.races.size.with_noun("race")}."
+  for race in report.races { text.add("\n- {explain_race(race, lines)}") }
+  text
+}
+
+fn explain_race(race: Race, lines: [Size]) -> Text {
+  request = race.transfer.request
+  bytes = "{race.place} bytes {race.bytes}"
+  queued = "the {request.direction} at {location(request.instruction, lines)}"
+  action: Text = match race.action {
+    :reads | :writes => {
+      use = if races.access_by(request, race.place).action is :writes { "writes" } else { "reads" }
+      "{race.action} {bytes}, which {queued} {use}"
+    }
+    :halts => "halts, though {queued} writes {bytes}"
+  }
+
+  var text = "{location(race.instruction, lines)} {action}, before a wait for tag {request.tag}."
+  state = if race.was_lucky() { "had finished, but only by luck" } else { "hadn't finished" }
+  text.add(" At cycle {race.cycle.with_commas()} the copy {state}.")
+  if race.times > 1 {
+    text.add(" That was the first of {race.times.with_commas()} times.")
+  }
+
+  text
+}
+
+fn location(instruction: Size, lines: [Size]) -> Text {
+  if lines.get(instruction) is some(line) { "line {line}" } else { "instruction {instruction}" }
+}

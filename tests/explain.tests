@@ -1,0 +1,61 @@
+import workercore { Options }
+
+fn explained(source: Str) -> List<Text> {
+  program = workercore.assemble(source)
+  report = workercore.run(program.bytes, [1, 2, 3, 4], 0, Options { max_steps: 2000 })
+  workercore.explain(report, program.lines).lines().map(line => "{line}")
+}
+
+test "each ending is explained" {
+  expect explained("set r2, 1\nhalt") == ["Halted after 1 cycle, 0 of them waiting, with 0 races."]
+  expect explained("\ntop: jump top")[0]
+    .starts_with("Reached max_steps at line 2 after 2,000 cycles")
+
+  (source, reason) = each(
+    ("load r2, [65534]", "bytes 0xfffe..0x10002 aren't all in the local store"),
+    ("get r0, r1, r1, 0", "bytes 0x0004..0x0008 aren't all in main memory"),
+    ("wait 40", "there's no tag 40"),
+    (
+      "top: get r0, r0, r0, 0\njump top",
+      "the queue is full of copies that haven't been waited for",
+    ),
+  )
+
+  expect explained("{source}\nhalt")[0].starts_with("Faulted at line 1 ({reason}) after")
+}
+
+test "a race names both lines, the bytes and the tag" {
+  source = """
+    put r0, r0, r1, 3
+    top: store r2, [2]
+    add r2, r2, 1
+    set r3, 200
+    jlt r2, r3, top
+    halt
+    """
+
+  expect explained(source)[1..] == [
+    "- line 2 writes local bytes 0x0002..0x0004, which the put at line 1 reads, before a wait for "
+      + "tag 3. At cycle 1 the copy hadn't finished. That was the first of 200 times.",
+    "- line 6 halts, though the put at line 1 writes main bytes 0x0000..0x0004, before a wait for "
+      + "tag 3. At cycle 801 the copy had finished, but only by luck.",
+  ]
+}
+
+test "without the source, an instruction goes by its position" {
+  report = workercore.run(workercore.assemble("\nwait 32\nhalt").bytes, [], 0)
+  expect workercore.explain(report).starts_with("Faulted at instruction 0 ")
+}
+
+fn refusal(program: [u8]) -> Text {
+  _ = workercore.run(program, [], 0, Options { max_steps: 10 }) catch e { return "{e}" }
+  "accepted"
+}
+
+test refusal {
+  [0]                       => "the program's size isn't a multiple of 8 bytes"
+  []                        => "the program's last instruction has to be halt or jump"
+  [99, 0, 0, 0, 0, 0, 0, 0] => "instruction 0 has an unknown opcode"
+  [1, 0, 0, 0, 0, 0, 0, 0]  => "instruction 0 writes to r0, which is always 0"
+  [11, 0, 0, 0, 1, 0, 0, 0] => "instruction 0 jumps outside the program"
+}
