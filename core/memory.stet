@@ -1,12 +1,12 @@
 // The local store and main memory. Their fields are private, so that an instruction can only reach
 // a byte through a method that checks the access.
 
+import hint
 import ./faults { Fault }
 import ./queue { Queue, Request, Tag, Transfer }
 import ./races { Access, Action, Place, Race, Races }
-import ./spans { Span }
-
-pub const local_size = 1 << 16
+import ./spans { Span, local_size }
+import ./watch { Watch }
 
 // Which instruction is running, and at which cycle.
 pub data Step { instruction: Size, now: Int }
@@ -17,6 +17,7 @@ pub type Memory {
   queue: Queue,
   in_flight: List<Transfer>,  // The copies whose bytes haven't been moved, earliest finish first.
   races: Races,
+  watch: Watch,
 } where local.size == local_size
 
 pub fn Memory.new(take main: List<u8>, seed: u64) -> Memory {
@@ -26,6 +27,7 @@ pub fn Memory.new(take main: List<u8>, seed: u64) -> Memory {
     queue: Queue.new(seed),
     in_flight: [],
     races: Races.new(),
+    watch: Watch.new(),
   }
 }
 
@@ -44,11 +46,18 @@ pub inline fn Memory.store<n>(edit self, address: u32, bytes: [u8; n], step: Ste
   @local[span.start..span.end].copy_from(bytes)
 }
 
-// Checks an access to the local store. Only one that races can tell whether a finished copy's bytes
-// have been moved yet, so the others leave that for later.
 inline fn Memory.touch(edit self, action: Action, span: Span, step: Step) fails Fault {
   if span.end > local_size { fail :outside_local(span) }
+  if @watch.may_race(span, action is :writes) {
+    hint.cold_path()
+    @check_exactly(action, span, step)
+  }
+}
 
+// Only an access that races can tell whether a finished copy's bytes have been moved yet, so the
+// others leave that for later.
+fn Memory.check_exactly(edit self, action: Action, span: Span, step: Step) {
+  hint.no_inline()
   access = Access { instruction: step.instruction, action, place: :local, span }
   if @races.check(access, @queue.active, step.now) { @land(step.now) }
 }
@@ -63,6 +72,7 @@ pub fn Memory.copy_later(edit self, request: Request, now: Int) -> Transfer fail
     _ = @races.check(races.access_by(request, place), earlier, now)
   }
 
+  @watch.add(request)
   @in_flight.insert(@in_flight.partition_point(each => each.finish <= transfer.finish), transfer)
   transfer
 }
@@ -70,6 +80,7 @@ pub fn Memory.copy_later(edit self, request: Request, now: Int) -> Transfer fail
 // Returns the cycle at which the program may go on.
 pub fn Memory.wait(edit self, tag: Tag, now: Int) -> Int {
   resumed = @queue.wait(tag, now)
+  @watch.reset(@queue.active)
   @land(resumed)
   resumed
 }

@@ -54,7 +54,7 @@ pub type Races { found: Map<(Size, Size, Place), Race> = Map() }
 pub fn Races.new() -> Races { Races {} }
 
 // Records the access's race with each of the active copies, and returns whether it had any.
-pub fn Races.check(edit self, access: Access, active: [Transfer], now: Int) -> Bool {
+pub inline fn Races.check(edit self, access: Access, active: [Transfer], now: Int) -> Bool {
   Access { instruction, action, place, .. } = access
   var has_raced = false
   for transfer in active {

@@ -1,5 +1,7 @@
 // Ranges of bytes, in either memory.
 
+pub const local_size = 1 << 16
+
 // An address is 32 bits, and so is a size, so a range that a program asks for can end past 2^32.
 pub type Offset = Int where 0 <= it < 1 << 33
 

@@ -88,3 +88,16 @@ test "a fault keeps the races that came before it" {
   report = run("get r0, r0, r1, 0 | load r2, [0] | wait 99", [7])
   expect report.ending is :faulted(_) and report.races.size == 1
 }
+
+// The fast check works in lines of 64 bytes. A second get shares the lines, and is waited for.
+test "a race is found at every offset, for a copy at any place in a line" {
+  (start, size) = (each(63, 64, 127, 65_400), each(1, 64, 66))
+  copies = "set r2, {start} | set r3, {size} | get r2, r0, r3, 0 | add r2, r2, r3 | set r3, 1"
+  sweep = "set r4, {start - 60} | set r5, {start + 100} | top: {each("vload", "vstore")} v0, [r4]"
+  report = run(
+    "{copies} | get r2, r0, r3, 1 | wait 1 | {sweep} | add r4, r4, 1 | jlt r4, r5, top | wait 0",
+    List.filled(66, u8(0)),
+  )
+
+  expect report.ending is :halted and report.races is [race] and race.times == size + 15
+}
