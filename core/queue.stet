@@ -37,15 +37,47 @@ pub data Transfer { request: Request, queued: Int, start: Int, finish: Int }
 // delays, so that copies with other tags can't change how long its copies take.
 type TagState { finish: Int, delays: random.Rng }
 
-pub type Queue { pub readonly active: List<Transfer>, tags: List<TagState> }
-  where tags.size == tag_count
+pub type Queue {
+  pub readonly active: List<Transfer>,
+  tags: List<TagState>,
+  history: ProofOnly<List<Transfer>> = proof_only([]),  // Every copy that has been queued.
+} where tags.size == tag_count
+  // A fenced copy never starts before earlier copies with its tag have finished.
+  claim every at, later in @history {
+    every earlier in @history[..at] {
+      if later.request.is_fenced and earlier.request.tag == later.request.tag {
+        earlier.finish <= later.start
+      }
+    }
+  }
+
+  claim every transfer in @history { transfer.finish <= @tags[transfer.request.tag].finish }
+  claim every tag in 0..tag_count {
+    @tags[tag].finish == 0 or finishes_at(@history, tag, @tags[tag].finish)
+  }
+
+spec fn finishes_at(transfers: [Transfer], tag: Int, cycle: Int) -> Bool {
+  any transfer in transfers { transfer.request.tag == tag and transfer.finish == cycle }
+}
 
 pub fn Queue.new(seed: u64) -> Queue {
+  claim result.active.size == 0 and result.history.size == 0
+
   tags = List.filled_by(tag_count, tag => TagState { finish: 0, delays: random.stream(seed, tag) })
   Queue { active: [], tags }
 }
 
 pub fn Queue.add(edit self, request: Request, now: Int) -> Transfer fails Fault {
+  claim fails == (old @active.size >= max_active)
+  claim if fails { identical(self, old self) }
+  claim if succeeds {
+    @active == old @active + [result] and @history == old @history + [result]
+  }
+
+  claim if succeeds {
+    result.request == request and now <= result.start < result.finish
+  }
+
   if @active.size >= max_active { fail :too_many_copies }
 
   edit tag = @tags[request.tag]
@@ -56,11 +88,26 @@ pub fn Queue.add(edit self, request: Request, now: Int) -> Transfer fails Fault 
 
   transfer = Transfer { request, queued: now, start, finish }
   @active.push(transfer)
+  @history = proof_only(@history + [transfer])
   transfer
 }
 
 // Retires the copies with this tag, and returns the cycle at which the program may go on.
 pub fn Queue.wait(edit self, tag: Tag, now: Int) -> Int {
+  require now >= 0
+
+  // It lasts until every copy with this tag has finished.
+  claim result >= now
+  claim every transfer in @history {
+    if transfer.request.tag == tag { transfer.finish <= result }
+  }
+
+  // If it lasts at all, it ends just as one of them finishes, so it never waits for another tag.
+  claim result == now or finishes_at(@history, tag, result)
+
+  claim @active == (old @active).filter(transfer => transfer.request.tag != tag)
+  claim @history == old @history
+
   @active.retain(transfer => transfer.request.tag != tag)
   max(now, @tags[tag].finish)
 }
