@@ -48,6 +48,8 @@ pub fn assemble(source: Str) -> Assembly fails BadSource { assembler.assemble(so
 // only fails if the program can't start. Whatever the program then does wrong is in the report.
 pub fn run(program: [u8], take data: List<u8>, seed: u64, options: Options = Options {}) -> Report
     fails BadProgram | TooMuchData {
+  claim terminates
+
   if data.size > u32.max_value() { fail TooMuchData {} }
   machine.run(instructions.decode(program), data, seed, options)
 }

@@ -19,6 +19,9 @@ pub type Memory {
   races: Races,
   watch: Watch,
 } where local.size == local_size
+  claim every transfer in @queue.active {
+    transfer.request.local.end <= local_size and @watch.covers(transfer.request)
+  }
 
 pub fn Memory.new(take main: List<u8>, seed: u64) -> Memory {
   Memory {
@@ -32,6 +35,19 @@ pub fn Memory.new(take main: List<u8>, seed: u64) -> Memory {
 }
 
 pub inline fn Memory.load<n>(edit self, address: u32, step: Step) -> [u8; n] fails Fault {
+  claim fails == (address + n > local_size)
+  claim @queue.active == old @queue.active and @races.includes(old @races)
+
+  // Reading a byte that an active get writes is reported, whatever the time is.
+  claim if succeeds {
+    every transfer in @queue.active {
+      if transfer.request.direction is :get
+          and transfer.request.local.overlaps(Span.at(address, u32(n))) {
+        @races.has(step.instruction, transfer, :local)
+      }
+    }
+  }
+
   span = Span.at(address, u32(n))
   @touch(:reads, span, step)
 
@@ -41,6 +57,18 @@ pub inline fn Memory.load<n>(edit self, address: u32, step: Step) -> [u8; n] fai
 }
 
 pub inline fn Memory.store<n>(edit self, address: u32, bytes: [u8; n], step: Step) fails Fault {
+  claim fails == (address + n > local_size)
+  claim @queue.active == old @queue.active and @races.includes(old @races)
+
+  // So is writing a byte that any active copy uses.
+  claim if succeeds {
+    every transfer in @queue.active {
+      if transfer.request.local.overlaps(Span.at(address, u32(n))) {
+        @races.has(step.instruction, transfer, :local)
+      }
+    }
+  }
+
   span = Span.at(address, u32(n))
   @touch(:writes, span, step)
   @local[span.start..span.end].copy_from(bytes)
@@ -62,7 +90,40 @@ fn Memory.check_exactly(edit self, action: Action, span: Span, step: Step) {
   if @races.check(access, @queue.active, step.now) { @land(step.now) }
 }
 
+spec fn is_ordered(later: Request, earlier: Request) -> Bool {
+  later.is_fenced and later.tag == earlier.tag
+}
+
+spec fn clash_locally(later: Request, earlier: Request) -> Bool {
+  has_writer = later.direction is :get or earlier.direction is :get
+  has_writer and later.local.overlaps(earlier.local) and not is_ordered(later, earlier)
+}
+
+spec fn clash_in_main(later: Request, earlier: Request) -> Bool {
+  has_writer = later.direction is :put or earlier.direction is :put
+  has_writer and later.main.overlaps(earlier.main) and not is_ordered(later, earlier)
+}
+
 pub fn Memory.copy_later(edit self, request: Request, now: Int) -> Transfer fails Fault {
+  claim if succeeds {
+    result.request == request and @queue.active == old @queue.active + [result]
+  }
+
+  claim @races.includes(old @races)
+  claim if succeeds {
+    every earlier in old @queue.active {
+      if clash_locally(request, earlier.request) {
+        @races.has(request.instruction, earlier, :local)
+      }
+    }
+  }
+
+  claim if succeeds {
+    every earlier in old @queue.active {
+      if clash_in_main(request, earlier.request) { @races.has(request.instruction, earlier, :main) }
+    }
+  }
+
   if request.local.end > local_size { fail :outside_local(request.local) }
   if request.main.end > @main.size { fail :outside_main(request.main) }
 
@@ -79,6 +140,9 @@ pub fn Memory.copy_later(edit self, request: Request, now: Int) -> Transfer fail
 
 // Returns the cycle at which the program may go on.
 pub fn Memory.wait(edit self, tag: Tag, now: Int) -> Int {
+  claim @queue.active == (old @queue.active).filter(transfer => transfer.request.tag != tag)
+  claim @races.includes(old @races)
+
   resumed = @queue.wait(tag, now)
   @watch.reset(@queue.active)
   @land(resumed)
@@ -86,6 +150,14 @@ pub fn Memory.wait(edit self, tag: Tag, now: Int) -> Int {
 }
 
 pub fn Memory.halt(edit self, step: Step) {
+  claim @races.includes(old @races)
+  claim every transfer in @queue.active {
+    match transfer.request.direction {
+      :get => transfer.request.local.size() == 0 or @races.has(step.instruction, transfer, :local)
+      :put => transfer.request.main.size() == 0 or @races.has(step.instruction, transfer, :main)
+    }
+  }
+
   for place in Place.all {
     access = Access {
       instruction: step.instruction,

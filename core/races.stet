@@ -40,27 +40,62 @@ pub inline fn access_by(request: Request, place: Place) -> Access {
   }
 }
 
+// The rule, for the claims. A get writes the local store and reads main memory, and a put does the
+// opposite. Two reads never race.
+pub spec fn is_race(access: Access, earlier: Request) -> Bool {
+  writes = access.action is :writes
+  access.fence != earlier.tag and match (earlier.direction, access.place) {
+    (:get, :local) => access.span.overlaps(earlier.local)
+    (:get, :main) => writes and access.span.overlaps(earlier.main)
+    (:put, :local) => writes and access.span.overlaps(earlier.local)
+    (:put, :main) => access.span.overlaps(earlier.main)
+  }
+}
+
 // Returns the bytes on which an access races with an active copy, if there are any.
 inline fn contested(access: Access, earlier: Request) -> Span? {
+  claim (result is not none) == is_race(access, earlier)
+
   other = access_by(earlier, access.place)
   if access.action is not :writes and other.action is not :writes { return none }
   if access.fence == earlier.tag { return none }
   access.span.shared_with(other.span)
 }
 
-// Each key has the positions of the racing instruction and of the one that queued the copy.
-pub type Races { found: Map<(Size, Size, Place), Race> = Map() }
+// The positions of the racing instruction and of the one that queued the copy, and where they met.
+pub data Clash { instruction: Size, queued_by: Size, place: Place }
+
+pub type Races { pub readonly found: Map<Clash, Race> = Map() }
+  claim every clash, race in @found { clash == race.clash() }
+
+internal fn Race.clash(self) -> Clash {
+  Clash { instruction: @instruction, queued_by: @transfer.request.instruction, place: @place }
+}
+
+pub spec fn Races.has(self, instruction: Size, earlier: Transfer, place: Place) -> Bool {
+  @found.has(Clash { instruction, queued_by: earlier.request.instruction, place })
+}
+
+pub spec fn Races.includes(self, before: Races) -> Bool {
+  every clash, _ in before.found { @found.has(clash) }
+}
 
 pub fn Races.new() -> Races { Races {} }
 
 // Records the access's race with each of the active copies, and returns whether it had any.
 pub inline fn Races.check(edit self, access: Access, active: [Transfer], now: Int) -> Bool {
+  claim result == any transfer in active { is_race(access, transfer.request) }
+  claim if result { @includes(old self) } else { identical(self, old self) }
+  claim every transfer in active {
+    if is_race(access, transfer.request) { @has(access.instruction, transfer, access.place) }
+  }
+
   Access { instruction, action, place, .. } = access
   var has_raced = false
   for transfer in active {
     bytes = contested(access, transfer.request) else continue
     first = Race { instruction, action, place, bytes, transfer, cycle: now, times: 0 }
-    @found.get_or_insert((instruction, transfer.request.instruction, place), first).times += 1
+    @found.get_or_insert(first.clash(), first).times += 1
     has_raced = true
   }
 
@@ -68,4 +103,12 @@ pub inline fn Races.check(edit self, access: Access, active: [Transfer], now: In
 }
 
 // Returns the races in the order they were first seen.
-pub fn Races.list(self) -> List<Race> { @found.values() }
+pub fn Races.list(self) -> List<Race> {
+  claim every clash, _ in @found {
+    any race in result { race.clash() == clash }
+  }
+
+  claim result.size == @found.size
+
+  @found.values()
+}

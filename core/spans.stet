@@ -18,6 +18,16 @@ pub fn Span.everything() -> Span { Span { start: 0, end: (1 << 33) - 1 } }
 
 pub fn Span.size(self) -> Offset { @end - @start }
 
+pub spec fn Span.has(self, byte: Int) -> Bool { @start <= byte < @end }
+
+pub spec fn Span.overlaps(self, other: Span) -> Bool {
+  claim every byte: Int {
+    if @has(byte) and other.has(byte) { result }
+  }
+
+  @has(max(@start, other.start)) and other.has(max(@start, other.start))
+}
+
 // Returns the bytes that are in both spans, if there are any.
 pub inline fn Span.shared_with(self, other: Span) -> Span? {
   (start, end) = (max(@start, other.start), min(@end, other.end))

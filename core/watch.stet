@@ -13,10 +13,24 @@ pub type Watch {
   used: [Bool; line_count] = [false; line_count],
 }
 
+// Whether every line with a byte of this copy is marked.
+pub spec fn Watch.covers(self, request: Request) -> Bool {
+  every line in 0..line_count {
+    if request.local.start < (line + 1) * line_size and line * line_size < request.local.end {
+      @used[line] and (request.direction is :put or @written[line])
+    }
+  }
+}
+
 pub fn Watch.new() -> Watch { Watch {} }
 
 pub fn Watch.add(edit self, request: Request) {
   require request.local.end <= local_size
+
+  claim @covers(request)
+  claim every other: Request {
+    if (old self).covers(other) { @covers(other) }
+  }
 
   (first, end) = (request.local.start / line_size, request.local.end.ceil_div(line_size))
   @used[first..end].fill(true)
@@ -25,6 +39,10 @@ pub fn Watch.add(edit self, request: Request) {
 
 // Starts again from the copies that are left, since they may share lines with those that have gone.
 pub fn Watch.reset(edit self, active: [Transfer]) {
+  proved require every transfer in active { transfer.request.local.end <= local_size }
+
+  claim every transfer in active { @covers(transfer.request) }
+
   @written.fill(false)
   @used.fill(false)
   for transfer in active { @add(transfer.request) }
@@ -33,6 +51,12 @@ pub fn Watch.reset(edit self, active: [Transfer]) {
 // If this returns false, the access has no race. It's in one line or two, so its ends are enough.
 pub inline fn Watch.may_race(self, span: Span, writes: Bool) -> Bool {
   require 1 <= span.size() <= line_size, span.end <= local_size
+
+  claim every request: Request {
+    if @covers(request) and span.overlaps(request.local) and (writes or request.direction is :get) {
+      result
+    }
+  }
 
   (first, last) = (span.start / line_size, (span.end - 1) / line_size)
   if writes { @used[first] | @used[last] } else { @written[first] | @written[last] }
