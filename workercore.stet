@@ -4,6 +4,9 @@
 
 pub module
 
+// A program's bytes may be anything, so every index and sum has to be proved safe.
+must only panic explicitly
+
 import ./core/assembler
 import ./core/faults
 import ./core/instructions
@@ -13,6 +16,8 @@ import ./core/races
 import ./core/report
 import ./core/spans
 import ./core/wording
+
+pub type Cycle = queue.Cycle
 
 pub type Offset = spans.Offset
 

@@ -94,8 +94,22 @@ pub fn encode(program: [Instruction]) -> List<u8> {
   bytes
 }
 
-// A program that's accepted can't leave its own instructions, so a run needn't check for that.
+// Whether a run of this program is sure to stay among its instructions.
+pub spec fn is_closed(program: [Instruction]) -> Bool {
+  program.size > 0
+    and program[program.size - 1].operation is (:halt | :jump)
+    and every each in program {
+      if each.operation.is_jump() { each.constant < program.size }
+    }
+}
+
+pub fn Operation.is_jump(self) -> Bool {
+  self is :jump | :jump_if_equal | :jump_if_unequal | :jump_if_less | :jump_if_not_less
+}
+
 pub fn decode(bytes: [u8]) -> List<Instruction> fails BadProgram {
+  claim if succeeds { is_closed(result) }
+
   if bytes.size % instruction_size != 0 { fail :partial_instruction }
 
   count = bytes.size / instruction_size
@@ -106,7 +120,7 @@ pub fn decode(bytes: [u8]) -> List<Instruction> fails BadProgram {
     fields: [Field; 4] = [word[2] & 15, word[2] >> 4, word[3] & 15, word[3] >> 4]
     constant = word.load_le32(4)
     if operation.operands.first() == :output and fields[0] == 0 { fail :writes_r0(at) }
-    if operation.operands.has(:target) and constant >= count { fail :jumps_outside(at) }
+    if operation.is_jump() and constant >= count { fail :jumps_outside(at) }
     program.push(Instruction { operation, fields, constant })
   }
 

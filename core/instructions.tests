@@ -22,3 +22,9 @@ test "a program that can't be run is refused, with the place" {
   expect decode(halt + [11, 0, 0, 0, 2, 0, 0, 0]) fails :jumps_outside(1)
   expect decode(halt + [11, 0, 0, 0, 1, 0, 0, 0]) succeeds
 }
+
+test "the jumps are the operations that have a target" {
+  for operation in Operation.all {
+    expect operation.is_jump() == operation.operands.has(:target)
+  }
+}

@@ -3,13 +3,16 @@
 import ./faults { Fault }
 import ./instructions { Instruction }
 import ./memory { Memory, Step }
-import ./queue { Request, Tag, Transfer }
+import ./queue { Cycle, Request, Tag, Transfer }
 import ./report { Ending, Report }
 import ./spans { Span }
 import ./vectors { Vector }
 
 // The upper limit keeps the clock within an Int. A run of that many steps would take days.
 pub type Steps = Int where 0 <= it <= 1 << 48
+
+// No copy takes 8,192 cycles, and each needs a step to queue it.
+type Waiting = Int where 0 <= it <= 1 << 61
 
 pub data Options {
   // A run that would take more instructions than this is stopped, since it may never halt.
@@ -24,15 +27,16 @@ type Core {
   vectors: [Vector; 16] = [[0; 4]; 16],
   position: Size = 0,
   steps: Steps = 0,
-  waiting: Int = 0,
+  waiting: Waiting = 0,
   transfers: List<Transfer> = [],
 }
 
-fn Core.now(self) -> Int { @steps + @waiting }
+fn Core.now(self) -> Cycle { @steps + @waiting }
 
 fn Core.step(self) -> Step { Step { instruction: @position, now: @now() } }
 
 pub fn run(program: [Instruction], take data: List<u8>, seed: u64, options: Options) -> Report {
+  proved require instructions.is_closed(program)
   require data.size <= u32.max_value()
 
   var core = Core {}
@@ -56,7 +60,11 @@ pub fn run(program: [Instruction], take data: List<u8>, seed: u64, options: Opti
 
 fn Core.execute(edit self, program: [Instruction], edit memory: Memory, options: Options) -> Ending
     fails Fault {
+  proved require instructions.is_closed(program) and @position < program.size
+
   while @steps < options.max_steps {
+    invariant @position < program.size
+
     Instruction { operation, fields, constant } = program[@position]
     [a, b, c, d] = fields
     var next = @position + 1
@@ -102,7 +110,10 @@ fn Core.execute(edit self, program: [Instruction], edit memory: Memory, options:
         transfer = memory.copy_later(@request(program[@position]), @now())
         if options.lists_transfers { @transfers.push(transfer) }
       }
-      :wait => @waiting += memory.wait(tag_for(@scalars[a] +% constant), @now()) - @now()
+      :wait => {
+        resumed = memory.wait(tag_for(@scalars[a] +% constant), @now())
+        @waiting = Waiting.of(resumed - @steps) else panic("max_steps keeps the clock in range")
+      }
     }
 
     @position = next

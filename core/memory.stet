@@ -3,13 +3,13 @@
 
 import hint
 import ./faults { Fault }
-import ./queue { Queue, Request, Tag, Transfer }
+import ./queue { Cycle, Queue, Request, Tag, Transfer }
 import ./races { Access, Action, Place, Race, Races }
 import ./spans { Span, local_size }
 import ./watch { Watch }
 
 // Which instruction is running, and at which cycle.
-pub data Step { instruction: Size, now: Int }
+pub data Step { instruction: Size, now: Cycle }
 
 pub type Memory {
   local: List<u8>,
@@ -19,6 +19,10 @@ pub type Memory {
   races: Races,
   watch: Watch,
 } where local.size == local_size
+  claim every transfer in @in_flight {
+    transfer.request.local.end <= local_size and transfer.request.main.end <= @main.size
+  }
+
   claim every transfer in @queue.active {
     transfer.request.local.end <= local_size and @watch.covers(transfer.request)
   }
@@ -104,7 +108,7 @@ spec fn clash_in_main(later: Request, earlier: Request) -> Bool {
   has_writer and later.main.overlaps(earlier.main) and not is_ordered(later, earlier)
 }
 
-pub fn Memory.copy_later(edit self, request: Request, now: Int) -> Transfer fails Fault {
+pub fn Memory.copy_later(edit self, request: Request, now: Cycle) -> Transfer fails Fault {
   claim if succeeds {
     result.request == request and @queue.active == old @queue.active + [result]
   }
@@ -139,7 +143,7 @@ pub fn Memory.copy_later(edit self, request: Request, now: Int) -> Transfer fail
 }
 
 // Returns the cycle at which the program may go on.
-pub fn Memory.wait(edit self, tag: Tag, now: Int) -> Int {
+pub fn Memory.wait(edit self, tag: Tag, now: Cycle) -> Cycle {
   claim @queue.active == (old @queue.active).filter(transfer => transfer.request.tag != tag)
   claim @races.includes(old @races)
 
@@ -172,7 +176,7 @@ pub fn Memory.halt(edit self, step: Step) {
 
 // Moves the bytes of the copies that have finished. A copy reads and writes all of its bytes at its
 // last moment, so that using either of its buffers too soon does visible harm.
-fn Memory.land(edit self, now: Int) {
+fn Memory.land(edit self, now: Cycle) {
   finished = @in_flight.partition_point(transfer => transfer.finish <= now)
   for transfer in @in_flight[..finished] {
     Request { direction, local, main, .. } = transfer.request
@@ -188,7 +192,7 @@ fn Memory.land(edit self, now: Int) {
 pub data Contents { local: List<u8>, main: List<u8>, races: List<Race> }
 
 // A copy that hasn't finished by now is lost.
-pub fn Memory.into_contents(take self, now: Int) -> Contents {
+pub fn Memory.into_contents(take self, now: Cycle) -> Contents {
   @land(now)
   Contents { local: take @local, main: take @main, races: @races.list() }
 }

@@ -17,6 +17,9 @@ const bytes_per_cycle = 16
 
 pub type Tag = u8 where it < tag_count
 
+// Under the limit on a run's steps, the clock can't get halfway through this range.
+pub type Cycle = Int where 0 <= it <= 1 << 62
+
 // A get copies from main memory to the local store, and a put copies the other way.
 pub type Direction = get | put
 
@@ -28,14 +31,14 @@ pub data Request {
   is_fenced: Bool,
   local: Span,
   main: Span,
-}
+} where local.size() == main.size()
 
 // A copy, with the cycles at which it was queued, starts and finishes.
-pub data Transfer { request: Request, queued: Int, start: Int, finish: Int }
+pub data Transfer { request: Request, queued: Cycle, start: Cycle, finish: Cycle }
 
 // `finish` is when every copy so far with this tag will have finished. Each tag draws its own
 // delays, so that copies with other tags can't change how long its copies take.
-type TagState { finish: Int, delays: random.Rng }
+type TagState { finish: Cycle, delays: random.Rng }
 
 pub type Queue {
   pub readonly active: List<Transfer>,
@@ -67,7 +70,7 @@ pub fn Queue.new(seed: u64) -> Queue {
   Queue { active: [], tags }
 }
 
-pub fn Queue.add(edit self, request: Request, now: Int) -> Transfer fails Fault {
+pub fn Queue.add(edit self, request: Request, now: Cycle) -> Transfer fails Fault {
   claim fails == (old @active.size >= max_active)
   claim if fails { identical(self, old self) }
   claim if succeeds {
@@ -83,7 +86,8 @@ pub fn Queue.add(edit self, request: Request, now: Int) -> Transfer fails Fault 
   edit tag = @tags[request.tag]
   start = if request.is_fenced { max(now, tag.finish) } else { now }
   jitter = tag.delays.between(0, max_jitter)
-  finish = start + latency + jitter + request.local.size().ceil_div(bytes_per_cycle)
+  duration = latency + jitter + request.local.size().ceil_div(bytes_per_cycle)
+  finish = Cycle.of(start + duration) else panic("max_steps keeps the clock in range")
   tag.finish = max(tag.finish, finish)
 
   transfer = Transfer { request, queued: now, start, finish }
@@ -93,9 +97,7 @@ pub fn Queue.add(edit self, request: Request, now: Int) -> Transfer fails Fault 
 }
 
 // Retires the copies with this tag, and returns the cycle at which the program may go on.
-pub fn Queue.wait(edit self, tag: Tag, now: Int) -> Int {
-  require now >= 0
-
+pub fn Queue.wait(edit self, tag: Tag, now: Cycle) -> Cycle {
   // It lasts until every copy with this tag has finished.
   claim result >= now
   claim every transfer in @history {

@@ -57,7 +57,7 @@ fn expect_agreement(bytes: [u8], data: [u8], seed: u64) {
   expect (report.cycles, report.waiting) == (plain.cycle, plain.waiting)
   expect report.registers == plain.scalars
   expect report.main == plain.main and report.local == plain.local
-  expect report.transfers.map(each => (each.start, each.finish))
+  expect report.transfers.map(each => (Int(each.start), Int(each.finish)))
     == plain.jobs.map(job => (job.start, job.finish))
 
   races = report.races.map(race => {
