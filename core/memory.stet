@@ -52,6 +52,11 @@ pub inline fn Memory.load<n>(edit self, address: u32, step: Step) -> [u8; n] fai
     }
   }
 
+  // No other load is reported.
+  claim identical(@races, old @races) or any transfer in @queue.active {
+    transfer.request.direction is :get and transfer.request.local.overlaps(Span.at(address, u32(n)))
+  }
+
   span = Span.at(address, u32(n))
   @touch(:reads, span, step)
 
@@ -64,7 +69,7 @@ pub inline fn Memory.store<n>(edit self, address: u32, bytes: [u8; n], step: Ste
   claim fails == (address + n > local_size)
   claim @queue.active == old @queue.active and @races.includes(old @races)
 
-  // So is writing a byte that any active copy uses.
+  // Writing a byte that any active copy uses is reported.
   claim if succeeds {
     every transfer in @queue.active {
       if transfer.request.local.overlaps(Span.at(address, u32(n))) {
@@ -72,6 +77,10 @@ pub inline fn Memory.store<n>(edit self, address: u32, bytes: [u8; n], step: Ste
       }
     }
   }
+
+  // No other store is reported.
+  claim identical(@races, old @races)
+    or any transfer in @queue.active { transfer.request.local.overlaps(Span.at(address, u32(n))) }
 
   span = Span.at(address, u32(n))
   @touch(:writes, span, step)
@@ -126,6 +135,11 @@ pub fn Memory.copy_later(edit self, request: Request, now: Cycle) -> Transfer fa
     every earlier in old @queue.active {
       if clash_in_main(request, earlier.request) { @races.has(request.instruction, earlier, :main) }
     }
+  }
+
+  // No other copy is reported.
+  claim identical(@races, old @races) or any earlier in old @queue.active {
+    clash_locally(request, earlier.request) or clash_in_main(request, earlier.request)
   }
 
   if request.local.end > local_size { fail :outside_local(request.local) }

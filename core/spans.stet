@@ -12,7 +12,11 @@ pub Span is Shown {
   fn text(self) -> Text { "0x{@start.hex(4)}..0x{@end.hex(4)}" }
 }
 
-pub fn Span.at(start: u32, size: u32) -> Span { Span { start, end: Int(start) + size } }
+pub fn Span.at(start: u32, size: u32) -> Span {
+  claim every byte: Int { result.has(byte) == (start <= byte < start + size) }
+
+  Span { start, end: Int(start) + size }
+}
 
 pub fn Span.everything() -> Span { Span { start: 0, end: (1 << 33) - 1 } }
 
