@@ -12,3 +12,12 @@
 4. I'm never told of a race that isn't one, and a program that halts with no races gives the same results for every seed.
 5. The same program, data and seed always give the same report.
 6. No program, however wrong, reaches outside its memories, crashes my program or hangs it.
+
+## Other rules
+- A `halt`, or an instruction that faults, takes no cycle, but it needs a step to be left under `max_steps`.
+- A fault or the step limit leaves the memories as they were at that cycle. The races so far are reported, but the copies that were still active aren't counted as races.
+- Copies that finish in the same cycle move their bytes in the order they were queued.
+- An empty copy is allowed. It takes its usual delay and a place in the queue, and races with nothing.
+- Each tag draws its own delays from the seed, so adding copies with one tag doesn't change how long another's take.
+- `vmin` and `vmax` keep B's lane if either lane is a NaN. Arithmetic always gives the same NaN, and `vload` and `vstore` leave any bits alone.
+- A named number has to be defined before another name's definition uses it. Instructions can use names and labels from anywhere in the source.
