@@ -63,8 +63,6 @@ fn Core.execute(edit self, program: [Instruction], edit memory: Memory, options:
   proved require instructions.is_closed(program) and @position < program.size
 
   while @steps < options.max_steps {
-    invariant @position < program.size
-
     Instruction { operation, fields, constant } = program[@position]
     [a, b, c, d] = fields
     var next = @position + 1
