@@ -1,7 +1,6 @@
 // The local store and main memory. Their fields are private, so that an instruction can only reach
 // a byte through a method that checks the access.
 
-import hint
 import ./faults { Fault }
 import ./queue { Cycle, Queue, Request, Tag, Transfer }
 import ./races { Access, Action, Place, Race, Races }
@@ -89,16 +88,12 @@ pub inline fn Memory.store<n>(edit self, address: u32, bytes: [u8; n], step: Ste
 
 inline fn Memory.touch(edit self, action: Action, span: Span, step: Step) fails Fault {
   if span.end > local_size { fail :outside_local(span) }
-  if @watch.may_race(span, action is :writes) {
-    hint.cold_path()
-    @check_exactly(action, span, step)
-  }
+  if @watch.may_race(span, action is :writes) { @check_exactly(action, span, step) }
 }
 
 // Only an access that races can tell whether a finished copy's bytes have been moved yet, so the
 // others leave that for later.
 fn Memory.check_exactly(edit self, action: Action, span: Span, step: Step) {
-  hint.no_inline()
   access = Access { instruction: step.instruction, action, place: :local, span }
   if @races.check(access, @queue.active, step.now) { @land(step.now) }
 }
