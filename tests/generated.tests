@@ -1,8 +1,8 @@
 // Runs random programs, which crowd their accesses into a few hundred bytes and three tags.
 
 import random { Rng }
-import workercore { Options, Report }
-import ./model
+import workercore { Ending, Options, Report, Transfer }
+import ./model { Found, Job }
 
 const data_size = 300
 const options = Options { max_steps: 1500, lists_transfers: true }
@@ -44,30 +44,55 @@ fn program(edit rng: Rng, length: Int) -> List<u8> {
   workercore.assemble("{lines.join("\n")}\nhalt").bytes
 }
 
+fn in_model_words(ending: Ending) -> Text {
+  match ending {
+    :halted => "halted"
+    :faulted(:outside_local(span)) => "outside local {span.start}..{span.end}"
+    :faulted(:outside_main(span)) => "outside main {span.start}..{span.end}"
+    :faulted(:no_such_tag(tag)) => "no tag {tag}"
+    :faulted(:too_many_copies) => "too many copies"
+    :out_of_steps => "out of steps"
+  }
+}
+
+fn as_job(transfer: Transfer) -> Job {
+  Transfer { request, queued, start, finish } = transfer
+  Job {
+    instruction: request.instruction,
+    is_get: request.direction is :get,
+    is_fenced: request.is_fenced,
+    tag: request.tag,
+    local: request.local.start,
+    main: request.main.start,
+    size: request.local.size(),
+    queued,
+    start,
+    finish,
+  }
+}
+
+// Compares every field of the report.
 fn expect_agreement(bytes: [u8], data: [u8], seed: u64) {
   report = workercore.run(bytes, data, seed, options)
   plain = model.run(bytes, data, seed, options.max_steps)
-  ending = match report.ending {
-    :halted => "halted"
-    :faulted(_) => "faulted"
-    :out_of_steps => "out of steps"
-  }
-
-  expect (ending, report.instruction) == (plain.ending, plain.position)
+  expect (in_model_words(report.ending), report.instruction) == (plain.ending, plain.position)
   expect (report.cycles, report.waiting) == (plain.cycle, plain.waiting)
   expect report.registers == plain.scalars
   expect report.main == plain.main and report.local == plain.local
-  expect report.transfers.map(each => (Int(each.start), Int(each.finish)))
-    == plain.jobs.map(job => (job.start, job.finish))
+  expect report.transfers.map(as_job) == plain.jobs
 
-  races = report.races.map(race => {
-    (
-      (Int(race.instruction), Int(race.transfer.request.instruction), race.place is :local),
-      race.times,
-    )
+  races = report.races.map(race => Found {
+    instruction: race.instruction,
+    action: race.action.name,
+    is_local: race.place is :local,
+    bytes: List.filled_by(race.bytes.size(), i => race.bytes.start + i),
+    job: report.transfers.find(race.transfer) else panic("a race's copy was never queued"),
+    cycle: race.cycle,
+    had_moved: race.was_lucky(),
+    times: race.times,
   })
 
-  expect races == plain.races.map((pair, times) => (pair, times))
+  expect races == plain.races.values()
 }
 
 test "the machine agrees with a plain model" (seed: u64) {

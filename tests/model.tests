@@ -7,13 +7,26 @@ import random
 pub data Job {
   instruction: Int,
   is_get: Bool,
+  is_fenced: Bool,
   tag: Int,
   local: Int,
   main: Int,
   size: Int,
+  queued: Int,
   start: Int,
   finish: Int,
-  is_waited: Bool = false,
+}
+
+// A race as it was the first time. `job` is a position in the model's jobs.
+pub data Found {
+  instruction: Int,
+  action: Text,
+  is_local: Bool,
+  bytes: List<Int>,
+  job: Int,
+  cycle: Int,
+  had_moved: Bool,
+  times: Int = 0,
 }
 
 // A race's instruction, its copy's instruction, and whether it's in the local store.
@@ -26,7 +39,9 @@ pub data Model {
   scalars: [u32; 16] = [0; 16],
   vectors: [[u32; 4]; 16] = [[0; 4]; 16],
   jobs: List<Job> = [],
-  races: Map<Pair, Int> = Map(),
+  moved: Set<Int> = Set(),   // The positions of the jobs whose bytes have been moved.
+  waited: Set<Int> = Set(),  // And of those that have been waited for.
+  races: Map<Pair, Found> = Map(),
   position: Int = 0,
   cycle: Int = 0,
   waiting: Int = 0,
@@ -52,8 +67,9 @@ pub fn run(program: [u8], data: [u8], seed: u64, max_steps: Int) -> Model {
 
 fn Model.tick(edit self) {
   @cycle += 1
-  for job in @jobs {
+  for at, job in @jobs {
     if job.finish != @cycle { continue }
+    @moved.add(at)
     for i in 0..job.size {
       if job.is_get {
         @local[job.local + i] = @main[job.main + i]
@@ -74,8 +90,8 @@ fn Model.execute(edit self, word: [u8]) {
   opcode = word[0]
   match opcode {
     0 => {
-      @use(true, 0, @local.size, false)
-      @use(false, 0, @main.size, false)
+      @use(true, 0, @local.size, "halts")
+      @use(false, 0, @main.size, "halts")
       fail Stop { ending: "halted" }
     }
     1 => @scalars[a] = u32(address)
@@ -127,30 +143,44 @@ fn narrowed(bits: u32) -> u16 {
 }
 
 fn checked_tag(tag: Int) -> Int {
-  if tag > 31 { fail Stop { ending: "faulted" } }
+  if tag > 31 { fail Stop { ending: "no tag {tag}" } }
   tag
 }
 
+fn check_inside(name: Str, memory: [u8], from: Int, size: Int) {
+  if from + size > memory.size { fail Stop { ending: "outside {name} {from}..{from + size}" } }
+}
+
 fn Model.load(edit self, address: Int, size: Int) -> List<u8> {
-  if address + size > 65536 { fail Stop { ending: "faulted" } }
-  @use(true, address, size, false)
+  check_inside("local", @local, address, size)
+  @use(true, address, size, "reads")
   copy @local[address..address + size]
 }
 
 fn Model.store(edit self, address: Int, bytes: [u8]) {
-  if address + bytes.size > 65536 { fail Stop { ending: "faulted" } }
-  @use(true, address, bytes.size, true)
+  check_inside("local", @local, address, bytes.size)
+  @use(true, address, bytes.size, "writes")
   for i, byte in bytes { @local[address + i] = byte }
 }
 
-fn Model.use(edit self, is_local: Bool, from: Int, size: Int, writes: Bool, fence: Int = -1) {
-  for job in @jobs {
-    if job.is_waited or job.tag == fence { continue }
+fn Model.use(edit self, is_local: Bool, from: Int, size: Int, action: Str, fence: Int = -1) {
+  for at, job in @jobs {
+    if @waited.has(at) or job.tag == fence { continue }
     base = if is_local { job.local } else { job.main }
     job_writes = if is_local { job.is_get } else { not job.is_get }
-    shares = List.filled_by(job.size, i => base + i).any(byte => from <= byte < from + size)
-    if shares and (writes or job_writes) {
-      @races.increment((@position, job.instruction, is_local))
+    bytes = List.filled_by(job.size, i => base + i).filter(byte => from <= byte < from + size)
+    if bytes.size > 0 and (action == "writes" or job_writes) {
+      first = Found {
+        instruction: @position,
+        action,
+        is_local,
+        bytes,
+        job: at,
+        cycle: @cycle,
+        had_moved: @moved.has(at),
+      }
+
+      @races.get_or_insert((@position, job.instruction, is_local), first).times += 1
     }
   }
 }
@@ -164,17 +194,29 @@ fn Model.queue(
   size: Int,
   tag: Int,
 ) {
-  is_full = @jobs.count(job => not job.is_waited) == 32
-  if local + size > 65536 or main + size > @main.size or is_full { fail Stop { ending: "faulted" } }
+  check_inside("local", @local, local, size)
+  check_inside("main", @main, main, size)
+  if @jobs.size - @waited.size == 32 { fail Stop { ending: "too many copies" } }
 
   fence = if is_fenced { tag } else { -1 }
-  @use(true, local, size, is_get, fence)
-  @use(false, main, size, not is_get, fence)
+  @use(true, local, size, if is_get { "writes" } else { "reads" }, fence)
+  @use(false, main, size, if is_get { "reads" } else { "writes" }, fence)
 
   var start = @cycle
   while @jobs.any(job => job.tag == fence and job.finish > start) { start += 1 }
   finish = start + 64 + @delays[tag].between(0, 255) + (size + 15) / 16
-  @jobs.push(Job { instruction: @position, is_get, tag, local, main, size, start, finish })
+  @jobs.push(Job {
+    instruction: @position,
+    is_get,
+    is_fenced,
+    tag,
+    local,
+    main,
+    size,
+    queued: @cycle,
+    start,
+    finish,
+  })
 }
 
 fn Model.wait(edit self, tag: Int) {
@@ -183,7 +225,7 @@ fn Model.wait(edit self, tag: Int) {
     @waiting += 1
   }
 
-  for edit job in @jobs {
-    if job.tag == tag { job.is_waited = true }
+  for at, job in @jobs {
+    if job.tag == tag { @waited.add(at) }
   }
 }

@@ -46,6 +46,30 @@ test "an unlucky load gets the old bytes" (seed: u64) {
   expect report.registers[2] == 0 and report.races is [race] and not race.was_lucky()
 }
 
+test "a race is lucky from the very cycle when the copy finishes" (seed: u64) {
+  get = "get r0, r0, r1, 0"
+  finish = run("{get} | load r2, [0]", [7], seed).races[0].transfer.finish
+  for cycle in [finish - 1, finish, finish + 1] {
+    report = run("{get} | {"set r3, 0 | ".repeat(cycle - 1)}load r2, [0] | wait 0", [7], seed)
+    expect report.races is [race] and race.cycle == cycle and race.was_lucky() == (cycle >= finish)
+    expect report.races[0].was_lucky() == (report.registers[2] == 7)
+  }
+}
+
+test "a fenced copy's race is dated when it's queued, and not when it starts" (seed: u64) {
+  lines = "get r0, r0, r1, 0 | get r0, r0, r0, 1 | getf r0, r0, r1, 1 | wait 0 | wait 1"
+  expect run(lines, [7], seed).races is [race] and race.cycle == 2 and not race.was_lucky()
+}
+
+test "thousands of races all reach the report, in order, however the run ends" {
+  gets = List.filled_by(32, tag => "set r2, {tag / 2} | get r2, r0, r1, {tag}").join(" | ")
+  loads = "vload v0, [0] | ".repeat(100)
+  report = run("{gets} | {loads}{each("halt", "wait 32", "top: jump top")}", [7])
+  found = report.races.filter(race => race.action is :reads)
+  expect found.map(race => (Int(race.instruction), Int(race.transfer.request.tag)))
+    == List.filled_by(3200, at => (64 + at / 32, at % 32))
+}
+
 test "copies race with each other, in both memories" (seed: u64) {
   (lines, expected) = each(
     ("put r0, r0, r2, 0 | get r0, r2, r2, 0", "1 with 0 writes local 0..16"),
