@@ -4,6 +4,7 @@
 - **What should the 33rd copy do?** The spec asks for a short list of active ranges, and a copy has to stay on it until its tag is waited for, or lucky timing would hide a race. So the list holds 32 copies, and queueing another is a fault. Real hardware would stall instead, but then a program's waiting would depend on unrelated tags.
 - **Do copies share a bus?** Here they don't, since a wait would then be held up by unrelated tags. The price is that many small copies at once are faster than they'd be on real hardware.
 - **Is the program in the local store?** Here it isn't, so a copy can't overwrite code.
+- **When is a long run a hang?** The spec sets no limits. A limit on instructions alone let a runaway loop take many minutes or gigabytes, so `max_work` and `max_listed` stop it too. Their defaults are my choice, and a correct program that copies more than about 60 GB, or lists over a million copies, has to raise them.
 
 ## Rules that must always hold
 1. A fenced copy never starts before every earlier copy with its tag has finished.
@@ -15,7 +16,8 @@
 
 ## Other rules
 - A `halt`, or an instruction that faults, takes no cycle, but it needs a step to be left under `max_steps`.
-- A fault or the step limit leaves the memories as they were at that cycle. The races so far are reported, but the copies that were still active aren't counted as races.
+- The instruction that passes `max_work` or `max_listed` is completed, and the run stops before the next, even if that's a `halt`. So a report can list up to 65 more than `max_listed`. If several limits apply at once, the ending names `max_work` first, and `max_steps` last.
+- A fault or a limit leaves the memories as they were at that cycle. The races so far are reported, but the copies that were still active aren't counted as races.
 - Copies that finish in the same cycle move their bytes in the order they were queued.
 - An empty copy is allowed. It takes its usual delay and a place in the queue, and races with nothing.
 - Each tag draws its own delays from the seed, so adding copies with one tag doesn't change how long another's take.

@@ -39,13 +39,19 @@ x is 0
 
 | In the report | |
 |-|-|
-| `ending`, `instruction` | `:halted`, `:faulted(why)` or `:out_of_steps`, and where |
+| `ending`, `instruction` | `:halted`, `:faulted(why)` or one of the limits below, and where |
 | `main`, `local`, `registers` | Both memories and the scalar registers, as the run left them |
 | `cycles`, `waiting` | The whole time, and the part of it that was spent in `wait` |
 | `races` | One for each pair of instructions that clashed in a memory, with a count, and the bytes, the copy and the cycle of the first time |
 | `transfers` | When each copy was queued, started and finished, if you pass `Options { lists_transfers: true }` |
 
-A run stops after a billion instructions, unless you pass another `Options { max_steps }`.
+Three limits in `Options` stop a runaway program. The report then has everything up to that point.
+
+| Limit | Default | What it counts | `ending` |
+|-|-|-|-|
+| `max_steps` | A billion | Instructions | `:out_of_steps` |
+| `max_work` | 4 billion | 64 for each copy, 1 for each whole 16 bytes in it, and 64 each time a race happens | `:out_of_work` |
+| `max_listed` | A million | The report's `races` and `transfers` together | `:report_full` |
 
 The demo transforms a mesh with one buffer ([single.asm](demo/single.asm)), with two ([double.asm](demo/double.asm)), and with two of the usual mistakes. The benchmark runs double.asm at about 3.5 ns an instruction, or 25 million vertices a second.
 

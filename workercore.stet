@@ -10,6 +10,7 @@ must only panic explicitly
 import ./core/assembler
 import ./core/faults
 import ./core/instructions
+import ./core/limits
 import ./core/machine
 import ./core/queue
 import ./core/races
@@ -21,12 +22,14 @@ pub type Cycle = queue.Cycle
 
 pub type Offset = spans.Offset
 
-pub type Steps = machine.Steps
+pub type Steps = limits.Steps
+
+pub type Work = limits.Work
 
 pub type Assembly = assembler.Assembly
 pub type BadSource = assembler.BadSource
 pub type BadProgram = instructions.BadProgram
-pub type Options = machine.Options
+pub type Options = limits.Options
 pub type Report = report.Report
 pub type Ending = report.Ending
 pub type Fault = faults.Fault

@@ -2,25 +2,15 @@
 
 import ./faults { Fault }
 import ./instructions { Instruction }
+import ./limits { Options, Steps }
 import ./memory { Memory, Step }
-import ./queue { Cycle, Request, Tag, Transfer }
+import ./queue { Cycle, Request, Tag }
 import ./report { Ending, Report }
 import ./spans { Span }
 import ./vectors { Vector }
 
-// The upper limit keeps the clock within an Int. A run of that many steps would take days.
-pub type Steps = Int where 0 <= it <= 1 << 48
-
 // No copy takes 8,192 cycles, and each needs a step to queue it.
 type Waiting = Int where 0 <= it <= 1 << 61
-
-pub data Options {
-  // A run that would take more instructions than this is stopped, since it may never halt.
-  max_steps: Steps = 1_000_000_000,
-
-  // Whether the report lists every copy, which takes memory for each one.
-  lists_transfers: Bool = false,
-}
 
 type Core {
   scalars: [u32; 16] = [0; 16],
@@ -28,7 +18,6 @@ type Core {
   position: Size = 0,
   steps: Steps = 0,
   waiting: Waiting = 0,
-  transfers: List<Transfer> = [],
 }
 
 fn Core.now(self) -> Cycle { @steps + @waiting }
@@ -41,8 +30,8 @@ pub fn run(program: [Instruction], take data: List<u8>, seed: u64, options: Opti
 
   var core = Core {}
   core.scalars[1] = u32(data.size)
-  var memory = Memory.new(data, seed)
-  ending = core.execute(program, edit memory, options) catch fault { :faulted(fault) }
+  var memory = Memory.new(data, seed, options)
+  ending = core.execute(program, edit memory) catch fault { :faulted(fault) }
 
   contents = memory.into_contents(core.now())
   Report {
@@ -54,15 +43,18 @@ pub fn run(program: [Instruction], take data: List<u8>, seed: u64, options: Opti
     registers: core.scalars,
     cycles: core.now(),
     waiting: core.waiting,
-    transfers: core.transfers,
+    transfers: contents.transfers,
   }
 }
 
-fn Core.execute(edit self, program: [Instruction], edit memory: Memory, options: Options) -> Ending
+// Inlining this saves a tenth of the time, since the core and the memory are then on the stack.
+inline fn Core.execute(edit self, program: [Instruction], edit memory: Memory) -> Ending
     fails Fault {
   proved require instructions.is_closed(program) and @position < program.size
 
-  while @steps < options.max_steps {
+  while @steps < memory.budget.max_steps {
+    decreases (1 << 48) - @steps
+
     Instruction { operation, fields, constant } = program[@position]
     [a, b, c, d] = fields
     var next = @position + 1
@@ -104,10 +96,8 @@ fn Core.execute(edit self, program: [Instruction], edit memory: Memory, options:
       :vector_maximum => @vectors[a] = vectors.maximum(@vectors[b], @vectors[c])
       :vector_multiply_add =>
         @vectors[a] = vectors.multiply_add(@vectors[b], @vectors[c], @vectors[d])
-      :get | :put | :fenced_get | :fenced_put => {
-        transfer = memory.copy_later(@request(program[@position]), @now())
-        if options.lists_transfers { @transfers.push(transfer) }
-      }
+      :get | :put | :fenced_get | :fenced_put =>
+        memory.copy_later(@request(program[@position]), @now())
       :wait => {
         resumed = memory.wait(tag_for(@scalars[a] +% constant), @now())
         @waiting = Waiting.of(resumed - @steps) else panic("max_steps keeps the clock in range")
@@ -118,7 +108,7 @@ fn Core.execute(edit self, program: [Instruction], edit memory: Memory, options:
     @steps += 1
   }
 
-  :out_of_steps
+  memory.budget.ending
 }
 
 fn Core.request(self, instruction: Instruction) -> Request fails Fault {

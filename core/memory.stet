@@ -2,6 +2,7 @@
 // a byte through a method that checks the access.
 
 import ./faults { Fault }
+import ./limits { Budget, Options }
 import ./queue { Cycle, Queue, Request, Tag, Transfer }
 import ./races { Access, Action, Place, Race, Races }
 import ./spans { Span, local_size }
@@ -17,6 +18,8 @@ pub type Memory {
   in_flight: List<Transfer>,  // The copies whose bytes haven't been moved, earliest finish first.
   races: Races,
   watch: Watch,
+  listed: List<Transfer>?,  // Every copy that has been queued, if the options asked.
+  pub readonly budget: Budget,
 } where local.size == local_size
   claim every transfer in @in_flight {
     transfer.request.local.end <= local_size and transfer.request.main.end <= @main.size
@@ -26,7 +29,7 @@ pub type Memory {
     transfer.request.local.end <= local_size and @watch.covers(transfer.request)
   }
 
-pub fn Memory.new(take main: List<u8>, seed: u64) -> Memory {
+pub fn Memory.new(take main: List<u8>, seed: u64, options: Options) -> Memory {
   Memory {
     local: List.filled(local_size, u8(0)),
     main,
@@ -34,7 +37,13 @@ pub fn Memory.new(take main: List<u8>, seed: u64) -> Memory {
     in_flight: [],
     races: Races.new(),
     watch: Watch.new(),
+    listed: if options.lists_transfers { List<Transfer>() } else { none },
+    budget: Budget.new(options),
   }
+}
+
+fn Memory.spend(edit self, work: Size) {
+  @budget.spend(work, @races.found.size + (@listed?.size else 0))
 }
 
 pub inline fn Memory.load<n>(edit self, address: u32, step: Step) -> [u8; n] fails Fault {
@@ -95,7 +104,11 @@ inline fn Memory.touch(edit self, action: Action, span: Span, step: Step) fails 
 // others leave that for later.
 fn Memory.check_exactly(edit self, action: Action, span: Span, step: Step) {
   access = Access { instruction: step.instruction, action, place: :local, span }
-  if @races.check(access, @queue.active, step.now) { @land(step.now) }
+  count = @races.check(access, @queue.active, step.now)
+  if count > 0 {
+    @land(step.now)
+    @spend(count * limits.race_work)
+  }
 }
 
 spec fn is_ordered(later: Request, earlier: Request) -> Bool {
@@ -112,9 +125,11 @@ spec fn clash_in_main(later: Request, earlier: Request) -> Bool {
   has_writer and later.main.overlaps(earlier.main) and not is_ordered(later, earlier)
 }
 
-pub fn Memory.copy_later(edit self, request: Request, now: Cycle) -> Transfer fails Fault {
+pub fn Memory.copy_later(edit self, request: Request, now: Cycle) fails Fault {
   claim if succeeds {
-    result.request == request and @queue.active == old @queue.active + [result]
+    @queue.active.last() is some(added)
+      and added.request == request
+      and @queue.active == old @queue.active + [added]
   }
 
   claim @races.includes(old @races)
@@ -142,13 +157,13 @@ pub fn Memory.copy_later(edit self, request: Request, now: Cycle) -> Transfer fa
 
   transfer = @queue.add(request, now)
   earlier = @queue.active[..@queue.active.size - 1]
-  for place in Place.all {
-    _ = @races.check(races.access_by(request, place), earlier, now)
-  }
+  count = @races.check(races.access_by(request, :local), earlier, now)
+    + @races.check(races.access_by(request, :main), earlier, now)
 
   @watch.add(request)
   @in_flight.insert(@in_flight.partition_point(each => each.finish <= transfer.finish), transfer)
-  transfer
+  if edit @listed is some(listed) { listed.push(transfer) }
+  @spend(limits.copy_work(request.local.size()) + count * limits.race_work)
 }
 
 // Returns the cycle at which the program may go on.
@@ -198,10 +213,15 @@ fn Memory.land(edit self, now: Cycle) {
   @in_flight.remove_range(0, finished)
 }
 
-pub data Contents { local: List<u8>, main: List<u8>, races: List<Race> }
+pub data Contents { local: List<u8>, main: List<u8>, races: List<Race>, transfers: List<Transfer> }
 
 // A copy that hasn't finished by now is lost.
 pub fn Memory.into_contents(take self, now: Cycle) -> Contents {
   @land(now)
-  Contents { local: take @local, main: take @main, races: @races.list() }
+  Contents {
+    local: take @local,
+    main: take @main,
+    races: @races.list(),
+    transfers: take @listed else [],
+  }
 }

@@ -82,24 +82,24 @@ pub spec fn Races.includes(self, before: Races) -> Bool {
 
 pub fn Races.new() -> Races { Races {} }
 
-// Records the access's race with each of the active copies, and returns whether it had any.
-pub inline fn Races.check(edit self, access: Access, active: [Transfer], now: Int) -> Bool {
-  claim result == any transfer in active { is_race(access, transfer.request) }
-  claim if result { @includes(old self) } else { identical(self, old self) }
+// Records the access's race with each of the active copies, and returns how many it had.
+pub inline fn Races.check(edit self, access: Access, active: [Transfer], now: Int) -> Size {
+  claim result == active.count(transfer => is_race(access, transfer.request))
+  claim if result > 0 { @includes(old self) } else { identical(self, old self) }
   claim every transfer in active {
     if is_race(access, transfer.request) { @has(access.instruction, transfer, access.place) }
   }
 
   Access { instruction, action, place, .. } = access
-  var has_raced = false
+  var count = 0
   for transfer in active {
     bytes = contested(access, transfer.request) else continue
     first = Race { instruction, action, place, bytes, transfer, cycle: now, times: 0 }
     @found.get_or_insert(first.clash(), first).times += 1
-    has_raced = true
+    count += 1
   }
 
-  has_raced
+  count
 }
 
 // Returns the races in the order they were first seen.

@@ -4,11 +4,12 @@ import ./faults { Fault }
 import ./queue { Transfer }
 import ./races { Race }
 
-pub type Ending = halted | faulted(Fault) | out_of_steps
+// The last three are for the limits in Options: max_steps, max_work and max_listed.
+pub type Ending = halted | faulted(Fault) | out_of_steps | out_of_work | report_full
 
 pub data Report {
   ending: Ending,
-  instruction: Size,          // The one that halted or faulted, or that there was no step left for.
+  instruction: Size,          // The one that halted or faulted, or that a limit kept from running.
   races: List<Race>,          // In the order they were first seen.
   main: List<u8>,             // Main memory, which began as the run's data.
   local: List<u8>,            // The local store.

@@ -10,6 +10,8 @@ pub fn explain(report: Report, lines: [Size]) -> Text {
     :halted => "Halted"
     :faulted(fault) => "Faulted at {last} ({fault})"
     :out_of_steps => "Reached max_steps at {last}"
+    :out_of_work => "Passed max_work at {last}"
+    :report_full => "Passed max_listed at {last}"
   }
 
   time = "{report.cycles.with_noun("cycle")}, {report.waiting.with_commas()} of them waiting"

@@ -1,8 +1,8 @@
 import workercore { Options }
 
-fn explained(source: Str) -> List<Text> {
+fn explained(source: Str, options: Options = Options { max_steps: 2000 }) -> List<Text> {
   program = workercore.assemble(source)
-  report = workercore.run(program.bytes, [1, 2, 3, 4], 0, Options { max_steps: 2000 })
+  report = workercore.run(program.bytes, [1, 2, 3, 4], 0, options)
   workercore.explain(report, program.lines).lines().map(line => "{line}")
 }
 
@@ -22,6 +22,14 @@ test "each ending is explained" {
   )
 
   expect explained("{source}\nhalt")[0].starts_with("Faulted at line 1 ({reason}) after")
+}
+
+test "a limit that stops a run is named" {
+  source = "get r0, r0, r1, 0\nload r2, [0]\nhalt"
+  expect explained(source, Options { max_work: 0 })[0]
+    .starts_with("Passed max_work at line 2 after")
+  expect explained(source, Options { max_listed: 0 })[0]
+    .starts_with("Passed max_listed at line 3 after")
 }
 
 test "a race names both lines, the bytes and the tag" {

@@ -52,6 +52,8 @@ fn in_model_words(ending: Ending) -> Text {
     :faulted(:no_such_tag(tag)) => "no tag {tag}"
     :faulted(:too_many_copies) => "too many copies"
     :out_of_steps => "out of steps"
+    :out_of_work => "out of work"
+    :report_full => "report full"
   }
 }
 
@@ -72,9 +74,9 @@ fn as_job(transfer: Transfer) -> Job {
 }
 
 // Compares every field of the report.
-fn expect_agreement(bytes: [u8], data: [u8], seed: u64) {
-  report = workercore.run(bytes, data, seed, options)
-  plain = model.run(bytes, data, seed, options.max_steps)
+fn expect_agreement(bytes: [u8], data: [u8], seed: u64, limits: Options = options) {
+  report = workercore.run(bytes, data, seed, limits)
+  plain = model.run(bytes, data, seed, limits.max_steps, limits.max_work, limits.max_listed)
   expect (in_model_words(report.ending), report.instruction) == (plain.ending, plain.position)
   expect (report.cycles, report.waiting) == (plain.cycle, plain.waiting)
   expect report.registers == plain.scalars
@@ -100,6 +102,18 @@ test "the machine agrees with a plain model" (seed: u64) {
   for length in [4, 12, 40] {
     expect_agreement(program(edit rng, length), rng.bytes(data_size), seed)
   }
+}
+
+test "a run stops at its limits as the model does" (seed: u64) {
+  var rng = random.new(seed)
+  limits = Options {
+    ..options,
+    max_steps: rng.below(400),
+    max_work: rng.below(1000),
+    max_listed: rng.below(16),
+  }
+
+  expect_agreement(program(edit rng, 30), rng.bytes(data_size), seed, limits)
 }
 
 test "a damaged program is refused, or runs as the model does" (seed: u64) {

@@ -42,6 +42,7 @@ pub data Model {
   moved: Set<Int> = Set(),   // The positions of the jobs whose bytes have been moved.
   waited: Set<Int> = Set(),  // And of those that have been waited for.
   races: Map<Pair, Found> = Map(),
+  race_times: Int = 0,
   position: Int = 0,
   cycle: Int = 0,
   waiting: Int = 0,
@@ -50,7 +51,14 @@ pub data Model {
 
 data Stop { ending: Text }
 
-pub fn run(program: [u8], data: [u8], seed: u64, max_steps: Int) -> Model {
+pub fn run(
+  program: [u8],
+  data: [u8],
+  seed: u64,
+  max_steps: Int,
+  max_work: Int,
+  max_listed: Int,
+) -> Model {
   var model = Model { main: data, delays: List.filled_by(32, tag => random.stream(seed, tag)) }
   model.scalars[1] = u32(data.size)
   for _ in 0..max_steps {
@@ -60,6 +68,11 @@ pub fn run(program: [u8], data: [u8], seed: u64, max_steps: Int) -> Model {
     }
 
     model.tick()
+    work = model.jobs.sum(job => 64 + job.size / 16) + 64 * model.race_times
+    if work > max_work or model.jobs.size + model.races.size > max_listed {
+      model.ending = if work > max_work { "out of work" } else { "report full" }
+      break
+    }
   }
 
   model
@@ -181,6 +194,7 @@ fn Model.use(edit self, is_local: Bool, from: Int, size: Int, action: Str, fence
       }
 
       @races.get_or_insert((@position, job.instruction, is_local), first).times += 1
+      @race_times += 1
     }
   }
 }

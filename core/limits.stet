@@ -1,0 +1,57 @@
+// What stops a program that would otherwise take all of the caller's time or memory.
+
+import ./report { Ending }
+
+// The upper limit keeps the clock within an Int. A run of that many steps would take days.
+pub type Steps = Int where 0 <= it <= 1 << 48
+
+pub type Work = Int where it >= 0
+
+pub data Options {
+  // A run that would take more instructions than this is stopped, since it may never halt.
+  max_steps: Steps = 1_000_000_000,
+
+  // Whether the report lists every copy, which takes memory for each one.
+  lists_transfers: Bool = false,
+
+  // Copies and races can make an instruction a thousand times as slow, so a run is also stopped
+  // once they've come to more than this. A copy counts 64 plus one for each whole 16 bytes, and a
+  // race counts 64 each time that it happens.
+  max_work: Work = 4_000_000_000,
+
+  // A run is stopped once its report lists more races and copies than this. None are left out.
+  max_listed: Size = 1_000_000,
+}
+
+pub const race_work = 64
+
+pub fn copy_work(size: Size) -> Size { 64 + size / 16 }
+
+// What's left of a run's limits. Passing max_work or max_listed takes away the remaining steps, so
+// that the machine has just one number to test before each instruction.
+pub type Budget {
+  pub readonly max_steps: Steps,
+  pub readonly ending: Ending = :out_of_steps,  // How the run ends if it gets to max_steps.
+  work_left: Work,
+  max_listed: Size,
+}
+
+pub fn Budget.new(options: Options) -> Budget {
+  Budget {
+    max_steps: options.max_steps,
+    work_left: options.max_work,
+    max_listed: options.max_listed,
+  }
+}
+
+// `listed` is the number of races and copies that the report has so far.
+pub fn Budget.spend(edit self, work: Work, listed: Int) {
+  if work > @work_left { return @stop(:out_of_work) }
+  @work_left -= work
+  if listed > @max_listed { @stop(:report_full) }
+}
+
+fn Budget.stop(edit self, ending: Ending) {
+  @max_steps = 0
+  @ending = ending
+}

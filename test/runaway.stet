@@ -1,0 +1,16 @@
+// Checks that the default limits stop a loop of copies, whether it's after time or memory.
+
+import workercore { Options }
+
+fn main() -> u8 {
+  program = workercore.assemble("top: get r0, r0, r1, 0\nwait 0\njump top").bytes
+  listed = workercore.run(program, List.filled(16, u8(1)), 0, Options { lists_transfers: true })
+  large = workercore.run(program, List.filled(65536, u8(1)), 0)
+  for report in [listed, large] { Console.print(workercore.explain(report)) }
+
+  is_stopped = listed.ending is :report_full
+    and listed.transfers.size == 1_000_001
+    and large.ending is :out_of_work
+    and large.cycles - large.waiting < 3_000_000
+  if is_stopped { 0 } else { 1 }
+}
