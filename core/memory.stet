@@ -171,8 +171,11 @@ pub fn Memory.wait(edit self, tag: Tag, now: Cycle) -> Cycle {
   claim @queue.active == (old @queue.active).filter(transfer => transfer.request.tag != tag)
   claim @races.includes(old @races)
 
+  active_count = @queue.active.size
   resumed = @queue.wait(tag, now)
-  @watch.reset(@queue.active)
+
+  // A reset can be slow, and max_work only bounds the waits that retire a copy.
+  if @queue.active.size < active_count { @watch.reset(@queue.active) }
   @land(resumed)
   resumed
 }

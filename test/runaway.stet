@@ -1,4 +1,5 @@
 // Checks that the default limits stop a loop of copies, whether it's after time or memory.
+// slow/runaways.stet has the loops that take longer to stop.
 
 import workercore { Options }
 
