@@ -170,6 +170,7 @@ pub fn Memory.copy_later(edit self, request: Request, now: Cycle) fails Fault {
 pub fn Memory.wait(edit self, tag: Tag, now: Cycle) -> Cycle {
   claim @queue.active == (old @queue.active).filter(transfer => transfer.request.tag != tag)
   claim @races.includes(old @races)
+  claim queue.is_first_clear(result, now, tag, old @queue.history)
 
   active_count = @queue.active.size
   resumed = @queue.wait(tag, now)

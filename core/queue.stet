@@ -43,7 +43,9 @@ type TagState { finish: Cycle, delays: random.Rng }
 pub type Queue {
   pub readonly active: List<Transfer>,
   tags: List<TagState>,
-  history: ProofOnly<List<Transfer>> = proof_only([]),  // Every copy that has been queued.
+  pub readonly seed: ProofOnly<u64>,
+  // Every copy that has been queued.
+  pub readonly history: ProofOnly<List<Transfer>> = proof_only([]),
 } where tags.size == tag_count
   // A fenced copy never starts before earlier copies with its tag have finished.
   claim every at, later in @history {
@@ -59,33 +61,89 @@ pub type Queue {
     @tags[tag].finish == 0 or finishes_at(@history, tag, @tags[tag].finish)
   }
 
+  claim every tag in 0..tag_count {
+    identical(@tags[tag].delays, delays_after(@seed, u8(tag), count_with(@history, tag)))
+  }
+
 spec fn finishes_at(transfers: [Transfer], tag: Int, cycle: Int) -> Bool {
   any transfer in transfers { transfer.request.tag == tag and transfer.finish == cycle }
 }
 
+// Whether `until` is the first cycle, counting from `now`, by which the copies with this tag have
+// all finished. No other tag's copies come into it.
+pub spec fn is_first_clear(until: Int, now: Int, tag: Int, transfers: [Transfer]) -> Bool {
+  until >= now
+    and (until == now or finishes_at(transfers, tag, until))
+    and every transfer in transfers {
+      if transfer.request.tag == tag { transfer.finish <= until }
+    }
+}
+
+// Whether a copy starts and finishes exactly when it should, given those that were queued before
+// it. The other tags' copies change neither its start nor the delay that it draws.
+pub spec fn Transfer.is_on_time(self, earlier: [Transfer], seed: u64) -> Bool {
+  Request { tag, is_fenced, local, .. } = @request
+  delay = draw(delays_after(seed, tag, count_with(earlier, tag))).0
+  starts_well = if is_fenced {
+    is_first_clear(@start, @queued, tag, earlier)
+  } else {
+    @start == @queued
+  }
+
+  starts_well
+    and 0 <= delay <= 255
+    and @finish == @start + 64 + delay + (local.end - local.start + 15) / 16
+}
+
+spec fn count_with(transfers: [Transfer], tag: Int) -> Int {
+  transfers.count(transfer => transfer.request.tag == tag)
+}
+
+// A tag's source of delays, after it has drawn this many.
+spec fn delays_after(seed: u64, tag: Tag, count: Int) -> random.Rng {
+  if count > 0 { return draw(delays_after(seed, tag, count - 1)).1 }
+  random.stream(seed, tag)
+}
+
+// Returns a delay, and the source of those that follow it.
+fn draw(delays: random.Rng) -> (Int, random.Rng) {
+  claim never panics
+  claim terminates
+  claim 0 <= result.0 <= max_jitter
+
+  var rest = copy delays
+  delay = rest.between(0, max_jitter)
+  (delay, rest)
+}
+
 pub fn Queue.new(seed: u64) -> Queue {
-  claim result.active.size == 0 and result.history.size == 0
+  claim result.active.size == 0 and result.history.size == 0 and result.seed == seed
 
   tags = List.filled_by(tag_count, tag => TagState { finish: 0, delays: random.stream(seed, tag) })
-  Queue { active: [], tags }
+  Queue { active: [], tags, seed: proof_only(seed) }
 }
 
 pub fn Queue.add(edit self, request: Request, now: Cycle) -> Transfer fails Fault {
   claim fails == (old @active.size >= max_active)
   claim if fails { identical(self, old self) }
   claim if succeeds {
-    @active == old @active + [result] and @history == old @history + [result]
+    @active == old @active + [result] and @history == old @history + [result] and @seed == old @seed
   }
 
   claim if succeeds {
     result.request == request and now <= result.start < result.finish
   }
 
+  claim if succeeds {
+    result.queued == now and result.is_on_time(old @history, @seed)
+  }
+
   if @active.size >= max_active { fail :too_many_copies }
 
   edit tag = @tags[request.tag]
   start = if request.is_fenced { max(now, tag.finish) } else { now }
-  jitter = tag.delays.between(0, max_jitter)
+  (jitter, rest) = draw(tag.delays)
+  tag.delays = rest
   duration = latency + jitter + request.local.size().ceil_div(bytes_per_cycle)
   finish = Cycle.of(start + duration) else panic("max_steps keeps the clock in range")
   tag.finish = max(tag.finish, finish)
@@ -108,7 +166,7 @@ pub fn Queue.wait(edit self, tag: Tag, now: Cycle) -> Cycle {
   claim result == now or finishes_at(@history, tag, result)
 
   claim @active == (old @active).filter(transfer => transfer.request.tag != tag)
-  claim @history == old @history
+  claim @history == old @history and @seed == old @seed
 
   @active.retain(transfer => transfer.request.tag != tag)
   max(now, @tags[tag].finish)
