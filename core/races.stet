@@ -26,7 +26,12 @@ pub data Race {
 }
 
 // Whether the copy happened to have finished, so that no harm was done that first time.
-pub fn Race.was_lucky(self) -> Bool { @transfer.finish <= @cycle }
+pub fn Race.was_lucky(self) -> Bool {
+  // A copy's bytes are in place for an instruction that runs at the very cycle when it finishes.
+  claim result != (@cycle < @transfer.finish)
+
+  @transfer.finish <= @cycle
+}
 
 // Returns what a copy does to one of the two memories.
 pub inline fn access_by(request: Request, place: Place) -> Access {
@@ -52,9 +57,17 @@ pub spec fn is_race(access: Access, earlier: Request) -> Bool {
   }
 }
 
+// Whether these are just the bytes that an access and a copy both use.
+spec fn are_shared(bytes: Span, access: Access, earlier: Request) -> Bool {
+  other = if access.place is :local { earlier.local } else { earlier.main }
+  bytes.start == max(access.span.start, other.start)
+    and bytes.end == min(access.span.end, other.end)
+}
+
 // Returns the bytes on which an access races with an active copy, if there are any.
 inline fn contested(access: Access, earlier: Request) -> Span? {
   claim (result is not none) == is_race(access, earlier)
+  claim if result is some(bytes) { are_shared(bytes, access, earlier) }
 
   other = access_by(earlier, access.place)
   if access.action is not :writes and other.action is not :writes { return none }
@@ -65,8 +78,58 @@ inline fn contested(access: Access, earlier: Request) -> Span? {
 // The positions of the racing instruction and of the one that queued the copy, and where they met.
 pub data Clash { instruction: Size, queued_by: Size, place: Place }
 
-pub type Races { pub readonly found: Map<Clash, Race> = Map() }
+// One time that an access raced with a copy. Only proofs keep these.
+pub data Sighting { access: Access, transfer: Transfer, cycle: Int }
+
+pub spec fn sightings(access: Access, active: [Transfer], cycle: Int) -> [Sighting] {
+  active
+    .filter(transfer => is_race(access, transfer.request))
+    .map(transfer => Sighting { access, transfer, cycle })
+}
+
+spec fn Sighting.clash(self) -> Clash {
+  Clash {
+    instruction: @access.instruction,
+    queued_by: @transfer.request.instruction,
+    place: @access.place,
+  }
+}
+
+// Whether a race has the details of the first sighting of its clash, and the number of them all.
+spec fn Race.sums_up(self, clash: Clash, seen: [Sighting]) -> Bool {
+  @times == seen.count(each => each.clash() == clash)
+    and seen.find_where(each => each.clash() == clash) is some(at)
+    and @describes(seen[at])
+}
+
+spec fn Race.describes(self, sighting: Sighting) -> Bool {
+  Sighting { access, transfer, cycle } = sighting
+  @instruction == access.instruction
+    and @action == access.action
+    and @place == access.place
+    and @transfer == transfer
+    and @cycle == cycle
+    and are_shared(@bytes, access, transfer.request)
+}
+
+// Whether a list has every race that was seen, once each and with the right details, and no others.
+pub spec fn is_summary(listed: [Race], seen: [Sighting]) -> Bool {
+  (every sighting in seen {
+    any race in listed { race.clash() == sighting.clash() }
+  })
+    and (every race in listed { race.sums_up(race.clash(), seen) })
+    and every at, race in listed {
+      every other in listed[..at] { other.clash() != race.clash() }
+    }
+}
+
+pub type Races {
+  pub readonly found: Map<Clash, Race> = Map(),
+  pub readonly seen: ProofOnly<List<Sighting>> = proof_only([]),
+}
   claim every clash, race in @found { clash == race.clash() }
+  claim every sighting in @seen { @found.has(sighting.clash()) }
+  claim every clash, race in @found { race.sums_up(clash, @seen) }
 
 internal fn Race.clash(self) -> Clash {
   Clash { instruction: @instruction, queued_by: @transfer.request.instruction, place: @place }
@@ -80,22 +143,36 @@ pub spec fn Races.includes(self, before: Races) -> Bool {
   every clash, _ in before.found { @found.has(clash) }
 }
 
-pub fn Races.new() -> Races { Races {} }
+pub fn Races.new() -> Races {
+  claim result.seen.size == 0
+
+  Races {}
+}
+
+inline fn Races.record(edit self, access: Access, transfer: Transfer, bytes: Span, cycle: Int) {
+  proved require are_shared(bytes, access, transfer.request)
+  claim @seen == old @seen + [Sighting { access, transfer, cycle }]
+  claim @includes(old self) and @has(access.instruction, transfer, access.place)
+
+  Access { instruction, action, place, .. } = access
+  first = Race { instruction, action, place, bytes, transfer, cycle, times: 0 }
+  @found.get_or_insert(first.clash(), first).times += 1
+  @seen = proof_only(@seen + [Sighting { access, transfer, cycle }])
+}
 
 // Records the access's race with each of the active copies, and returns how many it had.
 pub inline fn Races.check(edit self, access: Access, active: [Transfer], now: Int) -> Size {
   claim result == active.count(transfer => is_race(access, transfer.request))
+  claim @seen == old @seen + sightings(access, active, now)
   claim if result > 0 { @includes(old self) } else { identical(self, old self) }
   claim every transfer in active {
     if is_race(access, transfer.request) { @has(access.instruction, transfer, access.place) }
   }
 
-  Access { instruction, action, place, .. } = access
   var count = 0
   for transfer in active {
     bytes = contested(access, transfer.request) else continue
-    first = Race { instruction, action, place, bytes, transfer, cycle: now, times: 0 }
-    @found.get_or_insert(first.clash(), first).times += 1
+    @record(access, transfer, bytes, now)
     count += 1
   }
 
@@ -109,6 +186,7 @@ pub fn Races.list(self) -> List<Race> {
   }
 
   claim result.size == @found.size
+  claim is_summary(result, @seen)
 
   @found.values()
 }
