@@ -1,6 +1,7 @@
 // The local store and main memory. Their fields are private, so that an instruction can only reach
 // a byte through a method that checks the access.
 
+import ./events { Event, Wait }
 import ./faults { Fault }
 import ./limits { Budget, Options }
 import ./queue { Cycle, Queue, Request, Tag, Transfer }
@@ -20,6 +21,7 @@ pub type Memory {
   watch: Watch,
   listed: List<Transfer>?,  // Every copy that has been queued, if the options asked.
   pub readonly budget: Budget,
+  pub readonly log: ProofOnly<List<Event>> = proof_only([]),
 } where local.size == local_size
   claim every transfer in @in_flight {
     transfer.request.local.end <= local_size and transfer.request.main.end <= @main.size
@@ -29,7 +31,24 @@ pub type Memory {
     transfer.request.local.end <= local_size and @watch.covers(transfer.request)
   }
 
+  // The races are exactly those in the log, and no copy or wait in it took too long or too little.
+  claim @races.seen == events.sightings_in(@log)
+  claim events.is_on_time(@log, @seed())
+  claim @queue.active == events.active_after(@log) and @queue.history == events.copies_in(@log)
+  claim if @listed is some(listed) { listed == @queue.history }
+  claim every method except [into_contents] {
+    @seed() == (old self).seed() and @lists_transfers() == (old self).lists_transfers()
+  }
+
+pub spec fn Memory.seed(self) -> u64 { @queue.seed }
+
+pub spec fn Memory.lists_transfers(self) -> Bool { @listed is not none }
+
 pub fn Memory.new(take main: List<u8>, seed: u64, options: Options) -> Memory {
+  claim result.log.size == 0
+    and result.seed() == seed
+    and result.lists_transfers() == options.lists_transfers
+
   Memory {
     local: List.filled(local_size, u8(0)),
     main,
@@ -48,6 +67,7 @@ fn Memory.spend(edit self, work: Size) {
 
 pub inline fn Memory.load<n>(edit self, address: u32, step: Step) -> [u8; n] fails Fault {
   claim fails == (address + n > local_size)
+  claim @log == old @log + if succeeds { [Event.loads(Span.at(address, u32(n)), step)] } else { [] }
   claim @queue.active == old @queue.active and @races.includes(old @races)
 
   // Reading a byte that an active get writes is reported, whatever the time is.
@@ -66,7 +86,7 @@ pub inline fn Memory.load<n>(edit self, address: u32, step: Step) -> [u8; n] fai
   }
 
   span = Span.at(address, u32(n))
-  @touch(:reads, span, step)
+  @touch(span, step, writes: false)
 
   var bytes = [u8(0); n]
   bytes.copy_from(@local[span.start..span.end])
@@ -75,6 +95,8 @@ pub inline fn Memory.load<n>(edit self, address: u32, step: Step) -> [u8; n] fai
 
 pub inline fn Memory.store<n>(edit self, address: u32, bytes: [u8; n], step: Step) fails Fault {
   claim fails == (address + n > local_size)
+  claim @log
+    == old @log + if succeeds { [Event.stores(Span.at(address, u32(n)), step)] } else { [] }
   claim @queue.active == old @queue.active and @races.includes(old @races)
 
   // Writing a byte that any active copy uses is reported.
@@ -91,20 +113,26 @@ pub inline fn Memory.store<n>(edit self, address: u32, bytes: [u8; n], step: Ste
     or any transfer in @queue.active { transfer.request.local.overlaps(Span.at(address, u32(n))) }
 
   span = Span.at(address, u32(n))
-  @touch(:writes, span, step)
+  @touch(span, step, writes: true)
   @local[span.start..span.end].copy_from(bytes)
 }
 
-inline fn Memory.touch(edit self, action: Action, span: Span, step: Step) fails Fault {
+inline fn Memory.touch(edit self, span: Span, step: Step, writes: Bool) fails Fault {
   if span.end > local_size { fail :outside_local(span) }
-  if @watch.may_race(span, action is :writes) { @check_exactly(action, span, step) }
-}
 
-// Only an access that races can tell whether a finished copy's bytes have been moved yet, so the
-// others leave that for later.
-fn Memory.check_exactly(edit self, action: Action, span: Span, step: Step) {
+  action: Action = if writes { :writes } else { :reads }
   access = Access { instruction: step.instruction, action, place: :local, span }
-  count = @races.check(access, @queue.active, step.now)
+  count = if @watch.may_race(span, writes) {
+    @races.check(access, @queue.active, step.now)
+  } else {
+    0
+  }
+
+  @log =
+    proof_only(@log + [if writes { Event.stores(span, step) } else { Event.loads(span, step) }])
+
+  // Only an access that races can tell whether a finished copy's bytes have been moved yet, so the
+  // others leave that for later.
   if count > 0 {
     @land(step.now)
     @spend(count * limits.race_work)
@@ -126,6 +154,19 @@ spec fn clash_in_main(later: Request, earlier: Request) -> Bool {
 }
 
 pub fn Memory.copy_later(edit self, request: Request, now: Cycle) fails Fault {
+  claim fails
+    == (request.local.end > local_size
+      or request.main.end > old @main.size
+      or old @queue.active.size >= queue.max_active)
+  claim if fails {
+    @log == old @log
+  } else {
+    @log.last() is some(:queues(added))
+      and added.request == request
+      and added.queued == now
+      and @log == old @log + [Event.queues(added)]
+  }
+
   claim if succeeds {
     @queue.active.last() is some(added)
       and added.request == request
@@ -163,6 +204,7 @@ pub fn Memory.copy_later(edit self, request: Request, now: Cycle) fails Fault {
   @watch.add(request)
   @in_flight.insert(@in_flight.partition_point(each => each.finish <= transfer.finish), transfer)
   if edit @listed is some(listed) { listed.push(transfer) }
+  @log = proof_only(@log + [Event.queues(transfer)])
   @spend(limits.copy_work(request.local.size()) + count * limits.race_work)
 }
 
@@ -171,17 +213,20 @@ pub fn Memory.wait(edit self, tag: Tag, now: Cycle) -> Cycle {
   claim @queue.active == (old @queue.active).filter(transfer => transfer.request.tag != tag)
   claim @races.includes(old @races)
   claim queue.is_first_clear(result, now, tag, old @queue.history)
+  claim @log == old @log + [Event.waits(Wait { tag, from: now, until: result })]
 
   active_count = @queue.active.size
   resumed = @queue.wait(tag, now)
 
   // A reset can be slow, and max_work only bounds the waits that retire a copy.
   if @queue.active.size < active_count { @watch.reset(@queue.active) }
+  @log = proof_only(@log + [Event.waits(Wait { tag, from: now, until: resumed })])
   @land(resumed)
   resumed
 }
 
 pub fn Memory.halt(edit self, step: Step) {
+  claim @log == old @log + [Event.halts(step)]
   claim @races.includes(old @races)
   claim every transfer in @queue.active {
     match transfer.request.direction {
@@ -190,16 +235,16 @@ pub fn Memory.halt(edit self, step: Step) {
     }
   }
 
-  for place in Place.all {
-    access = Access {
-      instruction: step.instruction,
-      action: :halts,
-      place,
-      span: Span.everything(),
-    }
-
-    _ = @races.check(access, @queue.active, step.now)
+  access = Access {
+    instruction: step.instruction,
+    action: :halts,
+    place: :local,
+    span: Span.everything(),
   }
+
+  _ = @races.check(access, @queue.active, step.now)
+  _ = @races.check(Access { ..access, place: :main }, @queue.active, step.now)
+  @log = proof_only(@log + [Event.halts(step)])
 }
 
 // Moves the bytes of the copies that have finished. A copy reads and writes all of its bytes at its
@@ -221,6 +266,10 @@ pub data Contents { local: List<u8>, main: List<u8>, races: List<Race>, transfer
 
 // A copy that hasn't finished by now is lost.
 pub fn Memory.into_contents(take self, now: Cycle) -> Contents {
+  claim races.is_summary(result.races, events.sightings_in(old @log))
+  claim result.transfers
+    == if (old self).lists_transfers() { events.copies_in(old @log) } else { [] }
+
   @land(now)
   Contents {
     local: take @local,

@@ -1,0 +1,97 @@
+// What a run's rules mean, in terms of a log of all that it asked of its memories. Only proofs keep
+// that log, and nothing here is built. Don't share code between these and the machine, or one slip
+// would change both.
+
+import ./memory { Step }
+import ./queue { Cycle, Tag, Transfer }
+import ./races { Access, Sighting }
+import ./spans { Span }
+
+// A wait's instruction ran at `from`, and held the program up until `until`.
+pub data Wait { tag: Tag, from: Cycle, until: Cycle }
+
+pub type Event =
+  | loads(Span, Step)
+  | stores(Span, Step)
+  | queues(Transfer)
+  | waits(Wait)
+  | halts(Step)
+
+pub spec fn copies_in(log: [Event]) -> [Transfer] {
+  last = log.last() else return []
+  before = copies_in(log[..log.size - 1])
+  if last is :queues(transfer) { before + [transfer] } else { before }
+}
+
+pub spec fn waiting_in(log: [Event]) -> Int {
+  log.sum(event => if event is :waits(wait) { wait.until - wait.from } else { 0 })
+}
+
+// A copy is active from when it's queued until a wait for its tag.
+pub spec fn active_after(log: [Event]) -> [Transfer] {
+  last = log.last() else return []
+  before = active_after(log[..log.size - 1])
+  match last {
+    :queues(transfer) => before + [transfer]
+    :waits(wait) => before.filter(transfer => transfer.request.tag != wait.tag)
+    :loads(_, _) | :stores(_, _) | :halts(_) => before
+  }
+}
+
+// Every time that an event raced with a copy that was active then.
+pub spec fn sightings_in(log: [Event]) -> [Sighting] {
+  last = log.last() else return []
+  before = log[..log.size - 1]
+  sightings_in(before) + last.sightings(active_after(before))
+}
+
+pub spec fn Event.sightings(self, active: [Transfer]) -> [Sighting] {
+  match self {
+    :loads(span, Step { instruction, now }) =>
+      races.sightings(Access { instruction, action: :reads, place: :local, span }, active, now)
+    :stores(span, Step { instruction, now }) =>
+      races.sightings(Access { instruction, action: :writes, place: :local, span }, active, now)
+    :queues(Transfer { request, queued, .. }) => {
+      is_get = request.direction is :get
+      local = Access {
+        instruction: request.instruction,
+        action: if is_get { :writes } else { :reads },
+        place: :local,
+        span: request.local,
+        fence: if request.is_fenced { request.tag } else { none },
+      }
+
+      main = Access {
+        ..local,
+        action: if is_get { :reads } else { :writes },
+        place: :main,
+        span: request.main,
+      }
+
+      races.sightings(local, active, queued) + races.sightings(main, active, queued)
+    }
+    :waits(_) => []
+    :halts(Step { instruction, now }) => {
+      local = Access {
+        instruction,
+        action: :halts,
+        place: :local,
+        span: Span { start: 0, end: (1 << 33) - 1 },
+      }
+
+      races.sightings(local, active, now)
+        + races.sightings(Access { ..local, place: :main }, active, now)
+    }
+  }
+}
+
+// Whether each copy and each wait took just as long as it should, given the copies before it.
+pub spec fn is_on_time(log: [Event], seed: u64) -> Bool {
+  last = log.last() else return true
+  before = log[..log.size - 1]
+  is_on_time(before, seed) and match last {
+    :queues(transfer) => transfer.is_on_time(copies_in(before), seed)
+    :waits(wait) => queue.is_first_clear(wait.until, wait.from, wait.tag, copies_in(before))
+    :loads(_, _) | :stores(_, _) | :halts(_) => true
+  }
+}
