@@ -58,8 +58,13 @@ pub fn run(program: [u8], take data: List<u8>, seed: u64, options: Options = Opt
     fails BadProgram | TooMuchData {
   claim terminates
 
+  // The caller gets the very report that machine.run's claims are about.
+  claim if succeeds {
+    identical(result, machine.run(instructions.decode(program), old data, seed, options).report)
+  }
+
   if data.size > u32.max_value() { fail TooMuchData {} }
-  machine.run(instructions.decode(program), data, seed, options)
+  machine.run(instructions.decode(program), data, seed, options).report
 }
 
 // Says how a run ended and how long it waited, with a line for each race. Give it the `lines` of

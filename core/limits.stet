@@ -34,7 +34,7 @@ pub type Budget {
   pub readonly ending: Ending = :out_of_steps,  // How the run ends if it gets to max_steps.
   work_left: Work,
   max_listed: Size,
-}
+} where ending is not (:halted | :faulted(_))
 
 pub fn Budget.new(options: Options) -> Budget {
   Budget {
@@ -52,6 +52,8 @@ pub fn Budget.spend(edit self, work: Work, listed: Int) {
 }
 
 fn Budget.stop(edit self, ending: Ending) {
+  require ending is :out_of_work | :report_full
+
   @max_steps = 0
   @ending = ending
 }

@@ -1,5 +1,6 @@
 // The processor, which runs a program one instruction at a time.
 
+import ./events { Event }
 import ./faults { Fault }
 import ./instructions { Instruction }
 import ./limits { Options, Steps }
@@ -7,7 +8,9 @@ import ./memory { Memory, Step }
 import ./queue { Cycle, Request, Tag }
 import ./report { Ending, Report }
 import ./spans { Span }
+import ./trace { Executed }
 import ./vectors { Vector }
+import ./races
 
 // No copy takes 8,192 cycles, and each needs a step to queue it.
 type Waiting = Int where 0 <= it <= 1 << 61
@@ -18,23 +21,46 @@ type Core {
   position: Size = 0,
   steps: Steps = 0,
   waiting: Waiting = 0,
+  executed: ProofOnly<List<Executed>> = proof_only([]),
 }
 
 fn Core.now(self) -> Cycle { @steps + @waiting }
 
 fn Core.step(self) -> Step { Step { instruction: @position, now: @now() } }
 
-pub fn run(program: [Instruction], take data: List<u8>, seed: u64, options: Options) -> Report {
+spec fn Core.is_logged_in(self, log: [Event], program: [Instruction]) -> Bool {
+  trace.is_log_of(log, @executed, program) and @waiting == events.waiting_in(log)
+}
+
+// A report, and what really happened, for the claims to compare it with.
+pub data Run { report: Report, executed: ProofOnly<List<Executed>>, log: ProofOnly<List<Event>> }
+
+pub fn run(program: [Instruction], take data: List<u8>, seed: u64, options: Options) -> Run {
   proved require instructions.is_closed(program)
   require data.size <= u32.max_value()
+
+  // Every instruction that used memory is in the log, and every cycle is accounted for.
+  claim trace.is_log_of(result.log, result.executed, program)
+  claim result.report.waiting == events.waiting_in(result.log)
+  claim result.report.cycles
+    == result.executed.size - Int(result.report.ending is :halted) + result.report.waiting
+
+  // The report has every race, with the right details, and no others.
+  claim races.is_summary(result.report.races, events.sightings_in(result.log))
+
+  // Every copy and every wait took just as long as its own tag needed.
+  claim events.is_on_time(result.log, seed)
+  claim result.report.transfers
+    == if options.lists_transfers { events.copies_in(result.log) } else { [] }
 
   var core = Core {}
   core.scalars[1] = u32(data.size)
   var memory = Memory.new(data, seed, options)
   ending = core.execute(program, edit memory) catch fault { :faulted(fault) }
 
+  log = memory.log
   contents = memory.into_contents(core.now())
-  Report {
+  report = Report {
     ending,
     instruction: core.position,
     races: contents.races,
@@ -45,22 +71,33 @@ pub fn run(program: [Instruction], take data: List<u8>, seed: u64, options: Opti
     waiting: core.waiting,
     transfers: contents.transfers,
   }
+
+  Run { report, executed: core.executed, log }
 }
 
 // Inlining this saves a tenth of the time, since the core and the memory are then on the stack.
 inline fn Core.execute(edit self, program: [Instruction], edit memory: Memory) -> Ending
     fails Fault {
   proved require instructions.is_closed(program) and @position < program.size
+  proved require @is_logged_in(memory.log, program) and @executed.size == @steps
+
+  claim @is_logged_in(memory.log, program)
+  claim @executed.size == @steps + Int(succeeds and result is :halted)
+  claim memory.seed() == (old memory).seed()
+    and memory.lists_transfers() == (old memory).lists_transfers()
 
   while @steps < memory.budget.max_steps {
+    invariant @is_logged_in(memory.log, program) and @executed.size == @steps
     decreases (1 << 48) - @steps
 
     Instruction { operation, fields, constant } = program[@position]
     [a, b, c, d] = fields
+    spec executed = @executed + [Executed { position: @position, scalars: @scalars }]
     var next = @position + 1
     match operation {
       :halt => {
         memory.halt(@step())
+        @executed = proof_only(executed)
         return :halted
       }
       :set => @scalars[a] = @scalars[b] +% constant
@@ -106,6 +143,7 @@ inline fn Core.execute(edit self, program: [Instruction], edit memory: Memory) -
 
     @position = next
     @steps += 1
+    @executed = proof_only(executed)
   }
 
   memory.budget.ending
