@@ -5,6 +5,7 @@ import ./faults { Fault }
 import ./instructions { Instruction }
 import ./limits { Options, Steps }
 import ./memory { Memory, Step }
+import ./promises
 import ./queue { Cycle, Request, Tag }
 import ./report { Ending, Report }
 import ./spans { Span }
@@ -53,6 +54,10 @@ pub fn run(program: [Instruction], take data: List<u8>, seed: u64, options: Opti
   claim result.report.transfers
     == if options.lists_transfers { events.copies_in(result.log) } else { [] }
 
+  // And so the spec's promises are kept.
+  claim promises.fences_hold(result.log) and promises.waits_are_exact(result.log)
+  claim promises.early_touches_are_listed(result.log, result.report.races)
+
   var core = Core {}
   core.scalars[1] = u32(data.size)
   var memory = Memory.new(data, seed, options)
@@ -72,6 +77,8 @@ pub fn run(program: [Instruction], take data: List<u8>, seed: u64, options: Opti
     transfers: contents.transfers,
   }
 
+  proof promises.keeps_timing(log, seed)
+  proof promises.lists_early_touches(log, report.races)
   Run { report, executed: core.executed, log }
 }
 

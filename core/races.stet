@@ -112,11 +112,15 @@ spec fn Race.describes(self, sighting: Sighting) -> Bool {
     and are_shared(@bytes, access, transfer.request)
 }
 
+pub spec fn lists_all(listed: [Race], seen: [Sighting]) -> Bool {
+  every sighting in seen {
+    any race in listed { race.clash() == sighting.clash() }
+  }
+}
+
 // Whether a list has every race that was seen, once each and with the right details, and no others.
 pub spec fn is_summary(listed: [Race], seen: [Sighting]) -> Bool {
-  (every sighting in seen {
-    any race in listed { race.clash() == sighting.clash() }
-  })
+  lists_all(listed, seen)
     and (every race in listed { race.sums_up(race.clash(), seen) })
     and every at, race in listed {
       every other in listed[..at] { other.clash() != race.clash() }

@@ -1,0 +1,103 @@
+// The spec's three promises, in the programmer's terms. They don't use the list of active copies or
+// the rule for what a race is, so a mistake in those definitions would show up here.
+
+import ./events { Event, active_after, copies_in, is_on_time, sightings_in }
+import ./races { Race }
+
+// A fenced copy never starts before earlier copies with its tag have finished.
+pub spec fn fences_hold(log: [Event]) -> Bool {
+  every at, event in log {
+    if event is :queues(later) and later.request.is_fenced {
+      have_finished(log[..at], later.request.tag, later.start)
+    }
+  }
+}
+
+// A wait lasts until its tag's copies have finished. If it lasts at all, it ends as one of them
+// does.
+pub spec fn waits_are_exact(log: [Event]) -> Bool {
+  every at, event in log {
+    if event is :waits(wait) {
+      have_finished(log[..at], wait.tag, wait.until)
+        and (wait.until == wait.from or any earlier in log[..at] {
+          earlier is :queues(transfer)
+            and transfer.request.tag == wait.tag
+            and transfer.finish == wait.until
+        })
+    }
+  }
+}
+
+spec fn have_finished(log: [Event], tag: Int, cycle: Int) -> Bool {
+  every event in log {
+    if event is :queues(transfer) and transfer.request.tag == tag { transfer.finish <= cycle }
+  }
+}
+
+// Touching bytes that a get writes, with no wait for its tag in between, is always reported.
+pub spec fn early_touches_are_listed(log: [Event], listed: [Race]) -> Bool {
+  every at, event in log {
+    every queued_at, earlier in log[..at] {
+      if event is (:loads(span, step) | :stores(span, step))
+          and earlier is :queues(transfer)
+          and transfer.request.direction is :get
+          and span.overlaps(transfer.request.local)
+          and has_no_wait(log[..at], queued_at, transfer.request.tag) {
+        any race in listed {
+          race.instruction == step.instruction
+            and race.transfer.request.instruction == transfer.request.instruction
+        }
+      }
+    }
+  }
+}
+
+spec fn has_no_wait(log: [Event], from: Int, tag: Int) -> Bool {
+  every at, event in log {
+    if at > from and event is :waits(wait) { wait.tag != tag }
+  }
+}
+
+pub proof fn keeps_timing(log: [Event], seed: u64) {
+  require is_on_time(log, seed)
+
+  claim fences_hold(log) and waits_are_exact(log)
+
+  if log.size > 0 {
+    keeps_timing(log[..log.size - 1], seed)
+    copies_are_logged(log[..log.size - 1])
+  }
+}
+
+proof fn copies_are_logged(log: [Event]) {
+  claim every event in log {
+    if event is :queues(transfer) { copies_in(log).has(transfer) }
+  }
+
+  claim every transfer in copies_in(log) {
+    any event in log { event is :queues(each) and each == transfer }
+  }
+
+  if log.size > 0 { copies_are_logged(log[..log.size - 1]) }
+}
+
+pub proof fn lists_early_touches(log: [Event], listed: [Race]) {
+  require races.lists_all(listed, sightings_in(log))
+
+  claim early_touches_are_listed(log, listed)
+
+  if log.size > 0 {
+    lists_early_touches(log[..log.size - 1], listed)
+    stays_active(log[..log.size - 1])
+  }
+}
+
+proof fn stays_active(log: [Event]) {
+  claim every at, event in log {
+    if event is :queues(transfer) and has_no_wait(log, at, transfer.request.tag) {
+      active_after(log).has(transfer)
+    }
+  }
+
+  if log.size > 0 { stays_active(log[..log.size - 1]) }
+}
