@@ -27,6 +27,13 @@ pub spec fn waiting_in(log: [Event]) -> Int {
   log.sum(event => if event is :waits(wait) { wait.until - wait.from } else { 0 })
 }
 
+// What counts toward max_work.
+pub spec fn work_in(log: [Event]) -> Int {
+  copies_in(log)
+      .sum(transfer => 64 + (transfer.request.local.end - transfer.request.local.start) / 16)
+    + 64 * sightings_in(log).size
+}
+
 // A copy is active from when it's queued until a wait for its tag.
 pub spec fn active_after(log: [Event]) -> [Transfer] {
   last = log.last() else return []

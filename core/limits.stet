@@ -23,6 +23,11 @@ pub data Options {
   max_listed: Size = 1_000_000,
 }
 
+// The most that one instruction can add. It's a copy of the whole local store, which races with 32
+// others in both memories.
+pub const most_step_work = 64 + 4096 + 64 * 64
+pub const most_step_listed = 1 + 64
+
 pub const race_work = 64
 
 pub fn copy_work(size: Size) -> Size { 64 + size / 16 }
@@ -35,6 +40,19 @@ pub type Budget {
   work_left: Work,
   max_listed: Size,
 } where ending is not (:halted | :faulted(_))
+
+// Whether the budget is right for a run that has done this much work, and listed this much.
+pub spec fn Budget.reflects(self, options: Options, work: Int, listed: Int) -> Bool {
+  @max_listed == options.max_listed and match @ending {
+    :out_of_work =>
+      @max_steps == 0 and work > options.max_work and @work_left >= options.max_work - work
+    :report_full =>
+      @max_steps == 0 and listed > options.max_listed and @work_left >= options.max_work - work
+    else => @max_steps == options.max_steps
+      and @work_left == options.max_work - work
+      and listed <= options.max_listed
+  }
+}
 
 pub fn Budget.new(options: Options) -> Budget {
   Budget {

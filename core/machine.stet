@@ -33,6 +33,12 @@ spec fn Core.is_logged_in(self, log: [Event], program: [Instruction]) -> Bool {
   trace.is_log_of(log, @executed, program) and @waiting == events.waiting_in(log)
 }
 
+spec fn Core.is_near_limits(self, memory: Memory) -> Bool {
+  @steps <= memory.options.max_steps
+    and events.work_in(memory.log) <= memory.options.max_work + limits.most_step_work
+    and memory.listed_count() <= memory.options.max_listed + limits.most_step_listed
+}
+
 // A report, and what really happened, for the claims to compare it with.
 pub data Run { report: Report, executed: ProofOnly<List<Executed>>, log: ProofOnly<List<Event>> }
 
@@ -57,6 +63,26 @@ pub fn run(program: [Instruction], take data: List<u8>, seed: u64, options: Opti
   // And so the spec's promises are kept.
   claim promises.fences_hold(result.log) and promises.waits_are_exact(result.log)
   claim promises.early_touches_are_listed(result.log, result.report.races)
+
+  // A run keeps to its limits, give or take its last instruction, and only stops for a true reason.
+  spec steps = result.report.cycles - result.report.waiting
+  spec work = events.work_in(result.log)
+  spec listed = result.report.races.size + result.report.transfers.size
+  claim steps <= options.max_steps
+  claim work <= options.max_work + limits.most_step_work
+  claim listed <= options.max_listed + limits.most_step_listed
+  claim match result.report.ending {
+    :halted => program[result.report.instruction].operation is :halt
+    :faulted(_) => trace.is_impossible(
+      program[result.report.instruction],
+      result.report.registers,
+      old data.size,
+      result.log,
+    )
+    :out_of_steps => steps == options.max_steps
+    :out_of_work => work > options.max_work
+    :report_full => listed > options.max_listed
+  }
 
   var core = Core {}
   core.scalars[1] = u32(data.size)
@@ -87,14 +113,23 @@ inline fn Core.execute(edit self, program: [Instruction], edit memory: Memory) -
     fails Fault {
   proved require instructions.is_closed(program) and @position < program.size
   proved require @is_logged_in(memory.log, program) and @executed.size == @steps
+  proved require @is_near_limits(memory)
 
   claim @is_logged_in(memory.log, program)
   claim @executed.size == @steps + Int(succeeds and result is :halted)
-  claim memory.seed() == (old memory).seed()
-    and memory.lists_transfers() == (old memory).lists_transfers()
+  claim memory.seed() == (old memory).seed() and memory.options == old memory.options
+  claim @is_near_limits(memory) and @position < program.size
+  claim if fails {
+    trace.is_impossible(program[@position], @scalars, (old memory).main_size(), memory.log)
+  } else if result is :halted {
+    program[@position].operation is :halt
+  } else {
+    result == memory.budget.ending and @steps >= memory.budget.max_steps
+  }
 
   while @steps < memory.budget.max_steps {
     invariant @is_logged_in(memory.log, program) and @executed.size == @steps
+    invariant @is_near_limits(memory)
     decreases (1 << 48) - @steps
 
     Instruction { operation, fields, constant } = program[@position]

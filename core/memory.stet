@@ -21,6 +21,7 @@ pub type Memory {
   watch: Watch,
   listed: List<Transfer>?,  // Every copy that has been queued, if the options asked.
   pub readonly budget: Budget,
+  pub readonly options: ProofOnly<Options>,
   pub readonly log: ProofOnly<List<Event>> = proof_only([]),
 } where local.size == local_size
   claim every transfer in @in_flight {
@@ -36,18 +37,29 @@ pub type Memory {
   claim events.is_on_time(@log, @seed())
   claim @queue.active == events.active_after(@log) and @queue.history == events.copies_in(@log)
   claim if @listed is some(listed) { listed == @queue.history }
+
+  // The budget follows the options, and one instruction can't go far past it.
+  claim (@listed is not none) == @options.lists_transfers
+  claim @budget.reflects(@options, events.work_in(@log), @listed_count())
   claim every method except [into_contents] {
-    @seed() == (old self).seed() and @lists_transfers() == (old self).lists_transfers()
+    @seed() == (old self).seed()
+      and @options == old @options
+      and @main_size() == (old self).main_size()
+      and events.work_in(@log) <= events.work_in(old @log) + limits.most_step_work
+      and @listed_count() <= (old self).listed_count() + limits.most_step_listed
   }
 
 pub spec fn Memory.seed(self) -> u64 { @queue.seed }
 
-pub spec fn Memory.lists_transfers(self) -> Bool { @listed is not none }
+pub spec fn Memory.main_size(self) -> Int { @main.size }
+
+pub spec fn Memory.listed_count(self) -> Int {
+  @races.found.size + if @options.lists_transfers { @queue.history.size } else { 0 }
+}
 
 pub fn Memory.new(take main: List<u8>, seed: u64, options: Options) -> Memory {
-  claim result.log.size == 0
-    and result.seed() == seed
-    and result.lists_transfers() == options.lists_transfers
+  claim result.log.size == 0 and result.seed() == seed and result.options == options
+  claim result.main_size() == old main.size and result.listed_count() == 0
 
   Memory {
     local: List.filled(local_size, u8(0)),
@@ -58,11 +70,12 @@ pub fn Memory.new(take main: List<u8>, seed: u64, options: Options) -> Memory {
     watch: Watch.new(),
     listed: if options.lists_transfers { List<Transfer>() } else { none },
     budget: Budget.new(options),
+    options: proof_only(options),
   }
 }
 
-fn Memory.spend(edit self, work: Size) {
-  @budget.spend(work, @races.found.size + (@listed?.size else 0))
+fn count_listed(recorded: Races, listed: List<Transfer>?) -> Int {
+  recorded.found.size + (listed?.size else 0)
 }
 
 pub inline fn Memory.load<n>(edit self, address: u32, step: Step) -> [u8; n] fails Fault {
@@ -134,8 +147,8 @@ inline fn Memory.touch(edit self, span: Span, step: Step, writes: Bool) fails Fa
   // Only an access that races can tell whether a finished copy's bytes have been moved yet, so the
   // others leave that for later.
   if count > 0 {
+    @budget.spend(count * limits.race_work, count_listed(@races, @listed))
     @land(step.now)
-    @spend(count * limits.race_work)
   }
 }
 
@@ -205,7 +218,8 @@ pub fn Memory.copy_later(edit self, request: Request, now: Cycle) fails Fault {
   @in_flight.insert(@in_flight.partition_point(each => each.finish <= transfer.finish), transfer)
   if edit @listed is some(listed) { listed.push(transfer) }
   @log = proof_only(@log + [Event.queues(transfer)])
-  @spend(limits.copy_work(request.local.size()) + count * limits.race_work)
+  work = limits.copy_work(request.local.size()) + count * limits.race_work
+  @budget.spend(work, count_listed(@races, @listed))
 }
 
 // Returns the cycle at which the program may go on.
@@ -242,8 +256,9 @@ pub fn Memory.halt(edit self, step: Step) {
     span: Span.everything(),
   }
 
-  _ = @races.check(access, @queue.active, step.now)
-  _ = @races.check(Access { ..access, place: :main }, @queue.active, step.now)
+  count = @races.check(access, @queue.active, step.now)
+    + @races.check(Access { ..access, place: :main }, @queue.active, step.now)
+  @budget.spend(count * limits.race_work, count_listed(@races, @listed))
   @log = proof_only(@log + [Event.halts(step)])
 }
 
@@ -267,8 +282,9 @@ pub data Contents { local: List<u8>, main: List<u8>, races: List<Race>, transfer
 // A copy that hasn't finished by now is lost.
 pub fn Memory.into_contents(take self, now: Cycle) -> Contents {
   claim races.is_summary(result.races, events.sightings_in(old @log))
+  claim result.races.size + result.transfers.size == (old self).listed_count()
   claim result.transfers
-    == if (old self).lists_transfers() { events.copies_in(old @log) } else { [] }
+    == if old @options.lists_transfers { events.copies_in(old @log) } else { [] }
 
   @land(now)
   Contents {

@@ -47,6 +47,8 @@ pub type Queue {
   // Every copy that has been queued.
   pub readonly history: ProofOnly<List<Transfer>> = proof_only([]),
 } where tags.size == tag_count
+  claim @active.size <= max_active
+
   // A fenced copy never starts before earlier copies with its tag have finished.
   claim every at, later in @history {
     every earlier in @history[..at] {

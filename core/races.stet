@@ -156,6 +156,7 @@ pub fn Races.new() -> Races {
 inline fn Races.record(edit self, access: Access, transfer: Transfer, bytes: Span, cycle: Int) {
   proved require are_shared(bytes, access, transfer.request)
   claim @seen == old @seen + [Sighting { access, transfer, cycle }]
+  claim old @found.size <= @found.size <= old @found.size + 1
   claim @includes(old self) and @has(access.instruction, transfer, access.place)
 
   Access { instruction, action, place, .. } = access
@@ -168,6 +169,7 @@ inline fn Races.record(edit self, access: Access, transfer: Transfer, bytes: Spa
 pub inline fn Races.check(edit self, access: Access, active: [Transfer], now: Int) -> Size {
   claim result == active.count(transfer => is_race(access, transfer.request))
   claim @seen == old @seen + sightings(access, active, now)
+  claim old @found.size <= @found.size <= old @found.size + result
   claim if result > 0 { @includes(old self) } else { identical(self, old self) }
   claim every transfer in active {
     if is_race(access, transfer.request) { @has(access.instruction, transfer, access.place) }

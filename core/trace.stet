@@ -22,6 +22,26 @@ pub spec fn is_log_of(log: [Event], executed: [Executed], program: [Instruction]
     and last.asks_for(event, instruction, before.size + events.waiting_in(earlier))
 }
 
+// Whether an instruction asks for bytes outside a memory, a tag that isn't one, or a 33rd copy.
+pub spec fn is_impossible(
+  instruction: Instruction,
+  scalars: [u32; 16],
+  main_size: Int,
+  log: [Event],
+) -> Bool {
+  Instruction { operation, fields: [a, b, c, d], constant } = instruction
+  if operation is :wait { return scalars[a] +% constant > 31 }
+  if is_copy(operation) {
+    return scalars[d] +% constant > 31
+      or scalars[a] + scalars[c] > 65536
+      or scalars[b] + scalars[c] > main_size
+      or events.active_after(log).size >= 32
+  }
+
+  size = read_size(operation) + write_size(operation)
+  size > 0 and (scalars[b] +% constant) + size > 65536
+}
+
 spec fn uses_memory(operation: Operation) -> Bool {
   read_size(operation) + write_size(operation) > 0
     or is_copy(operation)
