@@ -50,13 +50,19 @@ pub TooMuchData is Shown {
 }
 
 // Turns assembly text into program bytes.
-pub fn assemble(source: Str) -> Assembly fails BadSource { assembler.assemble(source) }
+pub fn assemble(source: Str) -> Assembly fails BadSource {
+  claim terminates
+  claim never panics
+
+  assembler.assemble(source)
+}
 
 // Runs a program, with the data as its main memory. The seed decides how long each copy takes. It
 // only fails if the program can't start. Whatever the program then does wrong is in the report.
 pub fn run(program: [u8], take data: List<u8>, seed: u64, options: Options = Options {}) -> Report
-    fails BadProgram | TooMuchData {
+    fails BadProgram | TooMuchData uses nothing {
   claim terminates
+  claim never panics except [queue.clock_overflowed, races.count_overflowed]
 
   // The caller gets the very report that machine.run's claims are about.
   claim if succeeds {
@@ -69,4 +75,9 @@ pub fn run(program: [u8], take data: List<u8>, seed: u64, options: Options = Opt
 
 // Says how a run ended and how long it waited, with a line for each race. Give it the `lines` of
 // the program's Assembly to have it name lines of the source.
-pub fn explain(report: Report, lines: [Size] = []) -> Text { wording.explain(report, lines) }
+pub fn explain(report: Report, lines: [Size] = []) -> Text {
+  claim terminates
+  claim never panics
+
+  wording.explain(report, lines)
+}

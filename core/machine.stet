@@ -179,7 +179,7 @@ inline fn Core.execute(edit self, program: [Instruction], edit memory: Memory) -
         memory.copy_later(@request(program[@position]), @now())
       :wait => {
         resumed = memory.wait(tag_for(@scalars[a] +% constant), @now())
-        @waiting = Waiting.of(resumed - @steps) else panic("max_steps keeps the clock in range")
+        @waiting = Waiting.of(resumed - @steps) else queue.clock_overflowed()
       }
     }
 

@@ -20,6 +20,8 @@ pub type Tag = u8 where it < tag_count
 // Under the limit on a run's steps, the clock can't get halfway through this range.
 pub type Cycle = Int where 0 <= it <= 1 << 62
 
+pub fn clock_overflowed() -> never { panic("max_steps keeps the clock in range") }
+
 // A get copies from main memory to the local store, and a put copies the other way.
 pub type Direction = get | put
 
@@ -147,7 +149,7 @@ pub fn Queue.add(edit self, request: Request, now: Cycle) -> Transfer fails Faul
   (jitter, rest) = draw(tag.delays)
   tag.delays = rest
   duration = latency + jitter + request.local.size().ceil_div(bytes_per_cycle)
-  finish = Cycle.of(start + duration) else panic("max_steps keeps the clock in range")
+  finish = Cycle.of(start + duration) else clock_overflowed()
   tag.finish = max(tag.finish, finish)
 
   transfer = Transfer { request, queued: now, start, finish }

@@ -161,9 +161,12 @@ inline fn Races.record(edit self, access: Access, transfer: Transfer, bytes: Spa
 
   Access { instruction, action, place, .. } = access
   first = Race { instruction, action, place, bytes, transfer, cycle, times: 0 }
-  @found.get_or_insert(first.clash(), first).times += 1
+  edit race = @found.get_or_insert(first.clash(), first)
+  race.times = race.times.checked_add(1) else count_overflowed()
   @seen = proof_only(@seen + [Sighting { access, transfer, cycle }])
 }
+
+pub fn count_overflowed() -> never { panic("max_steps keeps a race's count in range") }
 
 // Records the access's race with each of the active copies, and returns how many it had.
 pub inline fn Races.check(edit self, access: Access, active: [Transfer], now: Int) -> Size {
