@@ -55,6 +55,11 @@ test complaint {
   "vsplat v1, v1, 4"    => "line 1: expected x, y, z or w, but found '4'"
   "jump nowhere"        => "line 1: expected a label, but found 'nowhere'"
   "a:\na = 1"           => "line 2: 'a' is already defined"
+  "a = 1\na: halt"      => "line 2: 'a' is already defined"
+  "a = 1\na = 2"        => "line 2: 'a' is already defined"
+  "a = b\nb = 1"        => "line 1: expected a 32-bit number, but found 'b'"
+  "b = 1\na = b"        => "accepted"
+  "set r1, a\na = 1"    => "accepted"
   "r3 = 1"              => "line 1: 'r3' can't be a name"
   "3 = 1"               => "line 1: '3' can't be a name"
   ": halt"              => "line 1: '' can't be a name"

@@ -55,6 +55,19 @@ test "a copy that can't be made is a fault" {
   expect flood.ending == :faulted(:too_many_copies) and flood.transfers.size == 32
 }
 
+test "of two copies that finish in the same cycle, the one that was queued last wins" {
+  lines = "set r2, 1 | get r0, r0, r2, 0 | get r0, r2, r2, 0 | wait 0"
+  for seed in 0..3000 {
+    report = run(lines, [7, 8], u64(seed), listing)
+    if report.transfers[0].finish == report.transfers[1].finish {
+      expect report.local[0] == 8
+      return
+    }
+  }
+
+  panic("no seed gave a tie")
+}
+
 test "a copy may be empty, or fill the local store" {
   data = List.filled_by(65536, i => u8.wrap(i * 7))
   report = run("get r0, r0, r1, 0 | put r1, r1, r0, 0 | wait 0", data)

@@ -26,9 +26,9 @@ test "each ending is explained" {
 
 test "a limit that stops a run is named" {
   source = "get r0, r0, r1, 0\nload r2, [0]\nhalt"
-  expect explained(source, Options { max_work: 0 })[0]
+  expect explained(source, Options { max_steps: 100, max_work: 0 })[0]
     .starts_with("Passed max_work at line 2 after")
-  expect explained(source, Options { max_listed: 0 })[0]
+  expect explained(source, Options { max_steps: 100, max_listed: 0 })[0]
     .starts_with("Passed max_listed at line 3 after")
 }
 
@@ -47,6 +47,14 @@ test "a race names both lines, the bytes and the tag" {
       + "tag 3. At cycle 1 the copy hadn't finished. That was the first of 200 times.",
     "- line 6 halts, though the put at line 1 writes main bytes 0x0000..0x0004, before a wait for "
       + "tag 3. At cycle 801 the copy had finished, but only by luck.",
+  ]
+}
+
+test "a race with a get says that the get writes, and a second time is counted" {
+  source = "get r0, r0, r1, 0\ntop: load r3, [0]\nadd r2, r2, 2\njlt r2, r1, top\nwait 0\nhalt"
+  expect explained(source)[1..] == [
+    "- line 2 reads local bytes 0x0000..0x0004, which the get at line 1 writes, before a wait for "
+      + "tag 0. At cycle 1 the copy hadn't finished. That was the first of 2 times.",
   ]
 }
 

@@ -125,6 +125,41 @@ test "a damaged program is refused, or runs as the model does" (seed: u64) {
   expect_agreement(bytes, data, seed)
 }
 
+// As floats, these are both zeros, both infinities, two NaNs, the smallest, the largest, and 0.5.
+const edge_bits: [u32] = [
+  0, 0x8000_0000, 0x7f80_0000, 0xff80_0000, 0x7fc0_0001, 0xffff_ffff, 1, 0x7f7f_ffff, 0x3f00_0000,
+]
+
+fn awkward_bits(edit rng: Rng) -> u32 {
+  if rng.chance(0.5) { return edge_bits[rng.below(edge_bits.size)] }
+  F32(rng.normal() * 1000.0).bits()
+}
+
+// The assembler never sets a field that an operation ignores, so this writes one instruction's
+// bytes.
+test "each arithmetic instruction agrees with the model, on awkward values in any registers" (
+  seed: u64,
+) {
+  var rng = random.new(seed), data = List<u8>()
+  for _ in 0..80 { data.put_le32(awkward_bits(edit rng)) }
+
+  loads = List.filled_by(16, n => "vload v{n}, [{16 * n}]\nload r{max(n, 1)}, [{256 + 4 * n}]")
+  stores = List.filled_by(16, n => "vstore v{n}, [{16 * n}]\nvpack v{n}, [{256 + 8 * n}]")
+  before = workercore.assemble("get r0, r0, r1, 0\nwait 0\n{loads.join("\n")}").bytes
+  after = workercore.assemble("{stores.join("\n")}\nhalt").bytes
+  for opcode in 1..=30 {
+    if opcode is 11..=21 { continue }
+    var word: List<u8> = [
+      u8(opcode),
+      0,
+      u8(1 + rng.below(15) + 16 * rng.below(16)),
+      u8(rng.below(256)),
+    ]
+    word.put_le32(awkward_bits(edit rng))
+    expect_agreement(before + word + after, data, seed)
+  }
+}
+
 fn results(report: Report) -> (List<u8>, List<u8>, [u32; 16]) {
   (report.main, report.local, report.registers)
 }

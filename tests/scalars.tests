@@ -56,3 +56,15 @@ test "the halt needs a step too" {
   expect run("set r2, 1", options: Options { max_steps: 1 }).ending is :out_of_steps
   expect run("set r2, 1", options: Options { max_steps: 2 }).ending is :halted
 }
+
+test "no instruction changes r0" {
+  before = workercore.assemble("set r2, 7\nstore r2, [11]").bytes
+  program =
+    before + [u8(each(0..36)), 0, 0x20, 0x02, 4, 0, 0, 0] + workercore.assemble("halt\nhalt").bytes
+  report = workercore.run(program, [], 0, Options { max_steps: 100 }) catch e {
+    expect "{e}" == "instruction 2 writes to r0, which is always 0"
+    return
+  }
+
+  expect report.registers[0] == 0
+}

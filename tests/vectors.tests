@@ -37,6 +37,27 @@ test packed {
   "vdiv v0, v0, v0"              => 0
 }
 
+fn bits_after(lines: Str) -> u32 { run("{lines} | vstore v0, [0]").local.load_le32(0) }
+
+// 1.000244140625 is 1 + 2^-12, and the last term of its square is lost when the product is rounded.
+test bits_after {
+  "vset v1, -0.0 | vmin v0, v1, v2" => 0x8000_0000
+  "vset v1, -0.0 | vmin v0, v2, v1" => 0
+  "vset v1, -0.0 | vmax v0, v1, v2" => 0x8000_0000
+  "vset v1, -0.0 | vmax v0, v2, v1" => 0
+  "vset v1, 1.000244140625 | vset v2, -1.00048828125 | vmadd v0, v1, v1, v2" => 0
+}
+
+test "vmin and vmax keep B if either is a NaN, and arithmetic has just one NaN" {
+  setup = "set r2, 0xff800123 | store r2, [0] | vload v1, [0] | vset v2, 2.0"
+  nan = bits_after("vdiv v0, v0, v0")
+  expect F32.from_bits(nan).is_nan()
+  expect bits_after("{setup} | {each("vmin", "vmax")} v0, v2, v1") == F32(2).bits()
+  for mnemonic in ["vadd", "vsub", "vmul", "vdiv", "vmin", "vmax"] {
+    expect bits_after("{setup} | {mnemonic} v0, v1, v2") == nan
+  }
+}
+
 test "a load and a store don't change a NaN's bits" {
   report = run("set r2, 0xff800123 | store r2, [0] | vload v0, [0] | vstore v0, [16]")
   expect report.local.load_le32(16) == 0xff80_0123
