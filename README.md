@@ -95,9 +95,20 @@ A copy is *active* from when it's queued until you wait for its tag, however lon
 A race doesn't stop the run, so you can see what it did to the results.
 
 ## What's proved
-- The scheduler never starts a fenced copy before every earlier copy with its tag has finished.
-- The scheduler ends a wait only when that tag's copies have all finished, and if it waits at all, it ends just as the last of them does. A wait leaves other tags' copies active.
-- Each load, store or copy that races with an active copy is recorded, whatever the time, and one that races with none records nothing. A halt's races are recorded too.
-- A run always ends, and no program can make it index out of range. Two overflows are checked at run time instead, the clock's and a race's count, and the limit on steps keeps both far out of reach.
+These hold of the report that `run` returns, for every program, data, seed and options. They're the claims on `run` in [core/machine.stet](core/machine.stet), which compare the report with the instructions that ran and the registers that each one found.
+- **Every race is reported, and nothing else is,** whatever the timing. That covers loads, stores, copies and the halt. Each is listed once, with the right count, and the action, bytes, copy and cycle of its first time.
+- **A fenced copy never starts before earlier copies with its tag have finished,** and it starts as soon as they have. Any other copy starts when it's queued.
+- **A wait lasts until its own tag's copies have finished, and no longer.** Other tags' copies can't hold up a copy's start, or change how long it takes.
+- `cycles`, `waiting` and `transfers` are exact.
+- A run stays within `max_steps`, and passes the other two limits by one instruction at most. It only ends at a `halt`, at an instruction that can't be done, or at a limit that it did reach.
+- A run always ends, never indexes out of range, and reads nothing but its arguments, so the same ones give the same report. It doesn't panic, except that two overflows are checked at run time, the clock's and a race's count. The limit on steps keeps both far out of reach, but that isn't proved.
 
-The rest is only tested: that each instruction asks the scheduler and the memory for the right thing, that bytes move at the scheduled cycle, that the recorded races reach the report with the right details, the arithmetic, and the assembler. Random and damaged programs are compared with a slow model that works a cycle and a byte at a time. They're also run under several seeds, to test that a program that halts with no races gives the same results for each.
+`assemble` and `explain` are proved to end without a panic, and `was_lucky` to be true from the cycle when the copy finishes. No proof covers running out of memory.
+
+### What's only tested
+- **The values in the memories and registers:** the arithmetic, where a jump goes, and that a copy moves the right bytes at its `finish`. So it's also only tested that a program that halts with no races gives the same results for every seed.
+- **Reading the program:** the assembler, how bytes are decoded into instructions, and that a valid program is accepted.
+- The order of `races`, the reason that a fault gives, how the seed spreads the delays, and the words of `explain`.
+- **Real time and memory.** At the default limits, the slowest runaway loop that we know of stops in about a minute, and the largest takes under 300 MB. [slow/runaways.stet](slow/runaways.stet) times them, and the memory was measured by hand.
+
+Random and damaged programs are compared, on every field of the report, with a slow model that works a cycle and a byte at a time. Random programs are also run under several seeds. The scripts in test/ run the largest main memory, and runaway copies at the default limits.

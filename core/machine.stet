@@ -7,11 +7,11 @@ import ./limits { Options, Steps }
 import ./memory { Memory, Step }
 import ./promises
 import ./queue { Cycle, Request, Tag }
+import ./races
 import ./report { Ending, Report }
 import ./spans { Span }
 import ./trace { Executed }
 import ./vectors { Vector }
-import ./races
 
 // No copy takes 8,192 cycles, and each needs a step to queue it.
 type Waiting = Int where 0 <= it <= 1 << 61
