@@ -63,6 +63,7 @@ pub fn run(program: [Instruction], take data: List<u8>, seed: u64, options: Opti
   // And so the spec's promises are kept.
   claim promises.fences_hold(result.log) and promises.waits_are_exact(result.log)
   claim promises.early_touches_are_listed(result.log, result.report.races)
+  claim promises.harm_is_never_lucky(result.log, result.report.races)
 
   // A run keeps to its limits, give or take its last instruction, and only stops for a true reason.
   spec steps = result.report.cycles - result.report.waiting
@@ -105,6 +106,7 @@ pub fn run(program: [Instruction], take data: List<u8>, seed: u64, options: Opti
 
   proof promises.keeps_timing(log, seed)
   proof promises.lists_early_touches(log, report.races)
+  proof promises.excuses_no_harm(log, report.races)
   Run { report, executed: core.executed, log }
 }
 

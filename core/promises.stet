@@ -2,6 +2,7 @@
 // the rule for what a race is, so a mistake in those definitions would show up here.
 
 import ./events { Event, active_after, copies_in, is_on_time, sightings_in }
+import ./queue { Request, Transfer }
 import ./races { Race }
 
 // A fenced copy never starts before earlier copies with its tag have finished.
@@ -52,6 +53,40 @@ pub spec fn early_touches_are_listed(log: [Event], listed: [Race]) -> Bool {
   }
 }
 
+// A load, a store or a halt that came before its copy had finished is never put down to luck.
+pub spec fn harm_is_never_lucky(log: [Event], listed: [Race]) -> Bool {
+  every at, event in log {
+    every queued_at, earlier in log[..at] {
+      if event is (:loads(_, step) | :stores(_, step) | :halts(step))
+          and earlier is :queues(transfer)
+          and step.now < transfer.finish
+          and is_harmed_by(event, transfer.request)
+          and has_no_wait(log[..at], queued_at, transfer.request.tag) {
+        has_unlucky(listed, step.instruction, transfer.request)
+      }
+    }
+  }
+}
+
+spec fn has_unlucky(listed: [Race], instruction: Size, request: Request) -> Bool {
+  any race in listed {
+    race.instruction == instruction
+      and race.transfer.request.instruction == request.instruction
+      and not race.was_lucky()
+  }
+}
+
+// While a copy is unfinished, a load may get old bytes, a store may be lost or sent too soon, and a
+// halt loses the copy.
+spec fn is_harmed_by(event: Event, request: Request) -> Bool {
+  match event {
+    :loads(span, _) => request.direction is :get and span.overlaps(request.local)
+    :stores(span, _) => span.overlaps(request.local)
+    :halts(_) => request.local.size() > 0
+    :queues(_) | :waits(_) => false
+  }
+}
+
 spec fn has_no_wait(log: [Event], from: Int, tag: Int) -> Bool {
   every at, event in log {
     if at > from and event is :waits(wait) { wait.tag != tag }
@@ -89,6 +124,31 @@ pub proof fn lists_early_touches(log: [Event], listed: [Race]) {
   if log.size > 0 {
     lists_early_touches(log[..log.size - 1], listed)
     stays_active(log[..log.size - 1])
+  }
+}
+
+pub proof fn excuses_no_harm(log: [Event], listed: [Race]) {
+  require races.lists_all(listed, sightings_in(log))
+
+  claim harm_is_never_lucky(log, listed)
+
+  if log.last() is some(event) {
+    before = log[..log.size - 1]
+    excuses_no_harm(before, listed)
+    stays_active(before)
+    sees_harm(event, active_after(before), listed)
+  }
+}
+
+proof fn sees_harm(event: Event, active: [Transfer], listed: [Race]) {
+  require races.lists_all(listed, event.sightings(active))
+
+  claim every transfer in active {
+    if event is (:loads(_, step) | :stores(_, step) | :halts(step))
+        and step.now < transfer.finish
+        and is_harmed_by(event, transfer.request) {
+      has_unlucky(listed, step.instruction, transfer.request)
+    }
   }
 }
 

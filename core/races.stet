@@ -95,6 +95,9 @@ spec fn Sighting.clash(self) -> Clash {
   }
 }
 
+// A copy's bytes are in place for an instruction that runs at the very cycle when it finishes.
+spec fn Sighting.is_unlucky(self) -> Bool { @cycle < @transfer.finish }
+
 // Whether a race has the details of the first sighting of its clash, and the number of them all.
 spec fn Race.sums_up(self, clash: Clash, seen: [Sighting]) -> Bool {
   @times == seen.count(each => each.clash() == clash)
@@ -112,9 +115,12 @@ spec fn Race.describes(self, sighting: Sighting) -> Bool {
     and are_shared(@bytes, access, transfer.request)
 }
 
+// Whether every sighting has its race in the list, and not as a lucky one unless it was.
 pub spec fn lists_all(listed: [Race], seen: [Sighting]) -> Bool {
   every sighting in seen {
-    any race in listed { race.clash() == sighting.clash() }
+    any race in listed {
+      race.clash() == sighting.clash() and not (sighting.is_unlucky() and race.was_lucky())
+    }
   }
 }
 

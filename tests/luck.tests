@@ -1,5 +1,6 @@
 // A race sums up every time that two instructions clashed, so it's only lucky if they all were.
 
+import random { Rng }
 import workercore
 import ./helpers { run }
 
@@ -22,4 +23,44 @@ test "a load that gets old bytes isn't lucky, though its other bytes had arrived
   expect report.registers[5] == 0x0707
   expect report.races is [race] and race.times == 2 and not race.was_lucky()
   expect not workercore.explain(report).contains("luck")
+}
+
+// Returns a statement, and what follows it in a version of the program that waits for every copy.
+fn statement(edit rng: Rng, label: Int) -> (Text, Text) {
+  (address, tag) = ("r9 + {rng.below(32)}", rng.below(2))
+  match rng.below(8) {
+    0..=2 => {
+      setup = "set r10, {address} | set r11, r9 + {rng.below(32)} | set r12, {1 + rng.below(16)}"
+      mnemonic = ["get", "put", "getf", "putf"][rng.below(4)]
+      ("{setup} | {mnemonic} r10, r11, r12, {tag}", "wait {tag}")
+    }
+    3 => ("load r2, [{address}] | add r3, r3, r2 + 1", "")
+    4 => ("store r3, [{address}]", "")
+    5 => ("wait {tag}", "")
+    else =>
+      ("set r4, {1 + rng.below(200)} | spin{label}: sub r4, r4, 1 | jne r4, r0, spin{label}", "")
+  }
+}
+
+// This doesn't depend on what counts as a race, or as luck.
+test "if every race was lucky, the results are as if each copy had been waited for" (seed: u64) {
+  var rng = random.new(seed)
+  for _ in 0..20 {
+    var statements = List.filled_by(5, at => statement(edit rng, at))
+    statements.insert(1 + rng.below(5), ("add r9, r9, 16 | set r8, 48 | jlt r9, r8, top", ""))
+    hasty = statements.map(((text, _)) => text).join(" | ")
+    patient = statements.map(((text, wait)) => "{text} | {wait}").join(" | ")
+
+    data = rng.bytes(100)
+    (report, right) = (run("top: {hasty}", data, seed), run("top: {patient}", data, seed))
+    expect report.ending is :halted and right.races.is_empty()
+
+    if report.races.all(race => race.was_lucky()) {
+      expect report.main == right.main and report.local == right.local
+      expect report.registers == right.registers
+    }
+
+    expect workercore.explain(report).count("by luck")
+      == report.races.count(race => race.was_lucky())
+  }
 }
