@@ -42,7 +42,7 @@ x is 0
 | `ending`, `instruction` | `:halted`, `:faulted(why)` or one of the limits below, and where |
 | `main`, `local`, `registers` | Both memories and the scalar registers, as the run left them |
 | `cycles`, `waiting` | The whole time, and the part of it that was spent in `wait` |
-| `races` | One for each pair of instructions that clashed in a memory, with a count, and the bytes, the copy and the cycle of the first time |
+| `races` | One for each pair of instructions that clashed in a memory, with the bytes, the copy and the cycle of the first time. `times` counts them all, and `unlucky_times` those when the copy hadn't finished. `was_lucky()` is true if it always had |
 | `transfers` | When each copy was queued, started and finished, if you pass `Options { lists_transfers: true }` |
 
 Three limits in `Options` stop a runaway program. The report then has everything up to that point.
@@ -96,17 +96,18 @@ A race doesn't stop the run, so you can see what it did to the results.
 
 ## What's proved
 These hold of the report that `run` returns, for every program, data, seed and options. They're the claims on `run` in [core/machine.stet](core/machine.stet), which compare the report with the instructions that ran and the registers that each one found.
-- **Every race is reported, and nothing else is,** whatever the timing. That covers loads, stores, copies and the halt. Each is listed once, with the right count, and the action, bytes, copy and cycle of its first time.
+- **Every race is reported, and nothing else is,** whatever the timing. That covers loads, stores, copies and the halt. Each is listed once, with the right counts, and the action, bytes, copy and cycle of its first time.
+- **A race is called lucky exactly when the copy had finished every time.**
 - **A fenced copy never starts before earlier copies with its tag have finished,** and it starts as soon as they have. Any other copy starts when it's queued.
 - **A wait lasts until its own tag's copies have finished, and no longer.** Other tags' copies can't hold up a copy's start, or change how long it takes.
 - `cycles`, `waiting` and `transfers` are exact.
 - A run stays within `max_steps`, and passes the other two limits by one instruction at most. It only ends at a `halt`, at an instruction that can't be done, or at a limit that it did reach.
 - A run always ends, never indexes out of range, and reads nothing but its arguments, so the same ones give the same report. It doesn't panic, except that two overflows are checked at run time, the clock's and a race's count. The limit on steps keeps both far out of reach, but that isn't proved.
 
-`assemble` and `explain` are proved to end without a panic, and `was_lucky` to be true from the cycle when the copy finishes. No proof covers running out of memory.
+`assemble` and `explain` are proved to end without a panic. No proof covers running out of memory.
 
 ### What's only tested
-- **The values in the memories and registers:** the arithmetic, where a jump goes, and that a copy moves the right bytes at its `finish`. So it's also only tested that a program that halts with no races gives the same results for every seed.
+- **The values in the memories and registers:** the arithmetic, where a jump goes, and that a copy moves the right bytes at its `finish`. So it's also only tested that a program that halts with no races gives the same results for every seed, and that lucky races don't change the results.
 - **Reading the program:** the assembler, how bytes are decoded into instructions, and that a valid program is accepted.
 - The order of `races`, the reason that a fault gives, how the seed spreads the delays, and the words of `explain`.
 - **Real time and memory.** At the default limits, the slowest runaway loop that we know of stops in about a minute, and the largest takes under 300 MB. [slow/runaways.stet](slow/runaways.stet) times them, and the memory was measured by hand.

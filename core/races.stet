@@ -22,16 +22,12 @@ pub data Race {
   bytes: Span,  // Those that the instruction and the copy both use.
   transfer: Transfer,
   cycle: Int,
-  times: Int,
+  times: Int,          // An instruction that races with several copies counts once for each.
+  unlucky_times: Int,  // How many of those times the copy hadn't finished.
 }
 
-// Whether the copy happened to have finished, so that no harm was done that first time.
-pub fn Race.was_lucky(self) -> Bool {
-  // A copy's bytes are in place for an instruction that runs at the very cycle when it finishes.
-  claim result != (@cycle < @transfer.finish)
-
-  @transfer.finish <= @cycle
-}
+// Whether the copy happened to have finished every time, so that the race did no harm.
+pub fn Race.was_lucky(self) -> Bool { @unlucky_times == 0 }
 
 // Returns what a copy does to one of the two memories.
 pub inline fn access_by(request: Request, place: Place) -> Access {
@@ -98,9 +94,12 @@ spec fn Sighting.clash(self) -> Clash {
 // A copy's bytes are in place for an instruction that runs at the very cycle when it finishes.
 spec fn Sighting.is_unlucky(self) -> Bool { @cycle < @transfer.finish }
 
-// Whether a race has the details of the first sighting of its clash, and the number of them all.
+// Whether a race has the details of the first sighting of its clash, and the right counts.
 spec fn Race.sums_up(self, clash: Clash, seen: [Sighting]) -> Bool {
+  unlucky = seen.count(each => each.clash() == clash and each.is_unlucky())
   @times == seen.count(each => each.clash() == clash)
+    and @unlucky_times == unlucky
+    and @was_lucky() == (unlucky == 0)
     and seen.find_where(each => each.clash() == clash) is some(at)
     and @describes(seen[at])
 }
@@ -166,9 +165,10 @@ inline fn Races.record(edit self, access: Access, transfer: Transfer, bytes: Spa
   claim @includes(old self) and @has(access.instruction, transfer, access.place)
 
   Access { instruction, action, place, .. } = access
-  first = Race { instruction, action, place, bytes, transfer, cycle, times: 0 }
+  first = Race { instruction, action, place, bytes, transfer, cycle, times: 0, unlucky_times: 0 }
   edit race = @found.get_or_insert(first.clash(), first)
   race.times = race.times.checked_add(1) else count_overflowed()
+  if cycle < transfer.finish { race.unlucky_times += 1 }
   @seen = proof_only(@seen + [Sighting { access, transfer, cycle }])
 }
 

@@ -32,14 +32,21 @@ fn explain_race(race: Race, lines: [Size]) -> Text {
     :halts => "halts, though {queued} writes {bytes}"
   }
 
-  var text = "{location(race.instruction, lines)} {action}, before a wait for tag {request.tag}."
-  state = if race.was_lucky() { "had finished, but only by luck" } else { "hadn't finished" }
-  text.add(" At cycle {race.cycle.with_commas()} the copy {state}.")
-  if race.times > 1 {
-    text.add(" That was the first of {race.times.with_commas()} times.")
+  culprit = location(race.instruction, lines)
+  "{culprit} {action}, before a wait for tag {request.tag}. {explain_timing(race)}"
+}
+
+fn explain_timing(race: Race) -> Text {
+  first = "At cycle {race.cycle.with_commas()} the copy"
+  count: Text = if race.times > 1 {
+    " That was the first of {race.times.with_commas()} times."
+  } else {
+    ""
   }
 
-  text
+  if race.was_lucky() { return "{first} had finished, but only by luck.{count}" }
+  if race.cycle < race.transfer.finish { return "{first} hadn't finished.{count}" }
+  "{first} had finished.{count} In {race.unlucky_times.with_commas()} of them, a copy hadn't."
 }
 
 fn location(instruction: Size, lines: [Size]) -> Text {

@@ -58,6 +58,25 @@ test "a race with a get says that the get writes, and a second time is counted" 
   ]
 }
 
+test "a race that began with a finished copy says how many of the others hadn't finished" {
+  source = """
+    set r3, 1
+    top: set r4, 200
+    spin: sub r4, r4, 1
+    jne r4, r0, spin
+    put r2, r2, r3, 0
+    add r2, r2, 1
+    jlt r2, r1, top
+    halt
+    """
+
+  expect explained(source)[1..] == [
+    "- line 8 halts, though the put at line 5 writes main bytes 0x0000..0x0001, before a wait for "
+      + "tag 0. At cycle 1,617 the copy had finished. That was the first of 4 times. In 1 of them, "
+      + "a copy hadn't.",
+  ]
+}
+
 test "without the source, an instruction goes by its position" {
   report = workercore.run(workercore.assemble("\nwait 32\nhalt").bytes, [], 0)
   expect workercore.explain(report).starts_with("Faulted at instruction 0 ")

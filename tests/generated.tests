@@ -90,8 +90,9 @@ fn expect_agreement(bytes: [u8], data: [u8], seed: u64, limits: Options = option
     bytes: List.filled_by(race.bytes.size(), i => race.bytes.start + i),
     job: report.transfers.find(race.transfer) else panic("a race's copy was never queued"),
     cycle: race.cycle,
-    had_moved: race.was_lucky(),
+    had_moved: race.transfer.finish <= race.cycle,
     times: race.times,
+    unmoved_times: race.unlucky_times,
   })
 
   expect races == plain.races.values()

@@ -17,7 +17,7 @@ pub data Job {
   finish: Int,
 }
 
-// A race as it was the first time. `job` is a position in the model's jobs.
+// A race as it was the first time, with its counts. `job` is a position in the model's jobs.
 pub data Found {
   instruction: Int,
   action: Text,
@@ -27,6 +27,7 @@ pub data Found {
   cycle: Int,
   had_moved: Bool,
   times: Int = 0,
+  unmoved_times: Int = 0,
 }
 
 // A race's instruction, its copy's instruction, and whether it's in the local store.
@@ -193,7 +194,9 @@ fn Model.use(edit self, is_local: Bool, from: Int, size: Int, action: Str, fence
         had_moved: @moved.has(at),
       }
 
-      @races.get_or_insert((@position, job.instruction, is_local), first).times += 1
+      edit found = @races.get_or_insert((@position, job.instruction, is_local), first)
+      found.times += 1
+      if not @moved.has(at) { found.unmoved_times += 1 }
       @race_times += 1
     }
   }
