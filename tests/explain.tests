@@ -77,6 +77,12 @@ test "a race that began with a finished copy says how many of the others hadn't 
   ]
 }
 
+test "every race gets a line, however many there are" {
+  lines = explained("get r0, r0, r1, 0\n{"load r2, [0]\n".repeat(1500)}wait 0\nhalt")
+  expect lines[0].ends_with("with 1,500 races.") and lines.size == 1501
+  for at, line in lines[1..] { expect line.starts_with("- line {at + 2} reads") }
+}
+
 test "without the source, an instruction goes by its position" {
   report = workercore.run(workercore.assemble("\nwait 32\nhalt").bytes, [], 0)
   expect workercore.explain(report).starts_with("Faulted at instruction 0 ")

@@ -52,6 +52,12 @@ test "a program that never halts is stopped" {
   expect report.ending is :out_of_steps and report.cycles == 1000
 }
 
+test "a long program is accepted, and can jump to an instruction past 65,535" {
+  report = run("jump far | {"add r2, r2, 1 | ".repeat(70_000)}far: add r3, r3, 1")
+  expect report.ending is :halted and report.instruction == 70_002
+  expect report.registers[2] == 0 and report.registers[3] == 1
+}
+
 test "the halt needs a step too" {
   expect run("set r2, 1", options: Options { max_steps: 1 }).ending is :out_of_steps
   expect run("set r2, 1", options: Options { max_steps: 2 }).ending is :halted
