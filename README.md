@@ -110,6 +110,6 @@ These hold of the report that `run` returns, for every program, data, seed and o
 - **The values in the memories and registers:** the arithmetic, where a jump goes, and that a copy moves the right bytes at its `finish`. So it's also only tested that a program that halts with no races gives the same results for every seed, and that lucky races don't change the results.
 - **Reading the program:** the assembler, how bytes are decoded into instructions, and that a valid program is accepted.
 - The order of `races`, the reason that a fault gives, how the seed spreads the delays, and the words of `explain`.
-- **Real time and memory.** At the default limits, the slowest runaway loop that we know of stops in about a minute, and the largest takes under 300 MB. [slow/runaways.stet](slow/runaways.stet) times them, and the memory was measured by hand.
+- **Real time and memory.** At the default limits, the slowest runaway loop that we know of stops in about two minutes, and the largest takes about 300 MB. [slow/runaways.stet](slow/runaways.stet) times them, and the memory was measured by hand.
 
 Random and damaged programs are compared, on every field of the report, with a slow model that works a cycle and a byte at a time. Random programs are also run under several seeds. The scripts in test/ run the largest main memory, and runaway copies at the default limits.

@@ -27,6 +27,7 @@ fn stops_in_time(title: Str, lines: Str, data_size: Size) -> Bool {
 
 fn main() -> u8 {
   crowd = copies("get", 31)
+  tiny = "vset v1, 1e-40\nvset v2, 0.9\n"
   results = [
     stops_in_time("idle waits", "{crowd}top: {"wait 1\n".repeat(20)}", 65536),
     stops_in_time("busy waits", "{crowd}top: get r0, r0, r0, 1\nwait 1", 65536),
@@ -35,10 +36,13 @@ fn main() -> u8 {
     stops_in_time("racing copies", "top: {copies("put", 16)}{copies("get", 16)}wait 0", 16),
     stops_in_time("empty copies", "top: {copies("get", 32)}wait 0", 0),
     stops_in_time("distinct races", every_pair(10_000), 16),
+    stops_in_time("tiny floats", "{tiny}top: {"vmul v0, v1, v2\n".repeat(20)}", 0),
+
+    // This uses up max_steps and max_work together, so their times add up.
     stops_in_time(
-      "tiny floats",
-      "vset v1, 1e-40\nvset v2, 0.9\ntop: {"vmul v0, v1, v2\n".repeat(20)}",
-      0,
+      "busy waits and tiny floats",
+      "{tiny}{crowd}top: get r0, r0, r0, 1\n{"vmul v0, v1, v2\n".repeat(13)}wait 1",
+      65536,
     ),
   ]
 
