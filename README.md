@@ -101,15 +101,16 @@ These hold of the report that `run` returns, for every program, data, seed and o
 - **A fenced copy never starts before earlier copies with its tag have finished,** and it starts as soon as they have. Any other copy starts when it's queued.
 - **A wait lasts until its own tag's copies have finished, and no longer.** Other tags' copies can't hold up a copy's start, or change how long it takes.
 - `cycles`, `waiting` and `transfers` are exact.
-- A run stays within `max_steps`, and passes the other two limits by one instruction at most. It only ends at a `halt`, at an instruction that can't be done, or at a limit that it did reach.
+- A run stays within `max_steps`, and passes the other two limits by no more than one instruction could add. It only ends at a `halt`, at an instruction that can't be done, or at a limit that it did reach.
 - A run always ends, never indexes out of range, and reads nothing but its arguments, so the same ones give the same report. It doesn't panic, except that two overflows are checked at run time, the clock's and a race's count. The limit on steps keeps both far out of reach, but that isn't proved.
 
 `assemble` and `explain` are proved to end without a panic. No proof covers running out of memory.
 
 ### What's only tested
-- **The values in the memories and registers:** the arithmetic, where a jump goes, and that a copy moves the right bytes at its `finish`. So it's also only tested that a program that halts with no races gives the same results for every seed, and that lucky races don't change the results.
+- **Which instruction runs next,** whether or not it's after a jump.
+- **The values in the memories and registers:** the arithmetic, and that a copy moves the right bytes at its `finish`. So it's also only tested that a program that halts with no races gives the same results for every seed, and that lucky races don't change the results.
 - **Reading the program:** the assembler, how bytes are decoded into instructions, and that a valid program is accepted.
-- The order of `races`, the reason that a fault gives, how the seed spreads the delays, and the words of `explain`.
+- The order of `races`, the reason that a fault gives, the `instruction` at which a limit stopped the run, how the seed spreads the delays, and the words of `explain`.
 - **Real time and memory.** At the default limits, the slowest runaway loop that we know of stops in about two minutes, and the largest takes about 300 MB. [slow/runaways.stet](slow/runaways.stet) times them, and the memory was measured by hand.
 
-Random and damaged programs are compared, on every field of the report, with a slow model that works a cycle and a byte at a time. Random programs are also run under several seeds. The scripts in test/ run the largest main memory, and runaway copies at the default limits.
+Random and damaged programs are compared, on every field of the report, with a slow model that works a cycle and a byte at a time. Random programs are also run under several seeds, and random loops are compared with versions that wait for every copy. The scripts in test/ run the largest main memory, and runaway copies at the default limits.
