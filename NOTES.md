@@ -1,12 +1,7 @@
 # Notes
 
 ## Open questions
-- **What should the 33rd copy do?** The spec asks for a short list of active ranges, and a copy has to stay on it until its tag is waited for, or lucky timing would hide a race. So the list holds 32 copies, and queueing another is a fault, even in a correct program that gathers 33 vertices and then waits once. Real hardware would stall instead, but then a program's waiting would depend on unrelated tags.
-- **Do copies share a bus?** Here they don't, since a wait would then be held up by unrelated tags. The price is that many small copies at once are faster than they'd be on real hardware.
-- **Is the program in the local store?** Here it isn't, so a copy can't overwrite code.
-- **When is a long run a hang?** The spec sets no limits. A limit on instructions alone let a runaway loop take many minutes or gigabytes, so `max_work` and `max_listed` stop it too. Their defaults are my choice, and a correct program that copies more than about 60 GB, or lists over a million copies, has to raise them. The demo's programs reach `max_steps` at about 90 million vertices.
-- **Should a fault or a limit list the copies that it cuts off?** Here only a `halt` does. After any other ending, `main` can lack a put's bytes while `races` is empty, and only `ending` warns of it.
-- **Which time should a repeated race describe?** Here it's the first, even if that copy had finished and a later one hadn't. So `unlucky_times` says that there may have been harm, but not to which bytes.
+None.
 
 ## Rules that must always hold
 1. A fenced copy never starts before every earlier copy with its tag has finished.
@@ -16,6 +11,18 @@
 5. The same program, data and seed always give the same report.
 6. No program, however wrong, reaches outside its memories, crashes my program or hangs it.
 7. If a program halts and I'm told that all of its races were lucky, its results are the same as if it had waited for every copy.
+8. A list copy with no races leaves the same bytes as plain copies of its entries would, each waited for in turn.
+9. Every rule about fences, waits, races and luck holds for list copies, exact to the byte.
+10. A runaway loop with lists, of any length or order, stops about as soon, and in about as much memory, as the worst one without them.
+11. Program bytes from before list copies give the same results, times and races as they did, and run as fast.
+
+## Rules that the owner has settled
+- Queueing a 33rd active copy is a fault, even in a correct program. It doesn't stall, since its waiting would then depend on unrelated tags.
+- Copies don't share a bus, so many small copies at once are faster than they'd be on real hardware.
+- The program isn't in the local store, so a copy can't overwrite code.
+- `max_steps`, `max_work` and `max_listed` decide when a long run is a hang. A correct program that needs more than their defaults has to raise them.
+- Only a `halt` lists the copies that it cuts off. After a fault or a limit, `main` can lack a put's bytes while `races` is empty, and only `ending` warns of it.
+- A repeated race describes its first time, even if that copy had finished and a later one hadn't. So `unlucky_times` says that there may have been harm, but not to which bytes.
 
 ## Other rules
 - A `halt`, or an instruction that faults, takes no cycle, but it needs a step to be left under `max_steps`.
@@ -23,6 +30,10 @@
 - A fault or a limit leaves the memories as they were at that cycle. The races so far are reported, but the copies that were still active aren't counted as races.
 - Copies that finish in the same cycle move their bytes in the order they were queued.
 - An empty copy is allowed. It takes its usual delay and a place in the queue, and races with nothing. It still faults if an address is past the end of its memory.
+- If a list copy has several faults, the one that's named is the first of these: its tag, its list, its packed pieces, a piece outside main memory, and a full queue.
+- An empty list, and an empty piece, still fault if an address is past the end of its memory. An empty list has two addresses, rLocal and rList.
+- Reading a list and using the copy's own buffer are both in the local store. If both clash with one earlier instruction, that's one race with two times, and it describes the reading.
+- A race in reading a list counts toward the limits even if the instruction then faults. The ending is still the fault.
 - Each tag draws its own delays from the seed, so adding copies with one tag doesn't change how long another's take.
 - `vmin` and `vmax` keep B's lane if either lane is a NaN. Arithmetic always gives the same NaN, and `vload` and `vstore` leave any bits alone.
 - A named number has to be defined before another name's definition uses it. Instructions can use names and labels from anywhere in the source. `vset` can't use a name, and only a jump can use a label.
