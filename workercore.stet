@@ -39,6 +39,7 @@ pub type Place = races.Place
 pub type Transfer = queue.Transfer
 pub type Request = queue.Request
 pub type Direction = queue.Direction
+pub type EntryCount = queue.EntryCount
 pub type Tag = queue.Tag
 pub type Span = spans.Span
 

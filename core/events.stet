@@ -3,24 +3,19 @@
 // would change both.
 
 import ./memory { Step }
-import ./queue { Cycle, Tag, Transfer }
+import ./queue { Cycle, Job, Tag, Transfer }
 import ./races { Access, Sighting }
 import ./spans { Span }
 
 // A wait's instruction ran at `from`, and held the program up until `until`.
 pub data Wait { tag: Tag, from: Cycle, until: Cycle }
 
-pub type Event =
-  | loads(Span, Step)
-  | stores(Span, Step)
-  | queues(Transfer)
-  | waits(Wait)
-  | halts(Step)
+pub type Event = loads(Span, Step) | stores(Span, Step) | queues(Job) | waits(Wait) | halts(Step)
 
 pub spec fn copies_in(log: [Event]) -> [Transfer] {
   last = log.last() else return []
   before = copies_in(log[..log.size - 1])
-  if last is :queues(transfer) { before + [transfer] } else { before }
+  if last is :queues(job) { before + [job.transfer] } else { before }
 }
 
 pub spec fn waiting_in(log: [Event]) -> Int {
@@ -29,18 +24,23 @@ pub spec fn waiting_in(log: [Event]) -> Int {
 
 // What counts toward max_work.
 pub spec fn work_in(log: [Event]) -> Int {
-  copies_in(log)
-      .sum(transfer => 64 + (transfer.request.local.end - transfer.request.local.start) / 16)
+  log.sum(event => if event is :queues(job) { work_of(job) } else { 0 })
     + 64 * sightings_in(log).size
 }
 
+// Each piece counts as a plain copy of its size does, and an empty list counts 64.
+pub spec fn work_of(job: Job) -> Int {
+  pieces = job.main_spans()
+  if pieces.size == 0 { 64 } else { pieces.sum(piece => 64 + (piece.end - piece.start) / 16) }
+}
+
 // A copy is active from when it's queued until a wait for its tag.
-pub spec fn active_after(log: [Event]) -> [Transfer] {
+pub spec fn active_after(log: [Event]) -> [Job] {
   last = log.last() else return []
   before = active_after(log[..log.size - 1])
   match last {
-    :queues(transfer) => before + [transfer]
-    :waits(wait) => before.filter(transfer => transfer.request.tag != wait.tag)
+    :queues(job) => before + [job]
+    :waits(wait) => before.filter(job => job.transfer.request.tag != wait.tag)
     :loads(_, _) | :stores(_, _) | :halts(_) => before
   }
 }
@@ -52,13 +52,13 @@ pub spec fn sightings_in(log: [Event]) -> [Sighting] {
   sightings_in(before) + last.sightings(active_after(before))
 }
 
-pub spec fn Event.sightings(self, active: [Transfer]) -> [Sighting] {
+pub spec fn Event.sightings(self, active: [Job]) -> [Sighting] {
   match self {
     :loads(span, Step { instruction, now }) =>
       races.sightings(Access { instruction, action: :reads, place: :local, span }, active, now)
     :stores(span, Step { instruction, now }) =>
       races.sightings(Access { instruction, action: :writes, place: :local, span }, active, now)
-    :queues(Transfer { request, queued, .. }) => {
+    :queues(Job { transfer: Transfer { request, queued, .. }, pieces }) => {
       is_get = request.direction is :get
       local = Access {
         instruction: request.instruction,
@@ -73,6 +73,7 @@ pub spec fn Event.sightings(self, active: [Transfer]) -> [Sighting] {
         action: if is_get { :reads } else { :writes },
         place: :main,
         span: request.main,
+        pieces,
       }
 
       races.sightings(local, active, queued) + races.sightings(main, active, queued)
@@ -97,7 +98,7 @@ pub spec fn is_on_time(log: [Event], seed: u64) -> Bool {
   last = log.last() else return true
   before = log[..log.size - 1]
   is_on_time(before, seed) and match last {
-    :queues(transfer) => transfer.is_on_time(copies_in(before), seed)
+    :queues(job) => job.is_on_time(copies_in(before), seed)
     :waits(wait) => queue.is_first_clear(wait.until, wait.from, wait.tag, copies_in(before))
     :loads(_, _) | :stores(_, _) | :halts(_) => true
   }

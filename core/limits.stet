@@ -1,6 +1,8 @@
 // What stops a program that would otherwise take all of the caller's time or memory.
 
+import ./queue { Job }
 import ./report { Ending }
+import ./spans { Span }
 
 // The upper limit keeps the clock within an Int. A run of that many steps would take days.
 pub type Steps = Int where 0 <= it <= 1 << 48
@@ -30,7 +32,12 @@ pub const most_step_listed = 1 + 64
 
 pub const race_work = 64
 
-pub fn copy_work(size: Size) -> Size { 64 + size / 16 }
+pub fn copy_work(job: Job) -> Int {
+  pieces = job.pieces else return piece_work(job.transfer.request.main)
+  max(pieces.in_order.sum(piece_work), 64)
+}
+
+fn piece_work(piece: Span) -> Int { 64 + piece.size() / 16 }
 
 // What's left of a run's limits. Passing max_work or max_listed takes away the remaining steps, so
 // that the machine has just one number to test before each instruction.

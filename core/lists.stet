@@ -10,6 +10,11 @@ pub type Pieces {
   runs: List<Span>,
 }
 
+// What a copy uses of main memory, which is its pieces if it has a list, and otherwise its span.
+pub spec fn spans_of(span: Span, pieces: Frozen<Pieces>?) -> [Span] {
+  if pieces is some(list) { list.in_order } else { [span] }
+}
+
 pub fn Pieces.new(take in_order: List<Span>) -> Pieces {
   var sorted = in_order.filter(piece => piece.size() > 0)
   sorted.sort_by_int(piece => piece.start)
@@ -36,14 +41,31 @@ pub fn Pieces.bounds(self) -> Span {
   Span { start: @runs[0].start, end: @runs[@runs.size - 1].end }
 }
 
+// Returns the lowest unbroken run of bytes that two sides both use, if there are any. A side that
+// has pieces uses only those, and not all of its span.
+pub inline fn first_shared(
+  our_span: Span,
+  our_pieces: Frozen<Pieces>?,
+  their_span: Span,
+  their_pieces: Frozen<Pieces>?,
+) -> Span? {
+  if our_pieces is some(ours) {
+    if their_pieces is some(theirs) { return ours.first_shared_with(theirs.value) }
+    return ours.first_in(their_span)
+  }
+
+  if their_pieces is some(theirs) { return theirs.first_in(our_span) }
+  our_span.shared_with(their_span)
+}
+
 // Returns the lowest unbroken run of the span's bytes that are in a piece, if there are any.
-pub fn Pieces.first_in(self, span: Span) -> Span? {
+fn Pieces.first_in(self, span: Span) -> Span? {
   run = try @runs.get(@runs.partition_point(each => each.end <= span.start))
   run.shared_with(span)
 }
 
 // Returns the lowest unbroken run of bytes that are in both lists, if there are any.
-pub fn Pieces.first_shared_with(self, other: Pieces) -> Span? {
+fn Pieces.first_shared_with(self, other: Pieces) -> Span? {
   // A short list pays for little work, so it mustn't be made to walk through a long one.
   if @runs.size <= other.runs.size { other.first_in_any(@runs) } else { @first_in_any(other.runs) }
 }

@@ -4,7 +4,8 @@
 import ./events { Event, Wait }
 import ./faults { Fault }
 import ./limits { Budget, Options }
-import ./queue { Cycle, Queue, Request, Tag, Transfer }
+import ./lists { Pieces }
+import ./queue { Cycle, Direction, Job, Queue, Request, Tag, Transfer }
 import ./races { Access, Action, Place, Race, Races }
 import ./spans { Span, local_size }
 import ./watch { Watch }
@@ -16,7 +17,7 @@ pub type Memory {
   local: List<u8>,
   main: List<u8>,
   queue: Queue,
-  in_flight: List<Transfer>,  // The copies whose bytes haven't been moved, earliest finish first.
+  in_flight: List<Job>,  // The copies whose bytes haven't been moved, earliest finish first.
   races: Races,
   watch: Watch,
   listed: List<Transfer>?,  // Every copy that has been queued, if the options asked.
@@ -24,12 +25,12 @@ pub type Memory {
   pub readonly options: ProofOnly<Options>,
   pub readonly log: ProofOnly<List<Event>> = proof_only([]),
 } where local.size == local_size
-  claim every transfer in @in_flight {
-    transfer.request.local.end <= local_size and transfer.request.main.end <= @main.size
+  claim every job in @in_flight {
+    fits(job.transfer.request.local, job.main_spans(), @main.size)
   }
 
-  claim every transfer in @queue.active {
-    transfer.request.local.end <= local_size and @watch.covers(transfer.request)
+  claim every job in @queue.active {
+    job.transfer.request.local.end <= local_size and @watch.covers(job.transfer.request)
   }
 
   // The races are exactly those in the log, and no copy or wait in it took too long or too little.
@@ -48,6 +49,13 @@ pub type Memory {
       and events.work_in(@log) <= events.work_in(old @log) + limits.most_step_work
       and @listed_count() <= (old self).listed_count() + limits.most_step_listed
   }
+
+// Whether a copy is inside both memories, and has as many bytes in one as in the other.
+spec fn fits(local: Span, main: [Span], main_size: Int) -> Bool {
+  local.end <= local_size
+    and main.sum(span => span.end - span.start) == local.end - local.start
+    and every span in main { span.end <= main_size }
+}
 
 pub spec fn Memory.seed(self) -> u64 { @queue.seed }
 
@@ -85,17 +93,18 @@ pub inline fn Memory.load<n>(edit self, address: u32, step: Step) -> [u8; n] fai
 
   // Reading a byte that an active get writes is reported, whatever the time is.
   claim if succeeds {
-    every transfer in @queue.active {
-      if transfer.request.direction is :get
-          and transfer.request.local.overlaps(Span.at(address, u32(n))) {
-        @races.has(step.instruction, transfer, :local)
+    every job in @queue.active {
+      if job.transfer.request.direction is :get
+          and job.transfer.request.local.overlaps(Span.at(address, u32(n))) {
+        @races.has(step.instruction, job, :local)
       }
     }
   }
 
   // No other load is reported.
-  claim identical(@races, old @races) or any transfer in @queue.active {
-    transfer.request.direction is :get and transfer.request.local.overlaps(Span.at(address, u32(n)))
+  claim identical(@races, old @races) or any job in @queue.active {
+    job.transfer.request.direction is :get
+      and job.transfer.request.local.overlaps(Span.at(address, u32(n)))
   }
 
   span = Span.at(address, u32(n))
@@ -114,16 +123,17 @@ pub inline fn Memory.store<n>(edit self, address: u32, bytes: [u8; n], step: Ste
 
   // Writing a byte that any active copy uses is reported.
   claim if succeeds {
-    every transfer in @queue.active {
-      if transfer.request.local.overlaps(Span.at(address, u32(n))) {
-        @races.has(step.instruction, transfer, :local)
+    every job in @queue.active {
+      if job.transfer.request.local.overlaps(Span.at(address, u32(n))) {
+        @races.has(step.instruction, job, :local)
       }
     }
   }
 
   // No other store is reported.
-  claim identical(@races, old @races)
-    or any transfer in @queue.active { transfer.request.local.overlaps(Span.at(address, u32(n))) }
+  claim identical(@races, old @races) or any job in @queue.active {
+    job.transfer.request.local.overlaps(Span.at(address, u32(n)))
+  }
 
   span = Span.at(address, u32(n))
   @touch(span, step, writes: true)
@@ -161,35 +171,57 @@ spec fn clash_locally(later: Request, earlier: Request) -> Bool {
   has_writer and later.local.overlaps(earlier.local) and not is_ordered(later, earlier)
 }
 
-spec fn clash_in_main(later: Request, earlier: Request) -> Bool {
-  has_writer = later.direction is :put or earlier.direction is :put
-  has_writer and later.main.overlaps(earlier.main) and not is_ordered(later, earlier)
+spec fn clash_in_main(later: Request, pieces: Frozen<Pieces>?, earlier: Job) -> Bool {
+  has_writer = later.direction is :put or earlier.transfer.request.direction is :put
+  has_writer
+    and spans.meet(lists.spans_of(later.main, pieces), earlier.main_spans())
+    and not is_ordered(later, earlier.transfer.request)
 }
 
 pub fn Memory.copy_later(edit self, request: Request, now: Cycle) fails Fault {
+  proved require request.entry_count is none
+
   claim fails
     == (request.local.end > local_size
       or request.main.end > old @main.size
       or old @queue.active.size >= queue.max_active)
-  claim if fails {
-    @log == old @log
-  } else {
-    @log.last() is some(:queues(added))
-      and added.request == request
-      and added.queued == now
-      and @log == old @log + [Event.queues(added)]
-  }
+  claim if fails { @log == old @log } else { has_queued(@log, old @log, request, none, now) }
 
+  if request.local.end > local_size { fail :outside_local(request.local) }
+  if request.main.end > @main.size { fail :outside_main(request.main) }
+  @enqueue(request, none, now)
+}
+
+spec fn has_queued(
+  log: [Event],
+  before: [Event],
+  request: Request,
+  pieces: Frozen<Pieces>?,
+  now: Int,
+) -> Bool {
+  log.last() is some(:queues(added))
+    and added.transfer.request == request
+    and added.transfer.queued == now
+    and added.pieces == pieces
+    and log == before + [Event.queues(added)]
+}
+
+inline fn Memory.enqueue(edit self, request: Request, pieces: Frozen<Pieces>?, now: Cycle)
+    fails Fault {
+  proved require fits(request.local, lists.spans_of(request.main, pieces), @main.size)
+
+  claim fails == (old @queue.active.size >= queue.max_active)
+  claim if fails { @log == old @log } else { has_queued(@log, old @log, request, pieces, now) }
   claim if succeeds {
     @queue.active.last() is some(added)
-      and added.request == request
+      and added.transfer.request == request
       and @queue.active == old @queue.active + [added]
   }
 
   claim @races.includes(old @races)
   claim if succeeds {
     every earlier in old @queue.active {
-      if clash_locally(request, earlier.request) {
+      if clash_locally(request, earlier.transfer.request) {
         @races.has(request.instruction, earlier, :local)
       }
     }
@@ -197,34 +229,34 @@ pub fn Memory.copy_later(edit self, request: Request, now: Cycle) fails Fault {
 
   claim if succeeds {
     every earlier in old @queue.active {
-      if clash_in_main(request, earlier.request) { @races.has(request.instruction, earlier, :main) }
+      if clash_in_main(request, pieces, earlier) { @races.has(request.instruction, earlier, :main) }
     }
   }
 
   // No other copy is reported.
   claim identical(@races, old @races) or any earlier in old @queue.active {
-    clash_locally(request, earlier.request) or clash_in_main(request, earlier.request)
+    clash_locally(request, earlier.transfer.request) or clash_in_main(request, pieces, earlier)
   }
 
-  if request.local.end > local_size { fail :outside_local(request.local) }
-  if request.main.end > @main.size { fail :outside_main(request.main) }
-
-  transfer = @queue.add(request, now)
+  transfer = @queue.add(request, now, pieces)
+  job = Job { transfer, pieces }
   earlier = @queue.active[..@queue.active.size - 1]
-  count = @races.check(races.access_by(request, :local), earlier, now)
-    + @races.check(races.access_by(request, :main), earlier, now)
+  count = @races.check(races.access_by(job, :local), earlier, now)
+    + @races.check(races.access_by(job, :main), earlier, now)
 
   @watch.add(request)
-  @in_flight.insert(@in_flight.partition_point(each => each.finish <= transfer.finish), transfer)
   if edit @listed is some(listed) { listed.push(transfer) }
-  @log = proof_only(@log + [Event.queues(transfer)])
-  work = limits.copy_work(request.local.size()) + count * limits.race_work
-  @budget.spend(work, count_listed(@races, @listed))
+  @log = proof_only(@log + [Event.queues(job)])
+  @budget.spend(limits.copy_work(job) + count * limits.race_work, count_listed(@races, @listed))
+  @in_flight.insert(
+    @in_flight.partition_point(each => each.transfer.finish <= transfer.finish),
+    job,
+  )
 }
 
 // Returns the cycle at which the program may go on.
 pub fn Memory.wait(edit self, tag: Tag, now: Cycle) -> Cycle {
-  claim @queue.active == (old @queue.active).filter(transfer => transfer.request.tag != tag)
+  claim @queue.active == (old @queue.active).filter(job => job.transfer.request.tag != tag)
   claim @races.includes(old @races)
   claim queue.is_first_clear(result, now, tag, old @queue.history)
   claim @log == old @log + [Event.waits(Wait { tag, from: now, until: result })]
@@ -242,10 +274,10 @@ pub fn Memory.wait(edit self, tag: Tag, now: Cycle) -> Cycle {
 pub fn Memory.halt(edit self, step: Step) {
   claim @log == old @log + [Event.halts(step)]
   claim @races.includes(old @races)
-  claim every transfer in @queue.active {
-    match transfer.request.direction {
-      :get => transfer.request.local.size() == 0 or @races.has(step.instruction, transfer, :local)
-      :put => transfer.request.main.size() == 0 or @races.has(step.instruction, transfer, :main)
+  claim every job in @queue.active {
+    match job.transfer.request.direction {
+      :get => job.transfer.request.local.size() == 0 or @races.has(step.instruction, job, :local)
+      :put => job.transfer.request.main.size() == 0 or @races.has(step.instruction, job, :main)
     }
   }
 
@@ -265,16 +297,34 @@ pub fn Memory.halt(edit self, step: Step) {
 // Moves the bytes of the copies that have finished. A copy reads and writes all of its bytes at its
 // last moment, so that using either of its buffers too soon does visible harm.
 fn Memory.land(edit self, now: Cycle) {
-  finished = @in_flight.partition_point(transfer => transfer.finish <= now)
-  for transfer in @in_flight[..finished] {
-    Request { direction, local, main, .. } = transfer.request
-    match direction {
-      :get => @local[local.start..local.end].copy_from(@main[main.start..main.end])
-      :put => @main[main.start..main.end].copy_from(@local[local.start..local.end])
+  finished = @in_flight.partition_point(job => job.transfer.finish <= now)
+  for job in @in_flight[..finished] {
+    Request { direction, local, main, .. } = job.transfer.request
+    if job.pieces is some(pieces) {
+      move_pieces(direction, edit @local[local.start..local.end], edit @main, pieces.in_order)
+    } else {
+      move(direction, edit @local[local.start..local.end], edit @main[main.start..main.end])
     }
   }
 
   @in_flight.remove_range(0, finished)
+}
+
+fn move_pieces(direction: Direction, edit packed: [u8], edit main: [u8], pieces: [Span]) {
+  var at = 0
+  for piece in pieces {
+    move(direction, edit packed[at..at + piece.size()], edit main[piece.start..piece.end])
+    at += piece.size()
+  }
+}
+
+inline fn move(direction: Direction, edit local: [u8], edit main: [u8]) {
+  require local.size == main.size
+
+  match direction {
+    :get => local.copy_from(main)
+    :put => main.copy_from(local)
+  }
 }
 
 pub data Contents { local: List<u8>, main: List<u8>, races: List<Race>, transfers: List<Transfer> }

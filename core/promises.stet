@@ -2,13 +2,13 @@
 // the rule for what a race is, so a mistake in those definitions would show up here.
 
 import ./events { Event, active_after, copies_in, is_on_time, sightings_in }
-import ./queue { Request, Transfer }
+import ./queue { Job, Request }
 import ./races { Race }
 
 // A fenced copy never starts before earlier copies with its tag have finished.
 pub spec fn fences_hold(log: [Event]) -> Bool {
   every at, event in log {
-    if event is :queues(later) and later.request.is_fenced {
+    if event is :queues(Job { transfer: later, .. }) and later.request.is_fenced {
       have_finished(log[..at], later.request.tag, later.start)
     }
   }
@@ -21,7 +21,7 @@ pub spec fn waits_are_exact(log: [Event]) -> Bool {
     if event is :waits(wait) {
       have_finished(log[..at], wait.tag, wait.until)
         and (wait.until == wait.from or any earlier in log[..at] {
-          earlier is :queues(transfer)
+          earlier is :queues(Job { transfer, .. })
             and transfer.request.tag == wait.tag
             and transfer.finish == wait.until
         })
@@ -31,7 +31,9 @@ pub spec fn waits_are_exact(log: [Event]) -> Bool {
 
 spec fn have_finished(log: [Event], tag: Int, cycle: Int) -> Bool {
   every event in log {
-    if event is :queues(transfer) and transfer.request.tag == tag { transfer.finish <= cycle }
+    if event is :queues(Job { transfer, .. }) and transfer.request.tag == tag {
+      transfer.finish <= cycle
+    }
   }
 }
 
@@ -40,7 +42,7 @@ pub spec fn early_touches_are_listed(log: [Event], listed: [Race]) -> Bool {
   every at, event in log {
     every queued_at, earlier in log[..at] {
       if event is (:loads(span, step) | :stores(span, step))
-          and earlier is :queues(transfer)
+          and earlier is :queues(Job { transfer, .. })
           and transfer.request.direction is :get
           and span.overlaps(transfer.request.local)
           and has_no_wait(log[..at], queued_at, transfer.request.tag) {
@@ -58,7 +60,7 @@ pub spec fn harm_is_never_lucky(log: [Event], listed: [Race]) -> Bool {
   every at, event in log {
     every queued_at, earlier in log[..at] {
       if event is (:loads(_, step) | :stores(_, step) | :halts(step))
-          and earlier is :queues(transfer)
+          and earlier is :queues(Job { transfer, .. })
           and step.now < transfer.finish
           and is_harmed_by(event, transfer.request)
           and has_no_wait(log[..at], queued_at, transfer.request.tag) {
@@ -106,11 +108,11 @@ pub proof fn keeps_timing(log: [Event], seed: u64) {
 
 proof fn copies_are_logged(log: [Event]) {
   claim every event in log {
-    if event is :queues(transfer) { copies_in(log).has(transfer) }
+    if event is :queues(Job { transfer, .. }) { copies_in(log).has(transfer) }
   }
 
   claim every transfer in copies_in(log) {
-    any event in log { event is :queues(each) and each == transfer }
+    any event in log { event is :queues(job) and job.transfer == transfer }
   }
 
   if log.size > 0 { copies_are_logged(log[..log.size - 1]) }
@@ -140,22 +142,22 @@ pub proof fn excuses_no_harm(log: [Event], listed: [Race]) {
   }
 }
 
-proof fn sees_harm(event: Event, active: [Transfer], listed: [Race]) {
+proof fn sees_harm(event: Event, active: [Job], listed: [Race]) {
   require races.lists_all(listed, event.sightings(active))
 
-  claim every transfer in active {
+  claim every job in active {
     if event is (:loads(_, step) | :stores(_, step) | :halts(step))
-        and step.now < transfer.finish
-        and is_harmed_by(event, transfer.request) {
-      has_unlucky(listed, step.instruction, transfer.request)
+        and step.now < job.transfer.finish
+        and is_harmed_by(event, job.transfer.request) {
+      has_unlucky(listed, step.instruction, job.transfer.request)
     }
   }
 }
 
 proof fn stays_active(log: [Event]) {
   claim every at, event in log {
-    if event is :queues(transfer) and has_no_wait(log, at, transfer.request.tag) {
-      active_after(log).has(transfer)
+    if event is :queues(job) and has_no_wait(log, at, job.transfer.request.tag) {
+      active_after(log).has(job)
     }
   }
 

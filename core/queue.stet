@@ -5,6 +5,7 @@
 
 import random
 import ./faults { Fault }
+import ./lists { Pieces }
 import ./spans { Span }
 
 pub const tag_count = 32
@@ -17,6 +18,9 @@ const bytes_per_cycle = 16
 
 pub type Tag = u8 where it < tag_count
 
+// A list has to fit in the local store.
+pub type EntryCount = u16 where it <= 8192
+
 // Under the limit on a run's steps, the clock can't get halfway through this range.
 pub type Cycle = Int where 0 <= it <= 1 << 62
 
@@ -25,7 +29,9 @@ pub fn clock_overflowed() -> never { panic("max_steps keeps the clock in range")
 // A get copies from main memory to the local store, and a put copies the other way.
 pub type Direction = get | put
 
-// What a program asked for. `instruction` is the position of the one that asked.
+// What a program asked for. `instruction` is the position of the one that asked. Only a list copy
+// has an `entry_count`. Its `local` holds all of its bytes, and its `main` reaches from the lowest
+// of them to the highest, with the gaps, or is 0..0 if there are none.
 pub data Request {
   instruction: Size,
   direction: Direction,
@@ -33,17 +39,24 @@ pub data Request {
   is_fenced: Bool,
   local: Span,
   main: Span,
-} where local.size() == main.size()
+  entry_count: EntryCount? = none,
+} where entry_count is not none or local.size() == main.size()
 
 // A copy, with the cycles at which it was queued, starts and finishes.
 pub data Transfer { request: Request, queued: Cycle, start: Cycle, finish: Cycle }
+
+// A copy as the machine holds it. A list copy's pieces are kept out of its Transfer, since a report
+// with a million of those would then take gigabytes.
+pub data Job { transfer: Transfer, pieces: Frozen<Pieces>? }
+
+pub spec fn Job.main_spans(self) -> [Span] { lists.spans_of(@transfer.request.main, @pieces) }
 
 // `finish` is when every copy so far with this tag will have finished. Each tag draws its own
 // delays, so that copies with other tags can't change how long its copies take.
 type TagState { finish: Cycle, delays: random.Rng }
 
 pub type Queue {
-  pub readonly active: List<Transfer>,
+  pub readonly active: List<Job>,
   tags: List<TagState>,
   pub readonly seed: ProofOnly<u64>,
   // Every copy that has been queued.
@@ -85,18 +98,18 @@ pub spec fn is_first_clear(until: Int, now: Int, tag: Int, transfers: [Transfer]
 
 // Whether a copy starts and finishes exactly when it should, given those that were queued before
 // it. The other tags' copies change neither its start nor the delay that it draws.
-pub spec fn Transfer.is_on_time(self, earlier: [Transfer], seed: u64) -> Bool {
-  Request { tag, is_fenced, local, .. } = @request
+pub spec fn Job.is_on_time(self, earlier: [Transfer], seed: u64) -> Bool {
+  Transfer { request: Request { tag, is_fenced, .. }, queued, start, finish } = @transfer
   delay = draw(delays_after(seed, tag, count_with(earlier, tag))).0
   starts_well = if is_fenced {
-    is_first_clear(@start, @queued, tag, earlier)
+    is_first_clear(start, queued, tag, earlier)
   } else {
-    @start == @queued
+    start == queued
   }
 
   starts_well
     and 0 <= delay <= 255
-    and @finish == @start + 64 + delay + (local.end - local.start + 15) / 16
+    and finish == start + 64 + delay + @main_spans().sum(span => (span.end - span.start + 15) / 16)
 }
 
 spec fn count_with(transfers: [Transfer], tag: Int) -> Int {
@@ -127,11 +140,18 @@ pub fn Queue.new(seed: u64) -> Queue {
   Queue { active: [], tags, seed: proof_only(seed) }
 }
 
-pub fn Queue.add(edit self, request: Request, now: Cycle) -> Transfer fails Fault {
+pub fn Queue.add(
+  edit self,
+  request: Request,
+  now: Cycle,
+  pieces: Frozen<Pieces>? = none,
+) -> Transfer fails Fault {
   claim fails == (old @active.size >= max_active)
   claim if fails { identical(self, old self) }
   claim if succeeds {
-    @active == old @active + [result] and @history == old @history + [result] and @seed == old @seed
+    @active == old @active + [Job { transfer: result, pieces }]
+      and @history == old @history + [result]
+      and @seed == old @seed
   }
 
   claim if succeeds {
@@ -139,7 +159,7 @@ pub fn Queue.add(edit self, request: Request, now: Cycle) -> Transfer fails Faul
   }
 
   claim if succeeds {
-    result.queued == now and result.is_on_time(old @history, @seed)
+    result.queued == now and Job { transfer: result, pieces }.is_on_time(old @history, @seed)
   }
 
   if @active.size >= max_active { fail :too_many_copies }
@@ -148,15 +168,20 @@ pub fn Queue.add(edit self, request: Request, now: Cycle) -> Transfer fails Faul
   start = if request.is_fenced { max(now, tag.finish) } else { now }
   (jitter, rest) = draw(tag.delays)
   tag.delays = rest
-  duration = latency + jitter + request.local.size().ceil_div(bytes_per_cycle)
+  duration = latency
+    + jitter
+    + if pieces is some(list) { list.in_order.sum(cycles_for) } else { cycles_for(request.main) }
+
   finish = Cycle.of(start + duration) else clock_overflowed()
   tag.finish = max(tag.finish, finish)
 
   transfer = Transfer { request, queued: now, start, finish }
-  @active.push(transfer)
+  @active.push(Job { transfer, pieces })
   @history = proof_only(@history + [transfer])
   transfer
 }
+
+fn cycles_for(bytes: Span) -> Int { bytes.size().ceil_div(bytes_per_cycle) }
 
 // Retires the copies with this tag, and returns the cycle at which the program may go on.
 pub fn Queue.wait(edit self, tag: Tag, now: Cycle) -> Cycle {
@@ -169,9 +194,9 @@ pub fn Queue.wait(edit self, tag: Tag, now: Cycle) -> Cycle {
   // If it lasts at all, it ends just as one of them finishes, so it never waits for another tag.
   claim result == now or finishes_at(@history, tag, result)
 
-  claim @active == (old @active).filter(transfer => transfer.request.tag != tag)
+  claim @active == (old @active).filter(job => job.transfer.request.tag != tag)
   claim @history == old @history and @seed == old @seed
 
-  @active.retain(transfer => transfer.request.tag != tag)
+  @active.retain(job => job.transfer.request.tag != tag)
   max(now, @tags[tag].finish)
 }

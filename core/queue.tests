@@ -35,7 +35,7 @@ test "a wait ends with its own tag's last copy, and retires only that tag" (seed
   _ = queue.add(request(3), 2)
   expect queue.wait(5, 3) == 3
   expect queue.wait(3, 4) == slow.finish
-  expect queue.active == [other]
+  expect queue.active.map(job => job.transfer) == [other]
   expect queue.wait(4, 9000) == 9000
 }
 
@@ -53,4 +53,13 @@ test "a finished copy keeps its place until it's waited for" {
   expect queue.add(request(0), 9000) fails :too_many_copies
   _ = queue.wait(7, 9000)
   expect queue.add(request(0), 9001) succeeds
+}
+
+test "a list copy draws one delay, and each piece's time is rounded up" (seed: u64) {
+  var plain = Queue.new(seed), listing = Queue.new(seed)
+  pieces = Pieces.new([Span.at(200, 17), Span.at(16, 3), Span.at(100, 0)])
+  list = Request { ..request(0, size: 20), main: pieces.bounds(), entry_count: 3 }
+  expect listing.add(list, 0, Frozen.of(pieces)).finish
+    == plain.add(request(0, size: 0), 0).finish + 3
+  expect listing.add(request(0), 1) == plain.add(request(0), 1)
 }

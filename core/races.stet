@@ -2,7 +2,8 @@
 //
 // The decision never looks at the clock, so lucky timing can't hide a race.
 
-import ./queue { Request, Tag, Transfer }
+import ./lists { Pieces }
+import ./queue { Job, Request, Tag, Transfer }
 import ./spans { Span }
 
 pub type Place = local | main
@@ -11,7 +12,17 @@ pub type Place = local | main
 pub type Action = reads | writes | halts
 
 // `fence` is the tag whose earlier copies are sure to have finished first, if it's a fenced copy.
-pub data Access { instruction: Size, action: Action, place: Place, span: Span, fence: Tag? = none }
+// A list copy's access to main memory uses only its `pieces`.
+pub data Access {
+  instruction: Size,
+  action: Action,
+  place: Place,
+  span: Span,
+  fence: Tag? = none,
+  pieces: Frozen<Pieces>? = none,
+}
+
+spec fn Access.spans(self) -> [Span] { lists.spans_of(@span, @pieces) }
 
 // An instruction used bytes that a copy hadn't been seen to finish with. A race in a loop is listed
 // once, with the bytes, the copy and the cycle of the first time that it happened.
@@ -19,7 +30,7 @@ pub data Race {
   instruction: Size,
   action: Action,
   place: Place,
-  bytes: Span,  // Those that the instruction and the copy both use.
+  bytes: Span,  // The lowest unbroken run of those that the instruction and the copy both use.
   transfer: Transfer,
   cycle: Int,
   times: Int,          // An instruction that races with several copies counts once for each.
@@ -30,69 +41,83 @@ pub data Race {
 pub fn Race.was_lucky(self) -> Bool { @unlucky_times == 0 }
 
 // Returns what a copy does to one of the two memories.
-pub inline fn access_by(request: Request, place: Place) -> Access {
-  is_written = (place is :local) == (request.direction is :get)
+pub inline fn action_of(request: Request, place: Place) -> Action {
+  if (place is :local) == (request.direction is :get) { :writes } else { :reads }
+}
+
+pub inline fn access_by(job: Job, place: Place) -> Access {
+  request = job.transfer.request
   Access {
     instruction: request.instruction,
-    action: if is_written { :writes } else { :reads },
+    action: action_of(request, place),
     place,
     span: if place is :local { request.local } else { request.main },
     fence: if request.is_fenced { request.tag } else { none },
+    pieces: if place is :local { none } else { job.pieces },
   }
 }
 
 // The rule, for the claims. A get writes the local store and reads main memory, and a put does the
 // opposite. Two reads never race.
-pub spec fn is_race(access: Access, earlier: Request) -> Bool {
+pub spec fn is_race(access: Access, earlier: Job) -> Bool {
+  request = earlier.transfer.request
   writes = access.action is :writes
-  access.fence != earlier.tag and match (earlier.direction, access.place) {
-    (:get, :local) => access.span.overlaps(earlier.local)
-    (:get, :main) => writes and access.span.overlaps(earlier.main)
-    (:put, :local) => writes and access.span.overlaps(earlier.local)
-    (:put, :main) => access.span.overlaps(earlier.main)
+  access.fence != request.tag and match (request.direction, access.place) {
+    (:get, :local) => spans.meet(access.spans(), [request.local])
+    (:get, :main) => writes and spans.meet(access.spans(), earlier.main_spans())
+    (:put, :local) => writes and spans.meet(access.spans(), [request.local])
+    (:put, :main) => spans.meet(access.spans(), earlier.main_spans())
   }
 }
 
-// Whether these are just the bytes that an access and a copy both use.
-spec fn are_shared(bytes: Span, access: Access, earlier: Request) -> Bool {
-  other = if access.place is :local { earlier.local } else { earlier.main }
-  bytes.start == max(access.span.start, other.start)
-    and bytes.end == min(access.span.end, other.end)
+// Whether these are the lowest unbroken run of bytes that an access and a copy both use.
+spec fn are_shared(bytes: Span, access: Access, earlier: Job) -> Bool {
+  other = if access.place is :local {
+    [earlier.transfer.request.local]
+  } else {
+    earlier.main_spans()
+  }
+
+  spans.is_lowest_shared(bytes, access.spans(), other)
 }
 
 // Returns the bytes on which an access races with an active copy, if there are any.
-inline fn contested(access: Access, earlier: Request) -> Span? {
+inline fn contested(access: Access, earlier: Job) -> Span? {
   claim (result is not none) == is_race(access, earlier)
   claim if result is some(bytes) { are_shared(bytes, access, earlier) }
 
-  other = access_by(earlier, access.place)
-  if access.action is not :writes and other.action is not :writes { return none }
-  if access.fence == earlier.tag { return none }
-  access.span.shared_with(other.span)
+  request = earlier.transfer.request
+  if access.action is not :writes and action_of(request, access.place) is not :writes {
+    return none
+  }
+
+  if access.fence == request.tag { return none }
+  match access.place {
+    :local => lists.first_shared(access.span, access.pieces, request.local, none)
+    :main => lists.first_shared(access.span, access.pieces, request.main, earlier.pieces)
+  }
 }
 
 // The positions of the racing instruction and of the one that queued the copy, and where they met.
 pub data Clash { instruction: Size, queued_by: Size, place: Place }
 
 // One time that an access raced with a copy. Only proofs keep these.
-pub data Sighting { access: Access, transfer: Transfer, cycle: Int }
+pub data Sighting { access: Access, job: Job, cycle: Int }
 
-pub spec fn sightings(access: Access, active: [Transfer], cycle: Int) -> [Sighting] {
-  active
-    .filter(transfer => is_race(access, transfer.request))
-    .map(transfer => Sighting { access, transfer, cycle })
+pub spec fn sightings(access: Access, active: [Job], cycle: Int) -> [Sighting] {
+  active.filter(job => is_race(access, job)).map(job => Sighting { access, job, cycle })
 }
 
 spec fn Sighting.clash(self) -> Clash {
   Clash {
     instruction: @access.instruction,
-    queued_by: @transfer.request.instruction,
+    queued_by: @job.transfer.request.instruction,
     place: @access.place,
   }
 }
 
 // A copy's bytes are in place for an instruction that runs at the very cycle when it finishes.
-spec fn Sighting.is_unlucky(self) -> Bool { @cycle < @transfer.finish }
+spec fn Sighting.is_unlucky(self) -> Bool { @cycle < @job.transfer.finish }
 
 // Whether a race has the details of the first sighting of its clash, and the right counts.
 spec fn Race.sums_up(self, clash: Clash, seen: [Sighting]) -> Bool {
@@ -105,13 +130,13 @@ spec fn Race.sums_up(self, clash: Clash, seen: [Sighting]) -> Bool {
 }
 
 spec fn Race.describes(self, sighting: Sighting) -> Bool {
-  Sighting { access, transfer, cycle } = sighting
+  Sighting { access, job, cycle } = sighting
   @instruction == access.instruction
     and @action == access.action
     and @place == access.place
-    and @transfer == transfer
+    and @transfer == job.transfer
     and @cycle == cycle
-    and are_shared(@bytes, access, transfer.request)
+    and are_shared(@bytes, access, job)
 }
 
 // Whether every sighting has its race in the list, and not as a lucky one unless it was.
@@ -144,8 +169,8 @@ internal fn Race.clash(self) -> Clash {
   Clash { instruction: @instruction, queued_by: @transfer.request.instruction, place: @place }
 }
 
-pub spec fn Races.has(self, instruction: Size, earlier: Transfer, place: Place) -> Bool {
-  @found.has(Clash { instruction, queued_by: earlier.request.instruction, place })
+pub spec fn Races.has(self, instruction: Size, earlier: Job, place: Place) -> Bool {
+  @found.has(Clash { instruction, queued_by: earlier.transfer.request.instruction, place })
 }
 
 pub spec fn Races.includes(self, before: Races) -> Bool {
@@ -158,36 +183,37 @@ pub fn Races.new() -> Races {
   Races {}
 }
 
-inline fn Races.record(edit self, access: Access, transfer: Transfer, bytes: Span, cycle: Int) {
-  proved require are_shared(bytes, access, transfer.request)
-  claim @seen == old @seen + [Sighting { access, transfer, cycle }]
+inline fn Races.record(edit self, access: Access, job: Job, bytes: Span, cycle: Int) {
+  proved require are_shared(bytes, access, job)
+  claim @seen == old @seen + [Sighting { access, job, cycle }]
   claim old @found.size <= @found.size <= old @found.size + 1
-  claim @includes(old self) and @has(access.instruction, transfer, access.place)
+  claim @includes(old self) and @has(access.instruction, job, access.place)
 
   Access { instruction, action, place, .. } = access
+  transfer = job.transfer
   first = Race { instruction, action, place, bytes, transfer, cycle, times: 0, unlucky_times: 0 }
   edit race = @found.get_or_insert(first.clash(), first)
   race.times = race.times.checked_add(1) else count_overflowed()
   if cycle < transfer.finish { race.unlucky_times += 1 }
-  @seen = proof_only(@seen + [Sighting { access, transfer, cycle }])
+  @seen = proof_only(@seen + [Sighting { access, job, cycle }])
 }
 
 pub fn count_overflowed() -> never { panic("max_steps keeps a race's count in range") }
 
 // Records the access's race with each of the active copies, and returns how many it had.
-pub inline fn Races.check(edit self, access: Access, active: [Transfer], now: Int) -> Size {
-  claim result == active.count(transfer => is_race(access, transfer.request))
+pub inline fn Races.check(edit self, access: Access, active: [Job], now: Int) -> Size {
+  claim result == active.count(job => is_race(access, job))
   claim @seen == old @seen + sightings(access, active, now)
   claim old @found.size <= @found.size <= old @found.size + result
   claim if result > 0 { @includes(old self) } else { identical(self, old self) }
-  claim every transfer in active {
-    if is_race(access, transfer.request) { @has(access.instruction, transfer, access.place) }
+  claim every job in active {
+    if is_race(access, job) { @has(access.instruction, job, access.place) }
   }
 
   var count = 0
-  for transfer in active {
-    bytes = contested(access, transfer.request) else continue
-    @record(access, transfer, bytes, now)
+  for job in active {
+    bytes = contested(access, job) else continue
+    @record(access, job, bytes, now)
     count += 1
   }
 

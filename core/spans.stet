@@ -37,3 +37,21 @@ pub inline fn Span.shared_with(self, other: Span) -> Span? {
   (start, end) = (max(@start, other.start), min(@end, other.end))
   if start < end { Span { start, end } } else { none }
 }
+
+pub spec fn has_byte(spans: [Span], byte: Int) -> Bool {
+  any span in spans { span.has(byte) }
+}
+
+// Whether any byte is in both lists.
+pub spec fn meet(ours: [Span], theirs: [Span]) -> Bool {
+  any our in ours {
+    any their in theirs { our.overlaps(their) }
+  }
+}
+
+// Whether these are the lowest unbroken run of bytes that are in both lists.
+pub spec fn is_lowest_shared(bytes: Span, ours: [Span], theirs: [Span]) -> Bool {
+  bytes.start < bytes.end and every byte in 0..=bytes.end {
+    bytes.has(byte) == (has_byte(ours, byte) and has_byte(theirs, byte))
+  }
+}

@@ -3,6 +3,7 @@
 import ./events { Event }
 import ./instructions { Instruction, Operation }
 import ./memory { Step }
+import ./queue { Job }
 import ./spans { Span }
 
 // An instruction that ran, and the scalar registers that it found.
@@ -80,7 +81,7 @@ spec fn Executed.asks_for(self, event: Event, instruction: Instruction, cycle: I
     :stores(span, step) => @is_at(step, cycle)
       and write_size(operation) > 0
       and is_span(span, address, write_size(operation))
-    :queues(transfer) => {
+    :queues(Job { transfer, pieces }) => {
       request = transfer.request
       is_copy(operation)
         and request.instruction == @position
@@ -88,6 +89,8 @@ spec fn Executed.asks_for(self, event: Event, instruction: Instruction, cycle: I
         and (request.direction is :get) == (operation is :get | :fenced_get)
         and request.is_fenced == (operation is :fenced_get | :fenced_put)
         and request.tag == @scalars[d] +% constant
+        and pieces is none
+        and request.entry_count is none
         and is_span(request.local, @scalars[a], @scalars[c])
         and is_span(request.main, @scalars[b], @scalars[c])
     }

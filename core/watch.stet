@@ -1,7 +1,7 @@
 // A coarse map of the local store that says where the active copies are. Most loads and stores are
 // far from all of them, and can skip the exact check.
 
-import ./queue { Request, Transfer }
+import ./queue { Job, Request }
 import ./spans { Span, local_size }
 
 pub const line_size = 64
@@ -38,14 +38,14 @@ pub fn Watch.add(edit self, request: Request) {
 }
 
 // Starts again from the copies that are left, since they may share lines with those that have gone.
-pub fn Watch.reset(edit self, active: [Transfer]) {
-  proved require every transfer in active { transfer.request.local.end <= local_size }
+pub fn Watch.reset(edit self, active: [Job]) {
+  proved require every job in active { job.transfer.request.local.end <= local_size }
 
-  claim every transfer in active { @covers(transfer.request) }
+  claim every job in active { @covers(job.transfer.request) }
 
   @written.fill(false)
   @used.fill(false)
-  for transfer in active { @add(transfer.request) }
+  for job in active { @add(job.transfer.request) }
 }
 
 // If this returns false, the access has no race. It's in one line or two, so its ends are enough.

@@ -26,7 +26,7 @@ fn explain_race(race: Race, lines: [Size]) -> Text {
   queued = "the {request.direction} at {location(request.instruction, lines)}"
   action: Text = match race.action {
     :reads | :writes => {
-      use = if races.access_by(request, race.place).action is :writes { "writes" } else { "reads" }
+      use = if races.action_of(request, race.place) is :writes { "writes" } else { "reads" }
       "{race.action} {bytes}, which {queued} {use}"
     }
     :halts => "halts, though {queued} writes {bytes}"
