@@ -58,6 +58,10 @@ pub table Operation   | mnemonic: Str | operands: [Operand] {
   fenced_get          | "getf"        | [:input, :input, :input, :value]
   fenced_put          | "putf"        | [:input, :input, :input, :value]
   wait                | "wait"        | [:value]
+  get_list            | "getl"        | [:input, :input, :input, :value]
+  put_list            | "putl"        | [:input, :input, :input, :value]
+  fenced_get_list     | "getlf"       | [:input, :input, :input, :value]
+  fenced_put_list     | "putlf"       | [:input, :input, :input, :value]
 }
 
 pub data Instruction { operation: Operation, fields: [Field; 4], constant: u32 }

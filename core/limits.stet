@@ -17,17 +17,18 @@ pub data Options {
   lists_transfers: Bool = false,
 
   // Copies and races can make an instruction a thousand times as slow, so a run is also stopped
-  // once they've come to more than this. A copy counts 64 plus one for each whole 16 bytes, and a
-  // race counts 64 each time that it happens.
+  // once they've come to more than this. A copy counts 64 plus one for each whole 16 bytes, as does
+  // each entry of a list. An empty list counts 64, and so does a race each time that it happens.
   max_work: Work = 4_000_000_000,
 
   // A run is stopped once its report lists more races and copies than this. None are left out.
   max_listed: Size = 1_000_000,
 }
 
-// The most that one instruction can add. It's a copy of the whole local store, which races with 32
-// others in both memories.
-pub const most_step_work = 64 + 4096 + 64 * 64
+// The most that one instruction can add. It's a copy of the whole local store in 8,192 pieces,
+// which races with 32 others in both memories and in reading its list. The reading is in the local
+// store, so it adds no race to the report that the copy couldn't.
+pub const most_step_work = 8192 * 64 + 4096 + 96 * 64
 pub const most_step_listed = 1 + 64
 
 pub const race_work = 64
@@ -71,7 +72,8 @@ pub fn Budget.new(options: Options) -> Budget {
 
 // `listed` is the number of races and copies that the report has so far.
 pub fn Budget.spend(edit self, work: Work, listed: Int) {
-  if work > @work_left { return @stop(:out_of_work) }
+  // A list copy spends twice, and max_listed mustn't replace max_work as the ending.
+  if work > @work_left or @ending is :out_of_work { return @stop(:out_of_work) }
   @work_left -= work
   if listed > @max_listed { @stop(:report_full) }
 }

@@ -1,6 +1,15 @@
-// The pieces of main memory that a list copy moves.
+// The pieces of main memory that a list copy moves. Its list has an entry for each, which is an
+// address and then a size, both 32 bits and little-endian.
 
 import ./spans { Span }
+
+pub const entry_size = 8
+
+pub fn decode(list: [u8]) -> List<Span> {
+  List.filled_by(list.size / entry_size, at => {
+    Span.at(list.load_le32(at * entry_size), list.load_le32(at * entry_size + 4))
+  })
+}
 
 pub type Pieces {
   pub readonly in_order: List<Span>,

@@ -4,7 +4,7 @@ import ./events { Event }
 import ./faults { Fault }
 import ./instructions { Instruction }
 import ./limits { Options, Steps }
-import ./memory { Memory, Step }
+import ./memory { ListRequest, Memory, Step }
 import ./promises
 import ./queue { Cycle, Request, Tag }
 import ./races
@@ -13,7 +13,7 @@ import ./spans { Span }
 import ./trace { Executed }
 import ./vectors { Vector }
 
-// No copy takes 8,192 cycles, and each needs a step to queue it.
+// No copy takes 16,384 cycles, and each needs a step to queue it.
 type Waiting = Int where 0 <= it <= 1 << 61
 
 type Core {
@@ -179,6 +179,8 @@ inline fn Core.execute(edit self, program: [Instruction], edit memory: Memory) -
         @vectors[a] = vectors.multiply_add(@vectors[b], @vectors[c], @vectors[d])
       :get | :put | :fenced_get | :fenced_put =>
         memory.copy_later(@request(program[@position]), @now())
+      :get_list | :put_list | :fenced_get_list | :fenced_put_list =>
+        memory.copy_list_later(@list_request(program[@position]), @now())
       :wait => {
         resumed = memory.wait(tag_for(@scalars[a] +% constant), @now())
         @waiting = Waiting.of(resumed - @steps) else queue.clock_overflowed()
@@ -202,6 +204,19 @@ fn Core.request(self, instruction: Instruction) -> Request fails Fault {
     is_fenced: operation is :fenced_get | :fenced_put,
     local: Span.at(@scalars[local], @scalars[size]),
     main: Span.at(@scalars[main], @scalars[size]),
+  }
+}
+
+fn Core.list_request(self, instruction: Instruction) -> ListRequest fails Fault {
+  Instruction { operation, fields: [local, list, count, tag], constant } = instruction
+  ListRequest {
+    instruction: @position,
+    direction: if operation is :get_list | :fenced_get_list { :get } else { :put },
+    tag: tag_for(@scalars[tag] +% constant),
+    is_fenced: operation is :fenced_get_list | :fenced_put_list,
+    local: @scalars[local],
+    list: @scalars[list],
+    entry_count: @scalars[count],
   }
 }
 

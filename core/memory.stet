@@ -13,6 +13,17 @@ import ./watch { Watch }
 // Which instruction is running, and at which cycle.
 pub data Step { instruction: Size, now: Cycle }
 
+// What a list copy's instruction asks for. `local` and `list` are addresses in the local store.
+pub data ListRequest {
+  instruction: Size,
+  direction: Direction,
+  tag: Tag,
+  is_fenced: Bool,
+  local: u32,
+  list: u32,
+  entry_count: u32,
+}
+
 pub type Memory {
   local: List<u8>,
   main: List<u8>,
@@ -190,6 +201,43 @@ pub fn Memory.copy_later(edit self, request: Request, now: Cycle) fails Fault {
   if request.local.end > local_size { fail :outside_local(request.local) }
   if request.main.end > @main.size { fail :outside_main(request.main) }
   @enqueue(request, none, now)
+}
+
+pub fn Memory.copy_list_later(edit self, asked: ListRequest, now: Cycle) fails Fault {
+  ListRequest { instruction, direction, tag, is_fenced, entry_count, .. } = asked
+  list = Span { start: asked.list, end: Int(asked.list) + lists.entry_size * Int(entry_count) }
+  entries = @read_list(list, Step { instruction, now })
+
+  local = Span { start: asked.local, end: Int(asked.local) + entries.sum(piece => piece.size()) }
+  if local.end > local_size { fail :outside_local(local) }
+  if entries.find_where(piece => piece.end > @main.size) is some(entry) {
+    fail :entry_outside_main(entry, entries[entry])
+  }
+
+  pieces = Pieces.new(entries)
+  request = Request {
+    instruction,
+    direction,
+    tag,
+    is_fenced,
+    local,
+    main: pieces.bounds(),
+    entry_count: u16(entry_count),
+  }
+
+  @enqueue(request, Frozen.of(pieces), now)
+}
+
+// This is like a load, but a list may be too long for the watch, so it always gets the exact check.
+fn Memory.read_list(edit self, span: Span, step: Step) -> List<Span> fails Fault {
+  if span.end > local_size { fail :outside_local(span) }
+
+  access = Access { instruction: step.instruction, action: :reads, place: :local, span }
+  count = @races.check(access, @queue.active, step.now)
+  @log = proof_only(@log + [Event.loads(span, step)])
+  @budget.spend(count * limits.race_work, count_listed(@races, @listed))
+  @land(step.now)
+  lists.decode(@local[span.start..span.end])
 }
 
 spec fn has_queued(

@@ -2,8 +2,9 @@
 
 pub const local_size = 1 << 16
 
-// An address is 32 bits, and so is a size, so a range that a program asks for can end past 2^32.
-pub type Offset = Int where 0 <= it < 1 << 33
+// An address is 32 bits, and so is a size. A list adds up as many as 2^13 sizes, so a range that a
+// program asks for can end past 2^45.
+pub type Offset = Int where 0 <= it < 1 << 46
 
 // The bytes from `start` up to, but not including, `end`.
 pub data Span { start: Offset, end: Offset } where start <= end

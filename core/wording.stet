@@ -23,7 +23,8 @@ pub fn explain(report: Report, lines: [Size]) -> Text {
 fn explain_race(race: Race, lines: [Size]) -> Text {
   request = race.transfer.request
   bytes = "{race.place} bytes {race.bytes}"
-  queued = "the {request.direction} at {location(request.instruction, lines)}"
+  kind: Text = if request.entry_count is none { "{request.direction}" } else { "list copy" }
+  queued = "the {kind} at {location(request.instruction, lines)}"
   action: Text = match race.action {
     :reads | :writes => {
       use = if races.action_of(request, race.place) is :writes { "writes" } else { "reads" }

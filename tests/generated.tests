@@ -49,6 +49,8 @@ fn in_model_words(ending: Ending) -> Text {
     :halted => "halted"
     :faulted(:outside_local(span)) => "outside local {span.start}..{span.end}"
     :faulted(:outside_main(span)) => "outside main {span.start}..{span.end}"
+    :faulted(:entry_outside_main(entry, span)) =>
+      "entry {entry} outside main {span.start}..{span.end}"
     :faulted(:no_such_tag(tag)) => "no tag {tag}"
     :faulted(:too_many_copies) => "too many copies"
     :out_of_steps => "out of steps"
@@ -66,7 +68,9 @@ fn as_job(transfer: Transfer) -> Job {
     tag: request.tag,
     local: request.local.start,
     main: request.main.start,
+    main_end: request.main.end,
     size: request.local.size(),
+    entry_count: request.entry_count.map(count => Int(count)),
     queued,
     start,
     finish,
@@ -120,7 +124,7 @@ test "a run stops at its limits as the model does" (seed: u64) {
 test "a damaged program is refused, or runs as the model does" (seed: u64) {
   var rng = random.new(seed)
   var bytes = program(edit rng, 20)
-  for _ in 0..3 { bytes[rng.below(bytes.size)] = u8(rng.below(each(36, 256))) }
+  for _ in 0..3 { bytes[rng.below(bytes.size)] = u8(rng.below(each(40, 256))) }
   data = rng.bytes(data_size)
   _ = workercore.run(bytes, data, seed, options) catch _ { return }
   expect_agreement(bytes, data, seed)

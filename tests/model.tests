@@ -11,7 +11,9 @@ pub data Job {
   tag: Int,
   local: Int,
   main: Int,
+  main_end: Int,
   size: Int,
+  entry_count: Int?,
   queued: Int,
   start: Int,
   finish: Int,
@@ -40,10 +42,12 @@ pub data Model {
   scalars: [u32; 16] = [0; 16],
   vectors: [[u32; 4]; 16] = [[0; 4]; 16],
   jobs: List<Job> = [],
-  moved: Set<Int> = Set(),   // The positions of the jobs whose bytes have been moved.
-  waited: Set<Int> = Set(),  // And of those that have been waited for.
+  addresses: List<List<Int>> = [],  // For each job, the main address of each of its bytes.
+  moved: Set<Int> = Set(),          // The positions of the jobs whose bytes have been moved.
+  waited: Set<Int> = Set(),         // And of those that have been waited for.
   races: Map<Pair, Found> = Map(),
   race_times: Int = 0,
+  copy_work: Int = 0,
   position: Int = 0,
   cycle: Int = 0,
   waiting: Int = 0,
@@ -69,7 +73,7 @@ pub fn run(
     }
 
     model.tick()
-    work = model.jobs.sum(job => 64 + job.size / 16) + 64 * model.race_times
+    work = model.copy_work + 64 * model.race_times
     if work > max_work or model.jobs.size + model.races.size > max_listed {
       model.ending = if work > max_work { "out of work" } else { "report full" }
       break
@@ -84,11 +88,11 @@ fn Model.tick(edit self) {
   for at, job in @jobs {
     if job.finish != @cycle { continue }
     @moved.add(at)
-    for i in 0..job.size {
+    for i, address in @addresses[at] {
       if job.is_get {
-        @local[job.local + i] = @main[job.main + i]
+        @local[job.local + i] = @main[address]
       } else {
-        @main[job.main + i] = @local[job.local + i]
+        @main[address] = @local[job.local + i]
       }
     }
   }
@@ -104,8 +108,8 @@ fn Model.execute(edit self, word: [u8]) {
   opcode = word[0]
   match opcode {
     0 => {
-      @use(true, 0, @local.size, "halts")
-      @use(false, 0, @main.size, "halts")
+      @use(true, _ => true, "halts")
+      @use(false, _ => true, "halts")
       fail Stop { ending: "halted" }
     }
     1 => @scalars[a] = u32(address)
@@ -139,9 +143,16 @@ fn Model.execute(edit self, word: [u8]) {
     }
     31..=34 => {
       tag = checked_tag(@scalars[d] +% constant)
-      @queue(opcode is 31 | 33, opcode >= 33, @scalars[a], @scalars[b], @scalars[c], tag)
+      piece = (Int(@scalars[b]), Int(@scalars[c]))
+      @queue(opcode is 31 | 33, opcode >= 33, @scalars[a], [piece], tag, is_list: false)
     }
-    else => @wait(checked_tag(@scalars[a] +% constant))
+    35 => @wait(checked_tag(@scalars[a] +% constant))
+    else => {
+      tag = checked_tag(@scalars[d] +% constant)
+      list = @load(@scalars[b], 8 * Int(@scalars[c]))
+      pieces = list.chunks(8).map(entry => (Int(entry.load_le32(0)), Int(entry.load_le32(4))))
+      @queue(opcode is 36 | 38, opcode >= 38, @scalars[a], pieces, tag, is_list: true)
+    }
   }
 
   @position += 1
@@ -167,22 +178,37 @@ fn check_inside(name: Str, memory: [u8], from: Int, size: Int) {
 
 fn Model.load(edit self, address: Int, size: Int) -> List<u8> {
   check_inside("local", @local, address, size)
-  @use(true, address, size, "reads")
+  @use(true, byte => address <= byte < address + size, "reads")
   copy @local[address..address + size]
 }
 
 fn Model.store(edit self, address: Int, bytes: [u8]) {
   check_inside("local", @local, address, bytes.size)
-  @use(true, address, bytes.size, "writes")
+  @use(true, byte => address <= byte < address + bytes.size, "writes")
   for i, byte in bytes { @local[address + i] = byte }
 }
 
-fn Model.use(edit self, is_local: Bool, from: Int, size: Int, action: Str, fence: Int = -1) {
+fn lowest_run(bytes: Set<Int>) -> List<Int> {
+  var run = List<Int>(), byte = bytes.keys().min() else return []
+  while bytes.has(byte) {
+    run.push(byte)
+    byte += 1
+  }
+
+  run
+}
+
+fn Model.use(edit self, is_local: Bool, is_used: fn(Int) -> Bool, action: Str, fence: Int = -1) {
   for at, job in @jobs {
     if @waited.has(at) or job.tag == fence { continue }
-    base = if is_local { job.local } else { job.main }
+    theirs = if is_local {
+      List.filled_by(job.size, i => job.local + i)
+    } else {
+      copy @addresses[at]
+    }
+
     job_writes = if is_local { job.is_get } else { not job.is_get }
-    bytes = List.filled_by(job.size, i => base + i).filter(byte => from <= byte < from + size)
+    bytes = lowest_run(Set.of(theirs.filter(is_used)))
     if bytes.size > 0 and (action == "writes" or job_writes) {
       first = Found {
         instruction: @position,
@@ -207,21 +233,36 @@ fn Model.queue(
   is_get: Bool,
   is_fenced: Bool,
   local: Int,
-  main: Int,
-  size: Int,
+  pieces: [(Int, Int)],
   tag: Int,
+  is_list: Bool,
 ) {
+  size = pieces.sum(piece => piece.1)
   check_inside("local", @local, local, size)
-  check_inside("main", @main, main, size)
+  var addresses = List<Int>(), duration = 64
+  for entry, (from, length) in pieces {
+    check_inside("main", @main, from, length) catch stop {
+      fail Stop { ending: if is_list { "entry {entry} {stop.ending}" } else { stop.ending } }
+    }
+
+    for i in 0..length { addresses.push(from + i) }
+    duration += (length + 15) / 16
+  }
+
   if @jobs.size - @waited.size == 32 { fail Stop { ending: "too many copies" } }
 
   fence = if is_fenced { tag } else { -1 }
-  @use(true, local, size, if is_get { "writes" } else { "reads" }, fence)
-  @use(false, main, size, if is_get { "reads" } else { "writes" }, fence)
+  @use(true, byte => local <= byte < local + size, if is_get { "writes" } else { "reads" }, fence)
+  used = Set.of(addresses)
+  @use(false, byte => used.has(byte), if is_get { "reads" } else { "writes" }, fence)
 
   var start = @cycle
   while @jobs.any(job => job.tag == fence and job.finish > start) { start += 1 }
-  finish = start + 64 + @delays[tag].between(0, 255) + (size + 15) / 16
+  finish = start + duration + @delays[tag].between(0, 255)
+  @copy_work += if pieces.is_empty() { 64 } else { pieces.sum(piece => 64 + piece.1 / 16) }
+  main = if is_list { addresses.min() else 0 } else { pieces[0].0 }
+  main_end = (addresses.max() else main - 1) + 1
+  @addresses.push(addresses)
   @jobs.push(Job {
     instruction: @position,
     is_get,
@@ -229,7 +270,9 @@ fn Model.queue(
     tag,
     local,
     main,
+    main_end,
     size,
+    entry_count: if is_list { pieces.size } else { none },
     queued: @cycle,
     start,
     finish,
