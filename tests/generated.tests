@@ -11,6 +11,10 @@ fn pick(edit rng: Rng, words: Str) -> Text {
   rng.choice(words.words().list()) else panic("no words")
 }
 
+fn spin(edit rng: Rng, label: Int) -> Text {
+  "set r13, {1 + rng.below(150)}\nspin{label}: sub r13, r13, 1\njne r13, r0, spin{label}"
+}
+
 // A copy's operands are set just before it, and r13 is kept for delays, so that few programs fault.
 fn statement(edit rng: Rng, label: Int, label_count: Int) -> Text {
   (a, b, c) = (2 + rng.below(4), rng.below(6), rng.below(6))
@@ -22,7 +26,7 @@ fn statement(edit rng: Rng, label: Int, label_count: Int) -> Text {
       "{setup}\n{pick(edit rng, "get put getf putf")} r10, r11, r12, {rng.below(3)}"
     }
     3 | 4 => "wait {rng.below(3)}"
-    5 => "set r13, {1 + rng.below(150)}\nspin{label}: sub r13, r13, 1\njne r13, r0, spin{label}"
+    5 => spin(edit rng, label)
     6 => "{pick(edit rng, "load store")} r{a}, [{address}]"
     7 | 8 => "{pick(edit rng, "vload vstore vunpack vpack")} v{a}, [{address}]"
     9 => "{pick(edit rng, "add sub mul min and or xor shl shr")} r{a}, r{b}, r{c} + {rng.below(99)}"
@@ -36,9 +40,57 @@ fn statement(edit rng: Rng, label: Int, label_count: Int) -> Text {
   }
 }
 
+fn entry(edit rng: Rng) -> (Int, Int) {
+  if rng.chance(0.01) { return (rng.below(1 << 32), rng.below(20)) }
+  (rng.below(data_size - 20), if rng.chance(0.2) { 0 } else { rng.below(20) })
+}
+
+// A program with lists also gets a table of entries to fetch them from.
+fn data_for(edit rng: Rng, has_lists: Bool) -> List<u8> {
+  var data = rng.bytes(data_size)
+  if not has_lists { return data }
+
+  for _ in 0..24 {
+    (address, size) = entry(edit rng)
+    data.put_le32(u32(address))
+    data.put_le32(u32(size))
+  }
+
+  data
+}
+
+// A list copy, whose list has just been stored, or fetched with more or less care.
+fn list_statement(edit rng: Rng, label: Int) -> Text {
+  count = rng.below(9)
+  list = if rng.chance(0.2) { rng.below(data_size) } else { 400 + 8 * rng.below(16) }
+  var lines = "set r11, {list}\n"
+  if rng.chance(0.5) {
+    for at in 0..count {
+      (address, size) = entry(edit rng)
+      lines.add("set r12, {address}\nstore r12, [r11 + {8 * at}]\n")
+      lines.add("set r12, {size}\nstore r12, [r11 + {8 * at + 4}]\n")
+    }
+  } else {
+    tag = rng.below(3)
+    lines.add("set r10, {data_size + 8 * rng.below(16)}\nset r12, {8 * count}\n")
+    lines.add("get r11, r10, r12, {tag}\n")
+    if rng.chance(0.7) {
+      lines.add("{if rng.chance(0.7) { "wait {tag}" } else { spin(edit rng, label) }}\n")
+    }
+  }
+
+  local = if rng.chance(0.02) { 65500 + rng.below(40) } else { rng.below(data_size + 200) }
+  lines.add("set r10, {local}\nset r12, {count}\n")
+  "{lines}{pick(edit rng, "getl putl getlf putlf")} r10, r11, r12, {rng.below(3)}"
+}
+
 // Most programs end by waiting for everything. All of them then store their vector registers.
-fn program(edit rng: Rng, length: Int) -> List<u8> {
-  var lines = List.filled_by(length, at => "at{at}: {statement(edit rng, at, length)}")
+fn program(edit rng: Rng, length: Int, has_lists: Bool) -> List<u8> {
+  var lines = List.filled_by(length, at => {
+    is_list = has_lists and rng.chance(0.3)
+    "at{at}: {if is_list { list_statement(edit rng, at) } else { statement(edit rng, at, length) }}"
+  })
+
   if rng.chance(0.8) { lines.push("wait 0\nwait 1\nwait 2") }
   for v in 2..6 { lines.push("vstore v{v}, [{1000 + 16 * v}]") }
   workercore.assemble("{lines.join("\n")}\nhalt").bytes
@@ -103,29 +155,32 @@ fn expect_agreement(bytes: [u8], data: [u8], seed: u64, limits: Options = option
 }
 
 test "the machine agrees with a plain model" (seed: u64) {
+  has_lists = each(false, true)
   var rng = random.new(seed)
   for length in [4, 12, 40] {
-    expect_agreement(program(edit rng, length), rng.bytes(data_size), seed)
+    expect_agreement(program(edit rng, length, has_lists), data_for(edit rng, has_lists), seed)
   }
 }
 
 test "a run stops at its limits as the model does" (seed: u64) {
+  has_lists = each(false, true)
   var rng = random.new(seed)
   limits = Options {
     ..options,
     max_steps: rng.below(400),
-    max_work: rng.below(1000),
+    max_work: rng.below(if has_lists { 3000 } else { 1000 }),
     max_listed: rng.below(16),
   }
 
-  expect_agreement(program(edit rng, 30), rng.bytes(data_size), seed, limits)
+  expect_agreement(program(edit rng, 30, has_lists), data_for(edit rng, has_lists), seed, limits)
 }
 
 test "a damaged program is refused, or runs as the model does" (seed: u64) {
+  has_lists = each(false, true)
   var rng = random.new(seed)
-  var bytes = program(edit rng, 20)
+  var bytes = program(edit rng, 20, has_lists)
   for _ in 0..3 { bytes[rng.below(bytes.size)] = u8(rng.below(each(40, 256))) }
-  data = rng.bytes(data_size)
+  data = data_for(edit rng, has_lists)
   _ = workercore.run(bytes, data, seed, options) catch _ { return }
   expect_agreement(bytes, data, seed)
 }
@@ -172,9 +227,10 @@ fn results(report: Report) -> (List<u8>, List<u8>, [u32; 16]) {
 // This doesn't depend on what the model calls a race. If timing can change the results at all, then
 // a race was missed.
 test "no seed changes a clean run's results, or hides a program's first race" (seed: u64) {
+  has_lists = each(false, true)
   var rng = random.new(seed)
   for length in [3, 6, 9, 12, 15] {
-    (bytes, data) = (program(edit rng, length), rng.bytes(data_size))
+    (bytes, data) = (program(edit rng, length, has_lists), data_for(edit rng, has_lists))
     first = workercore.run(bytes, data, 0, options)
     expect workercore.run(bytes, data, 0, options) == first
     for _ in 0..4 {

@@ -1,5 +1,6 @@
 // Main memory is 256 bytes, and byte i holds i.
 
+import random
 import workercore { Options, Report, Span }
 import ./helpers { run }
 
@@ -189,4 +190,20 @@ test "a list copy takes one place in the queue" {
 test "the explanation calls it a list copy" {
   expect workercore.explain(after_scatter("halt", 0))
     .contains("halts, though the list copy at instruction 14 writes main bytes 0x0000..0x0010")
+}
+
+// This doesn't depend on the model. The pieces are crowded, so that many repeat or overlap.
+test "a list copy leaves the bytes that plain copies of its entries would" (seed: u64) {
+  var rng = random.new(seed)
+  (mnemonic, data, start) = (each("get", "put"), rng.bytes(256), rng.below(1100))
+  entries = List.filled_by(rng.below(30), _ => (rng.below(217), rng.below(40)))
+  setup = "get r0, r0, r1, 0 | wait 0 | {stored(entries)} | set r4, {start}"
+  singly = entries.map(((address, size)) => {
+    "set r5, {address} | set r6, {size} | {mnemonic} r4, r5, r6, 0 | wait 0 | add r4, r4, r6"
+  })
+
+  listed = run("{setup} | {mnemonic}{each("l", "lf")} r4, r2, r3, 0 | wait 0", data, seed)
+  plain = run("{setup} | {singly.join(" | ")}", data, seed)
+  expect listed.ending is :halted and listed.races.is_empty()
+  expect listed.main == plain.main and listed.local == plain.local
 }

@@ -26,9 +26,9 @@ test "a load that gets old bytes isn't lucky, though its other bytes had arrived
 }
 
 // Returns a statement, and what follows it in a version of the program that waits for every copy.
-fn statement(edit rng: Rng, label: Int) -> (Text, Text) {
+fn statement(edit rng: Rng, label: Int, has_lists: Bool) -> (Text, Text) {
   (address, tag) = ("r9 + {rng.below(32)}", rng.below(2))
-  match rng.below(8) {
+  match rng.below(if has_lists { 11 } else { 8 }) {
     0..=2 => {
       setup = "set r10, {address} | set r11, r9 + {rng.below(32)} | set r12, {1 + rng.below(16)}"
       mnemonic = ["get", "put", "getf", "putf"][rng.below(4)]
@@ -37,6 +37,14 @@ fn statement(edit rng: Rng, label: Int) -> (Text, Text) {
     3 => ("load r2, [{address}] | add r3, r3, r2 + 1", "")
     4 => ("store r3, [{address}]", "")
     5 => ("wait {tag}", "")
+    8 => ("set r10, 200 | set r11, r9 + 100 | set r12, 24 | get r10, r11, r12, {tag}", "wait {tag}")
+    9 | 10 => {
+      mnemonic = ["getl", "putl", "getlf", "putlf"][rng.below(4)]
+      (
+        "set r10, {address} | set r11, 200 | set r12, 3 | {mnemonic} r10, r11, r12, {tag}",
+        "wait {tag}",
+      )
+    }
     else =>
       ("set r4, {1 + rng.below(200)} | spin{label}: sub r4, r4, 1 | jne r4, r0, spin{label}", "")
   }
@@ -44,14 +52,21 @@ fn statement(edit rng: Rng, label: Int) -> (Text, Text) {
 
 // This doesn't depend on what counts as a race, or as luck.
 test "if every race was lucky, the results are as if each copy had been waited for" (seed: u64) {
+  has_lists = each(false, true)
   var rng = random.new(seed)
   for _ in 0..20 {
-    var statements = List.filled_by(5, at => statement(edit rng, at))
+    var statements = List.filled_by(5, at => statement(edit rng, at, has_lists))
     statements.insert(1 + rng.below(5), ("add r9, r9, 16 | set r8, 48 | jlt r9, r8, top", ""))
     hasty = statements.map(((text, _)) => text).join(" | ")
     patient = statements.map(((text, wait)) => "{text} | {wait}").join(" | ")
 
-    data = rng.bytes(100)
+    // The lists are fetched from the entries that follow the first 100 bytes.
+    var data = rng.bytes(100)
+    for _ in 0..9 {
+      data.put_le32(u32(rng.below(90)))
+      data.put_le32(u32(rng.below(10)))
+    }
+
     (report, right) = (run("top: {hasty}", data, seed), run("top: {patient}", data, seed))
     expect report.ending is :halted and right.races.is_empty()
 
