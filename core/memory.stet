@@ -296,10 +296,8 @@ inline fn Memory.enqueue(edit self, request: Request, pieces: Frozen<Pieces>?, n
   if edit @listed is some(listed) { listed.push(transfer) }
   @log = proof_only(@log + [Event.queues(job)])
   @budget.spend(limits.copy_work(job) + count * limits.race_work, count_listed(@races, @listed))
-  @in_flight.insert(
-    @in_flight.partition_point(each => each.transfer.finish <= transfer.finish),
-    job,
-  )
+  place = @in_flight.partition_point(each => each.transfer.finish <= transfer.finish)
+  @in_flight.insert(place, Job { transfer, pieces })
 }
 
 // Returns the cycle at which the program may go on.
@@ -346,6 +344,8 @@ pub fn Memory.halt(edit self, step: Step) {
 // last moment, so that using either of its buffers too soon does visible harm.
 fn Memory.land(edit self, now: Cycle) {
   finished = @in_flight.partition_point(job => job.transfer.finish <= now)
+  if finished == 0 { return }
+
   for job in @in_flight[..finished] {
     Request { direction, local, main, .. } = job.transfer.request
     if job.pieces is some(pieces) {

@@ -140,7 +140,7 @@ pub fn Queue.new(seed: u64) -> Queue {
   Queue { active: [], tags, seed: proof_only(seed) }
 }
 
-pub fn Queue.add(
+pub inline fn Queue.add(
   edit self,
   request: Request,
   now: Cycle,
