@@ -18,6 +18,15 @@ test "empty pieces have no bytes" {
   expect pieces.bounds() == Span.at(0, 0) and pieces.first_in(Span.everything()) is none
 }
 
+test "every byte is found among the most runs that a list can have" {
+  pieces = Pieces.new(List.filled_by(8192, at => Span.at(u32(3 * (at * 77 % 8192)), 2)))
+  for byte in 0..3 * 8192 + 2 {
+    span = Span.at(u32(byte), 1)
+    is_used = byte % 3 < 2 and byte < 3 * 8192
+    expect pieces.first_in(span) == if is_used { span } else { none }
+  }
+}
+
 const reach = 1000
 
 fn scattered(edit rng: Rng) -> List<Span> {

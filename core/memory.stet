@@ -310,8 +310,8 @@ pub fn Memory.wait(edit self, tag: Tag, now: Cycle) -> Cycle {
   active_count = @queue.active.size
   resumed = @queue.wait(tag, now)
 
-  // A reset can be slow, and max_work only bounds the waits that retire a copy.
-  if @queue.active.size < active_count { @watch.reset(@queue.active) }
+  // This can be slow, and max_work only bounds the waits that retire a copy.
+  if @queue.active.size < active_count { @watch.forget(tag, @queue.active) }
   @log = proof_only(@log + [Event.waits(Wait { tag, from: now, until: resumed })])
   @land(resumed)
   resumed

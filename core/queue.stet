@@ -197,6 +197,10 @@ pub fn Queue.wait(edit self, tag: Tag, now: Cycle) -> Cycle {
   claim @active == (old @active).filter(job => job.transfer.request.tag != tag)
   claim @history == old @history and @seed == old @seed
 
-  @active.retain(job => job.transfer.request.tag != tag)
+  // A search is quicker than a `retain` that has nothing to drop.
+  if @active.any(job => job.transfer.request.tag == tag) {
+    @active.retain(job => job.transfer.request.tag != tag)
+  }
+
   max(now, @tags[tag].finish)
 }

@@ -1,16 +1,21 @@
 // A coarse map of the local store that says where the active copies are. Most loads and stores are
 // far from all of them, and can skip the exact check.
 
-import ./queue { Job, Request }
+import ./queue { Direction, Job, Request, Tag, tag_count }
 import ./spans { Span, local_size }
 
 pub const line_size = 64
 const line_count = local_size / line_size
 
+type Line = Int where 0 <= it <= line_count
+
 // For each line, whether an active copy writes any of its bytes, and whether one uses any at all.
 pub type Watch {
   written: [Bool; line_count] = [false; line_count],
   used: [Bool; line_count] = [false; line_count],
+
+  // For each tag, the first line that its copies have marked, and the line after the last.
+  reach: [(Line, Line); tag_count] = [(line_count, 0); tag_count],
 }
 
 // Whether every line with a byte of this copy is marked.
@@ -32,20 +37,37 @@ pub fn Watch.add(edit self, request: Request) {
     if (old self).covers(other) { @covers(other) }
   }
 
-  (first, end) = (request.local.start / line_size, request.local.end.ceil_div(line_size))
-  @used[first..end].fill(true)
-  if request.direction is :get { @written[first..end].fill(true) }
+  (first, end) = lines_of(request.local)
+  @mark(first, end, request.direction)
+  (lowest, highest) = @reach[request.tag]
+  @reach[request.tag] = (min(lowest, first), max(highest, end))
 }
 
-// Starts again from the copies that are left, since they may share lines with those that have gone.
-pub fn Watch.reset(edit self, active: [Job]) {
-  proved require every job in active { job.transfer.request.local.end <= local_size }
+// Forgets a tag's copies. Those that are left may share their lines, so they're marked again,
+// but only there, to leave a runaway loop the time for searching its lists.
+pub fn Watch.forget(edit self, tag: Tag, active: [Job]) {
+  proved require every job in active { @covers(job.transfer.request) }
 
   claim every job in active { @covers(job.transfer.request) }
 
-  @written.fill(false)
-  @used.fill(false)
-  for job in active { @add(job.transfer.request) }
+  (first, end) = replace(edit @reach[tag], (line_count, 0))
+  if first >= end { return }
+
+  @written[first..end].fill(false)
+  @used[first..end].fill(false)
+  for job in active {
+    request = job.transfer.request
+    (its_first, its_end) = lines_of(request.local)
+    (from, to) = (max(first, its_first), min(end, its_end))
+    if from < to { @mark(from, to, request.direction) }
+  }
+}
+
+fn lines_of(span: Span) -> (Int, Int) { (span.start / line_size, span.end.ceil_div(line_size)) }
+
+inline fn Watch.mark(edit self, first: Int, end: Int, direction: Direction) {
+  @used[first..end].fill(true)
+  if direction is :get { @written[first..end].fill(true) }
 }
 
 // If this returns false, the access has no race. It's in one line or two, so its ends are enough.

@@ -3,6 +3,15 @@
 
 import workercore { Options }
 
+// Each copy has the longest list, though it moves no bytes.
+fn stops_lists() -> Bool {
+  source = "set r2, 8192\ntop: putl r0, r0, r2, 0\nwait 0\njump top"
+  report =
+    workercore.run(workercore.assemble(source).bytes, [], 0, Options { lists_transfers: true })
+  Console.print(workercore.explain(report))
+  report.ending is :out_of_work and report.transfers.size == 4_000_000_000 / (8192 * 64) + 1
+}
+
 fn main() -> u8 {
   program = workercore.assemble("top: get r0, r0, r1, 0\nwait 0\njump top").bytes
   listed = workercore.run(program, List.filled(16, u8(1)), 0, Options { lists_transfers: true })
@@ -13,5 +22,5 @@ fn main() -> u8 {
     and listed.transfers.size == 1_000_001
     and large.ending is :out_of_work
     and large.cycles - large.waiting < 3_000_000
-  if is_stopped { 0 } else { 1 }
+  if is_stopped and stops_lists() { 0 } else { 1 }
 }
