@@ -2,11 +2,22 @@
 // address and then a size, both 32 bits and little-endian.
 
 import ./ranks { Ranks }
-import ./spans { Span }
+import ./spans { Span, has_byte }
 
 pub const entry_size = 8
 
+// Whether these are the pieces that a list's bytes name.
+pub spec fn are_listed(pieces: [Span], list: [u8]) -> Bool {
+  8 * pieces.size == list.size and every at, piece in pieces {
+    piece.start == list.load_le32(8 * at) and piece.end == piece.start + list.load_le32(8 * at + 4)
+  }
+}
+
 pub fn decode(list: [u8]) -> List<Span> {
+  require list.size % entry_size == 0
+
+  claim are_listed(result, list)
+
   List.filled_by(list.size / entry_size, at => {
     Span.at(list.load_le32(at * entry_size), list.load_le32(at * entry_size + 4))
   })
@@ -20,9 +31,29 @@ pub type Pieces {
   // active copies' runs stay in the cache.
   starts: List<u32>,
   ends: Ranks,
+  runs: ProofOnly<List<Span>>,
 } where starts.size == ends.keys.size
+  claim are_runs_of(@runs, @in_order) and @runs.size == @starts.size
+  claim every at, run in @runs { run.start == @starts[at] and run.end == @ends.keys[at] }
 
-fn Pieces.run(self, at: Size) -> Span { Span { start: @starts[at], end: @ends.keys[at] } }
+spec fn are_apart(runs: [Span]) -> Bool {
+  every later in 0..runs.size {
+    runs[later].start < runs[later].end
+      and every earlier in 0..later { runs[earlier].end < runs[later].start }
+  }
+}
+
+spec fn are_runs_of(runs: [Span], pieces: [Span]) -> Bool {
+  are_apart(runs) and every byte: Int { has_byte(runs, byte) == has_byte(pieces, byte) }
+}
+
+fn Pieces.run(self, at: Size) -> Span {
+  require at < @starts.size
+
+  claim result == @runs[at]
+
+  Span { start: @starts[at], end: @ends.keys[at] }
+}
 
 // What a copy uses of main memory, which is its pieces if it has a list, and otherwise its span.
 pub spec fn spans_of(span: Span, pieces: Frozen<Pieces>?) -> [Span] {
@@ -30,17 +61,34 @@ pub spec fn spans_of(span: Span, pieces: Frozen<Pieces>?) -> [Span] {
 }
 
 pub fn Pieces.new(take in_order: List<Span>) -> Pieces {
+  proved require every piece in in_order { piece.end <= u32.max_value() }
+
+  claim result.in_order == old in_order
+
   var sorted = in_order.filter(piece => piece.size() > 0)
   sorted.sort_by_int(piece => piece.start)
   runs = joined(sorted)
   starts = runs.map(run => u32(run.start))
-  Pieces { in_order, starts, ends: Ranks.new(runs.map(run => u32(run.end))) }
+  ends = Ranks.new(runs.map(run => u32(run.end)))
+  Pieces { in_order, starts, ends, runs: proof_only(runs) }
 }
 
 // Joins the spans that overlap or touch.
 fn joined(sorted: [Span]) -> List<Span> {
+  proved require every span in sorted { span.start < span.end <= u32.max_value() }
+  proved require every later in 0..sorted.size {
+    every earlier in 0..later { sorted[earlier].start <= sorted[later].start }
+  }
+
+  claim are_runs_of(result, sorted)
+  claim every run in result { run.end <= u32.max_value() }
+
   var runs = List<Span>()
-  for span in sorted {
+  for at, span in sorted {
+    invariant are_runs_of(runs, sorted[..at])
+    invariant every run in runs { run.end <= u32.max_value() }
+    invariant runs.size == 0 or (at > 0 and runs[runs.size - 1].start <= sorted[at - 1].start)
+
     if runs.last() is some(last) and span.start <= last.end {
       runs[runs.size - 1] = Span { start: last.start, end: max(last.end, span.end) }
     } else {
@@ -53,6 +101,8 @@ fn joined(sorted: [Span]) -> List<Span> {
 
 // Returns the span from the pieces' lowest byte to their highest, or 0..0 if they have no bytes.
 pub fn Pieces.bounds(self) -> Span {
+  claim spans.is_bounds(result, @in_order)
+
   if @starts.is_empty() { return Span { start: 0, end: 0 } }
   Span { start: @starts[0], end: @ends.keys[@starts.size - 1] }
 }
@@ -65,6 +115,11 @@ pub inline fn first_shared(
   their_span: Span,
   their_pieces: Frozen<Pieces>?,
 ) -> Span? {
+  spec our_spans = spans_of(our_span, our_pieces)
+  spec their_spans = spans_of(their_span, their_pieces)
+  claim (result is not none) == spans.meet(our_spans, their_spans)
+  claim if result is some(bytes) { spans.is_lowest_shared(bytes, our_spans, their_spans) }
+
   if our_pieces is some(ours) {
     if their_pieces is some(theirs) { return ours.first_shared_with(theirs.value) }
     return ours.first_in(their_span)
@@ -74,14 +129,24 @@ pub inline fn first_shared(
   our_span.shared_with(their_span)
 }
 
+spec fn is_answer(found: Span?, ours: [Span], theirs: [Span]) -> Bool {
+  bytes = found
+    else return every byte: Int { not (has_byte(ours, byte) and has_byte(theirs, byte)) }
+  spans.is_lowest_shared(bytes, ours, theirs)
+}
+
 // Returns the lowest unbroken run of the span's bytes that are in a piece, if there are any.
 fn Pieces.first_in(self, span: Span) -> Span? {
+  claim is_answer(result, @in_order, [span])
+
   at = @ends.rank(try u32.of(span.start))
   if at < @starts.size { @run(at).shared_with(span) } else { none }
 }
 
 // Returns the lowest unbroken run of bytes that are in both lists, if there are any.
 fn Pieces.first_shared_with(self, other: Pieces) -> Span? {
+  claim is_answer(result, @in_order, other.in_order)
+
   // A short list pays for little work, so it mustn't be made to walk through a long one.
   if @starts.size <= other.starts.size {
     other.first_in_runs_of(self)
@@ -91,7 +156,13 @@ fn Pieces.first_shared_with(self, other: Pieces) -> Span? {
 }
 
 fn Pieces.first_in_runs_of(self, other: Pieces) -> Span? {
+  claim is_answer(result, @in_order, other.in_order)
+
   for at in 0..other.starts.size {
+    invariant every byte: Int {
+      not (has_byte(@in_order, byte) and has_byte(other.runs[..at], byte))
+    }
+
     if @first_in(other.run(at)) is some(bytes) { return bytes }
   }
 

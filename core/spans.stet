@@ -56,3 +56,11 @@ pub spec fn is_lowest_shared(bytes: Span, ours: [Span], theirs: [Span]) -> Bool 
     bytes.has(byte) == (has_byte(ours, byte) and has_byte(theirs, byte))
   }
 }
+
+// Whether this reaches from the lowest byte in a list to the highest, or is 0..0 if there are none.
+pub spec fn is_bounds(bounds: Span, spans: [Span]) -> Bool {
+  (bounds.end == 0 or (has_byte(spans, bounds.start) and has_byte(spans, bounds.end - 1)))
+    and every byte: Int {
+      if has_byte(spans, byte) { bounds.has(byte) }
+    }
+}
