@@ -10,7 +10,13 @@ import ./spans { Span }
 // A wait's instruction ran at `from`, and held the program up until `until`.
 pub data Wait { tag: Tag, from: Cycle, until: Cycle }
 
-pub type Event = loads(Span, Step) | stores(Span, Step) | queues(Job) | waits(Wait) | halts(Step)
+pub type Event =
+  | loads(Span, Step)
+  | reads_list(Span, Step, List<Span>)  // With the pieces that it found there.
+  | stores(Span, Step)
+  | queues(Job)
+  | waits(Wait)
+  | halts(Step)
 
 pub spec fn copies_in(log: [Event]) -> [Transfer] {
   last = log.last() else return []
@@ -41,7 +47,7 @@ pub spec fn active_after(log: [Event]) -> [Job] {
   match last {
     :queues(job) => before + [job]
     :waits(wait) => before.filter(job => job.transfer.request.tag != wait.tag)
-    :loads(_, _) | :stores(_, _) | :halts(_) => before
+    :loads(_, _) | :reads_list(_, _, _) | :stores(_, _) | :halts(_) => before
   }
 }
 
@@ -54,7 +60,7 @@ pub spec fn sightings_in(log: [Event]) -> [Sighting] {
 
 pub spec fn Event.sightings(self, active: [Job]) -> [Sighting] {
   match self {
-    :loads(span, Step { instruction, now }) =>
+    :loads(span, Step { instruction, now }) | :reads_list(span, Step { instruction, now }, _) =>
       races.sightings(Access { instruction, action: :reads, place: :local, span }, active, now)
     :stores(span, Step { instruction, now }) =>
       races.sightings(Access { instruction, action: :writes, place: :local, span }, active, now)
@@ -84,7 +90,7 @@ pub spec fn Event.sightings(self, active: [Job]) -> [Sighting] {
         instruction,
         action: :halts,
         place: :local,
-        span: Span { start: 0, end: (1 << 33) - 1 },
+        span: Span { start: 0, end: (1 << 46) - 1 },
       }
 
       races.sightings(local, active, now)
@@ -100,6 +106,6 @@ pub spec fn is_on_time(log: [Event], seed: u64) -> Bool {
   is_on_time(before, seed) and match last {
     :queues(job) => job.is_on_time(copies_in(before), seed)
     :waits(wait) => queue.is_first_clear(wait.until, wait.from, wait.tag, copies_in(before))
-    :loads(_, _) | :stores(_, _) | :halts(_) => true
+    :loads(_, _) | :reads_list(_, _, _) | :stores(_, _) | :halts(_) => true
   }
 }

@@ -1,5 +1,6 @@
 // What stops a program that would otherwise take all of the caller's time or memory.
 
+import ./events
 import ./queue { Job }
 import ./report { Ending }
 import ./spans { Span }
@@ -34,6 +35,10 @@ pub const most_step_listed = 1 + 64
 pub const race_work = 64
 
 pub fn copy_work(job: Job) -> Int {
+  proved require job.main_spans().size <= 8192
+
+  claim result == events.work_of(job)
+
   pieces = job.pieces else return piece_work(job.transfer.request.main)
   max(pieces.in_order.sum(piece_work), 64)
 }
@@ -55,7 +60,7 @@ pub spec fn Budget.reflects(self, options: Options, work: Int, listed: Int) -> B
     :out_of_work =>
       @max_steps == 0 and work > options.max_work and @work_left >= options.max_work - work
     :report_full =>
-      @max_steps == 0 and listed > options.max_listed and @work_left >= options.max_work - work
+      @max_steps == 0 and listed > options.max_listed and @work_left == options.max_work - work
     else => @max_steps == options.max_steps
       and @work_left == options.max_work - work
       and listed <= options.max_listed

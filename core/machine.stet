@@ -47,7 +47,13 @@ pub fn run(program: [Instruction], take data: List<u8>, seed: u64, options: Opti
   require data.size <= u32.max_value()
 
   // Every instruction that used memory is in the log, and every cycle is accounted for.
-  claim trace.is_log_of(result.log, result.executed, program)
+  claim if result.report.ending is :faulted(_) {
+    faulted = Executed { position: result.report.instruction, scalars: result.report.registers }
+    trace.is_log_of_fault(result.log, result.executed, faulted, program)
+  } else {
+    trace.is_log_of(result.log, result.executed, program)
+  }
+
   claim result.report.waiting == events.waiting_in(result.log)
   claim result.report.cycles
     == result.executed.size - Int(result.report.ending is :halted) + result.report.waiting
@@ -63,6 +69,7 @@ pub fn run(program: [Instruction], take data: List<u8>, seed: u64, options: Opti
   // And so the spec's promises are kept.
   claim promises.fences_hold(result.log) and promises.waits_are_exact(result.log)
   claim promises.early_touches_are_listed(result.log, result.report.races)
+  claim promises.collisions_are_listed(result.log, result.report.races)
   claim promises.harm_is_never_lucky(result.log, result.report.races)
 
   // A run keeps to its limits, give or take its last instruction, and only stops for a true reason.
@@ -82,7 +89,7 @@ pub fn run(program: [Instruction], take data: List<u8>, seed: u64, options: Opti
     )
     :out_of_steps => steps == options.max_steps
     :out_of_work => work > options.max_work
-    :report_full => listed > options.max_listed
+    :report_full => listed > options.max_listed and work <= options.max_work
   }
 
   var core = Core {}
@@ -106,6 +113,7 @@ pub fn run(program: [Instruction], take data: List<u8>, seed: u64, options: Opti
 
   proof promises.keeps_timing(log, seed)
   proof promises.lists_early_touches(log, report.races)
+  proof promises.lists_collisions(log, report.races)
   proof promises.excuses_no_harm(log, report.races)
   Run { report, executed: core.executed, log }
 }
@@ -117,7 +125,18 @@ inline fn Core.execute(edit self, program: [Instruction], edit memory: Memory) -
   proved require @is_logged_in(memory.log, program) and @executed.size == @steps
   proved require @is_near_limits(memory)
 
-  claim @is_logged_in(memory.log, program)
+  claim @waiting == events.waiting_in(memory.log)
+  claim if fails {
+    trace.is_log_of_fault(
+      memory.log,
+      @executed,
+      Executed { position: @position, scalars: @scalars },
+      program,
+    )
+  } else {
+    trace.is_log_of(memory.log, @executed, program)
+  }
+
   claim @executed.size == @steps + Int(succeeds and result is :halted)
   claim memory.seed() == (old memory).seed() and memory.options == old memory.options
   claim @is_near_limits(memory) and @position < program.size

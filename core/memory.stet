@@ -36,6 +36,7 @@ pub type Memory {
   pub readonly options: ProofOnly<Options>,
   pub readonly log: ProofOnly<List<Event>> = proof_only([]),
 } where local.size == local_size
+  claim @main.size <= u32.max_value()
   claim every job in @in_flight {
     fits(job.transfer.request.local, job.main_spans(), @main.size)
   }
@@ -77,6 +78,8 @@ pub spec fn Memory.listed_count(self) -> Int {
 }
 
 pub fn Memory.new(take main: List<u8>, seed: u64, options: Options) -> Memory {
+  require main.size <= u32.max_value()
+
   claim result.log.size == 0 and result.seed() == seed and result.options == options
   claim result.main_size() == old main.size and result.listed_count() == 0
 
@@ -204,6 +207,30 @@ pub fn Memory.copy_later(edit self, request: Request, now: Cycle) fails Fault {
 }
 
 pub fn Memory.copy_list_later(edit self, asked: ListRequest, now: Cycle) fails Fault {
+  spec list_end = asked.list + 8 * asked.entry_count
+  spec start = old @log.size
+  claim if list_end > local_size { fails and @log == old @log }
+
+  // The pieces are those that the local store lists.
+  claim if list_end <= local_size {
+    @log.get(start) is some(:reads_list(span, step, pieces))
+      and span.start == asked.list
+      and span.end == list_end
+      and step == Step { instruction: asked.instruction, now }
+      and lists.are_listed(pieces, @local[span.start..span.end])
+      and fails
+        == (asked.local + pieces.sum(piece => piece.end - piece.start) > local_size
+          or pieces.any(piece => piece.end > @main.size)
+          or old @queue.active.size >= queue.max_active)
+      and if fails {
+        @log == old @log + [@log[start]]
+      } else {
+        @log.last() is some(:queues(job))
+          and @log == old @log + [@log[start]] + [Event.queues(job)]
+          and asked.is_met_by(job, pieces, now)
+      }
+  }
+
   ListRequest { instruction, direction, tag, is_fenced, entry_count, .. } = asked
   list = Span { start: asked.list, end: Int(asked.list) + lists.entry_size * Int(entry_count) }
   entries = @read_list(list, Step { instruction, now })
@@ -228,16 +255,48 @@ pub fn Memory.copy_list_later(edit self, asked: ListRequest, now: Cycle) fails F
   @enqueue(request, Frozen.of(pieces), now)
 }
 
+spec fn ListRequest.is_met_by(self, job: Job, pieces: [Span], now: Int) -> Bool {
+  request = job.transfer.request
+  job.transfer.queued == now
+    and request.instruction == @instruction
+    and request.direction == @direction
+    and request.tag == @tag
+    and request.is_fenced == @is_fenced
+    and request.entry_count is some(count)
+    and count == @entry_count
+    and request.local.start == @local
+    and request.local.end == @local + pieces.sum(piece => piece.end - piece.start)
+    and job.main_spans() == pieces
+    and spans.is_bounds(request.main, pieces)
+}
+
 // This is like a load, but a list may be too long for the watch, so it always gets the exact check.
 fn Memory.read_list(edit self, span: Span, step: Step) -> List<Span> fails Fault {
+  require span.size() % lists.entry_size == 0
+
+  claim fails == (span.end > local_size)
+  claim if fails {
+    @log == old @log
+  } else {
+    @log == old @log + [Event.reads_list(span, step, result)]
+  }
+
+  claim if succeeds { lists.are_listed(result, @local[span.start..span.end]) }
+  claim @queue.active == old @queue.active
+  claim events.work_in(@log) <= events.work_in(old @log) + 32 * 64
+  claim @listed_count()
+    <= (old self).listed_count()
+      + @queue.active.count(job => @races.has(step.instruction, job, :local))
+
   if span.end > local_size { fail :outside_local(span) }
 
+  @land(step.now)
+  pieces = lists.decode(@local[span.start..span.end])
   access = Access { instruction: step.instruction, action: :reads, place: :local, span }
   count = @races.check(access, @queue.active, step.now)
-  @log = proof_only(@log + [Event.loads(span, step)])
+  @log = proof_only(@log + [Event.reads_list(span, step, pieces)])
   @budget.spend(count * limits.race_work, count_listed(@races, @listed))
-  @land(step.now)
-  lists.decode(@local[span.start..span.end])
+  pieces
 }
 
 spec fn has_queued(
@@ -257,7 +316,14 @@ spec fn has_queued(
 inline fn Memory.enqueue(edit self, request: Request, pieces: Frozen<Pieces>?, now: Cycle)
     fails Fault {
   proved require fits(request.local, lists.spans_of(request.main, pieces), @main.size)
+  proved require lists.spans_of(request.main, pieces).size <= 8192
 
+  claim @local == old @local
+  claim events.work_in(@log) <= events.work_in(old @log) + 8192 * 64 + 4096 + 64 * 64
+  claim @listed_count()
+    <= (old self).listed_count()
+      + 33
+      + (old @queue.active).count(job => not (old @races).has(request.instruction, job, :local))
   claim fails == (old @queue.active.size >= queue.max_active)
   claim if fails { @log == old @log } else { has_queued(@log, old @log, request, pieces, now) }
   claim if succeeds {
@@ -286,6 +352,7 @@ inline fn Memory.enqueue(edit self, request: Request, pieces: Frozen<Pieces>?, n
     clash_locally(request, earlier.transfer.request) or clash_in_main(request, pieces, earlier)
   }
 
+  proof bounds_work(lists.spans_of(request.main, pieces))
   transfer = @queue.add(request, now, pieces)
   job = Job { transfer, pieces }
   earlier = @queue.active[..@queue.active.size - 1]
@@ -298,6 +365,13 @@ inline fn Memory.enqueue(edit self, request: Request, pieces: Frozen<Pieces>?, n
   @budget.spend(limits.copy_work(job) + count * limits.race_work, count_listed(@races, @listed))
   place = @in_flight.partition_point(each => each.transfer.finish <= transfer.finish)
   @in_flight.insert(place, Job { transfer, pieces })
+}
+
+proof fn bounds_work(pieces: [Span]) {
+  claim 16 * pieces.sum(piece => 64 + (piece.end - piece.start) / 16)
+    <= 16 * 64 * pieces.size + pieces.sum(piece => piece.end - piece.start)
+
+  if pieces.size > 0 { bounds_work(pieces[..pieces.size - 1]) }
 }
 
 // Returns the cycle at which the program may go on.
@@ -323,7 +397,8 @@ pub fn Memory.halt(edit self, step: Step) {
   claim every job in @queue.active {
     match job.transfer.request.direction {
       :get => job.transfer.request.local.size() == 0 or @races.has(step.instruction, job, :local)
-      :put => job.transfer.request.main.size() == 0 or @races.has(step.instruction, job, :main)
+      :put =>
+        job.main_spans().all(span => span.size() == 0) or @races.has(step.instruction, job, :main)
     }
   }
 
@@ -359,8 +434,13 @@ fn Memory.land(edit self, now: Cycle) {
 }
 
 fn move_pieces(direction: Direction, edit packed: [u8], edit main: [u8], pieces: [Span]) {
+  proved require pieces.sum(piece => piece.end - piece.start) == packed.size
+  proved require every piece in pieces { piece.end <= main.size }
+
   var at = 0
-  for piece in pieces {
+  for index, piece in pieces {
+    invariant at == pieces[..index].sum(each => each.end - each.start)
+
     move(direction, edit packed[at..at + piece.size()], edit main[piece.start..piece.end])
     at += piece.size()
   }

@@ -146,6 +146,8 @@ pub inline fn Queue.add(
   now: Cycle,
   pieces: Frozen<Pieces>? = none,
 ) -> Transfer fails Fault {
+  proved require lists.spans_of(request.main, pieces).size <= 8192
+
   claim fails == (old @active.size >= max_active)
   claim if fails { identical(self, old self) }
   claim if succeeds {

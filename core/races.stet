@@ -186,7 +186,8 @@ pub fn Races.new() -> Races {
 inline fn Races.record(edit self, access: Access, job: Job, bytes: Span, cycle: Int) {
   proved require are_shared(bytes, access, job)
   claim @seen == old @seen + [Sighting { access, job, cycle }]
-  claim old @found.size <= @found.size <= old @found.size + 1
+  claim @found.size
+    == old @found.size + Int(not (old self).has(access.instruction, job, access.place))
   claim @includes(old self) and @has(access.instruction, job, access.place)
 
   Access { instruction, action, place, .. } = access
@@ -205,6 +206,9 @@ pub inline fn Races.check(edit self, access: Access, active: [Job], now: Int) ->
   claim result == active.count(job => is_race(access, job))
   claim @seen == old @seen + sightings(access, active, now)
   claim old @found.size <= @found.size <= old @found.size + result
+  claim @found.size
+    <= old @found.size
+      + active.count(job => not (old self).has(access.instruction, job, access.place))
   claim if result > 0 { @includes(old self) } else { identical(self, old self) }
   claim every job in active {
     if is_race(access, job) { @has(access.instruction, job, access.place) }

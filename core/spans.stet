@@ -19,7 +19,7 @@ pub fn Span.at(start: u32, size: u32) -> Span {
   Span { start, end: Int(start) + size }
 }
 
-pub fn Span.everything() -> Span { Span { start: 0, end: (1 << 33) - 1 } }
+pub fn Span.everything() -> Span { Span { start: 0, end: (1 << 46) - 1 } }
 
 pub fn Span.size(self) -> Offset { @end - @start }
 

@@ -10,7 +10,7 @@ import ./spans { Span }
 pub data Executed { position: Size, scalars: [u32; 16] }
 
 // Whether the log has just one event for each instruction that uses memory, with the operands that
-// it gave and the cycle at which it ran.
+// it gave and the cycle at which it ran. A list copy has two, since it first reads its list.
 pub spec fn is_log_of(log: [Event], executed: [Executed], program: [Instruction]) -> Bool {
   last = executed.last() else return log.size == 0
   instruction = program.get(last.position) else return false
@@ -19,8 +19,39 @@ pub spec fn is_log_of(log: [Event], executed: [Executed], program: [Instruction]
 
   event = log.last() else return false
   earlier = log[..log.size - 1]
+  if is_list_copy(instruction.operation) {
+    reading = earlier.last() else return false
+    start = earlier[..earlier.size - 1]
+    cycle = before.size + events.waiting_in(start)
+    return is_log_of(start, before, program)
+      and last.asks_to_read(reading, instruction, cycle)
+      and reading is :reads_list(_, _, pieces)
+      and last.asks_to_move(event, instruction, pieces, cycle)
+  }
+
   is_log_of(earlier, before, program)
     and last.asks_for(event, instruction, before.size + events.waiting_in(earlier))
+}
+
+// An instruction that faults adds nothing to the log, unless it got as far as reading its list.
+pub spec fn is_log_of_fault(
+  log: [Event],
+  executed: [Executed],
+  faulted: Executed,
+  program: [Instruction],
+) -> Bool {
+  instruction = program.get(faulted.position) else return false
+  if not can_read_list(instruction, faulted.scalars) { return is_log_of(log, executed, program) }
+
+  event = log.last() else return false
+  earlier = log[..log.size - 1]
+  is_log_of(earlier, executed, program)
+    and faulted.asks_to_read(event, instruction, executed.size + events.waiting_in(earlier))
+}
+
+spec fn can_read_list(instruction: Instruction, scalars: [u32; 16]) -> Bool {
+  Instruction { operation, fields: [_, b, c, d], constant } = instruction
+  is_list_copy(operation) and scalars[d] +% constant <= 31 and scalars[b] + 8 * scalars[c] <= 65536
 }
 
 // Whether an instruction asks for bytes outside a memory, a tag that isn't one, or a 33rd copy.
@@ -39,6 +70,14 @@ pub spec fn is_impossible(
       or events.active_after(log).size >= 32
   }
 
+  if is_list_copy(operation) {
+    if not can_read_list(instruction, scalars) { return true }
+    return log.last() is some(:reads_list(_, _, pieces))
+      and (scalars[a] + pieces.sum(piece => piece.end - piece.start) > 65536
+        or pieces.any(piece => piece.end > main_size)
+        or events.active_after(log).size >= 32)
+  }
+
   size = read_size(operation) + write_size(operation)
   size > 0 and (scalars[b] +% constant) + size > 65536
 }
@@ -46,11 +85,16 @@ pub spec fn is_impossible(
 spec fn uses_memory(operation: Operation) -> Bool {
   read_size(operation) + write_size(operation) > 0
     or is_copy(operation)
+    or is_list_copy(operation)
     or operation is (:wait | :halt)
 }
 
 spec fn is_copy(operation: Operation) -> Bool {
   operation is :get | :put | :fenced_get | :fenced_put
+}
+
+spec fn is_list_copy(operation: Operation) -> Bool {
+  operation is :get_list | :put_list | :fenced_get_list | :fenced_put_list
 }
 
 spec fn read_size(operation: Operation) -> Int {
@@ -78,6 +122,7 @@ spec fn Executed.asks_for(self, event: Event, instruction: Instruction, cycle: I
     :loads(span, step) => @is_at(step, cycle)
       and read_size(operation) > 0
       and is_span(span, address, read_size(operation))
+    :reads_list(_, _, _) => false
     :stores(span, step) => @is_at(step, cycle)
       and write_size(operation) > 0
       and is_span(span, address, write_size(operation))
@@ -98,6 +143,36 @@ spec fn Executed.asks_for(self, event: Event, instruction: Instruction, cycle: I
       operation is :wait and wait.tag == @scalars[a] +% constant and wait.from == cycle
     :halts(step) => operation is :halt and @is_at(step, cycle)
   }
+}
+
+spec fn Executed.asks_to_read(self, event: Event, instruction: Instruction, cycle: Int) -> Bool {
+  [_, b, c, _] = instruction.fields
+  event is :reads_list(span, step, pieces)
+    and @is_at(step, cycle)
+    and is_span(span, @scalars[b], 8 * @scalars[c])
+    and pieces.size == @scalars[c]
+}
+
+spec fn Executed.asks_to_move(
+  self,
+  event: Event,
+  instruction: Instruction,
+  pieces: [Span],
+  cycle: Int,
+) -> Bool {
+  Instruction { operation, fields: [a, _, c, d], constant } = instruction
+  :queues(job) = event else return false
+  request = job.transfer.request
+  request.instruction == @position
+    and job.transfer.queued == cycle
+    and (request.direction is :get) == (operation is :get_list | :fenced_get_list)
+    and request.is_fenced == (operation is :fenced_get_list | :fenced_put_list)
+    and request.tag == @scalars[d] +% constant
+    and request.entry_count is some(count)
+    and count == @scalars[c]
+    and job.main_spans() == pieces
+    and is_span(request.local, @scalars[a], pieces.sum(piece => piece.end - piece.start))
+    and spans.is_bounds(request.main, pieces)
 }
 
 spec fn Executed.is_at(self, step: Step, cycle: Int) -> Bool {
