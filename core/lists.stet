@@ -85,8 +85,8 @@ fn joined(sorted: [Span]) -> List<Span> {
 
   var runs = List<Span>()
   for at, span in sorted {
+    // The runs hold the bytes of the spans so far, and only the last one can meet the next span.
     invariant are_runs_of(runs, sorted[..at])
-    invariant every run in runs { run.end <= u32.max_value() }
     invariant runs.size == 0 or (at > 0 and runs[runs.size - 1].start <= sorted[at - 1].start)
 
     if runs.last() is some(last) and span.start <= last.end {
