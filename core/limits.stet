@@ -26,10 +26,11 @@ pub data Options {
   max_listed: Size = 1_000_000,
 }
 
-// The most that one instruction can add. It's a copy of the whole local store in 8,192 pieces,
-// which races with 32 others in both memories and in reading its list. The reading is in the local
-// store, so it adds no race to the report that the copy couldn't.
-pub const most_step_work = 8192 * 64 + 4096 + 96 * 64
+// The most that one instruction can add. It's a copy of the whole local store, which races with 32
+// others in both memories. A list copy can do that in 8,192 pieces, and race in reading its list
+// too. The reading is in the local store, so it adds no race to the report that the copy couldn't.
+pub const most_step_work = 64 + 4096 + 64 * 64
+pub const most_list_work = 8192 * 64 + 4096 + 96 * 64
 pub const most_step_listed = 1 + 64
 
 pub const race_work = 64

@@ -33,9 +33,14 @@ spec fn Core.is_logged_in(self, log: [Event], program: [Instruction]) -> Bool {
   trace.is_log_of(log, @executed, program) and @waiting == events.waiting_in(log)
 }
 
-spec fn Core.is_near_limits(self, memory: Memory) -> Bool {
+spec fn most_step_work(program: [Instruction]) -> Int {
+  has_lists = any each in program { trace.is_list_copy(each.operation) }
+  if has_lists { limits.most_list_work } else { limits.most_step_work }
+}
+
+spec fn Core.is_near_limits(self, memory: Memory, program: [Instruction]) -> Bool {
   @steps <= memory.options.max_steps
-    and events.work_in(memory.log) <= memory.options.max_work + limits.most_step_work
+    and events.work_in(memory.log) <= memory.options.max_work + most_step_work(program)
     and memory.listed_count() <= memory.options.max_listed + limits.most_step_listed
 }
 
@@ -77,7 +82,7 @@ pub fn run(program: [Instruction], take data: List<u8>, seed: u64, options: Opti
   spec work = events.work_in(result.log)
   spec listed = result.report.races.size + result.report.transfers.size
   claim steps <= options.max_steps
-  claim work <= options.max_work + limits.most_step_work
+  claim work <= options.max_work + most_step_work(program)
   claim listed <= options.max_listed + limits.most_step_listed
   claim match result.report.ending {
     :halted => program[result.report.instruction].operation is :halt
@@ -123,7 +128,7 @@ inline fn Core.execute(edit self, program: [Instruction], edit memory: Memory) -
     fails Fault {
   proved require instructions.is_closed(program) and @position < program.size
   proved require @is_logged_in(memory.log, program) and @executed.size == @steps
-  proved require @is_near_limits(memory)
+  proved require @is_near_limits(memory, program)
 
   claim @waiting == events.waiting_in(memory.log)
   claim if fails {
@@ -139,7 +144,7 @@ inline fn Core.execute(edit self, program: [Instruction], edit memory: Memory) -
 
   claim @executed.size == @steps + Int(succeeds and result is :halted)
   claim memory.seed() == (old memory).seed() and memory.options == old memory.options
-  claim @is_near_limits(memory) and @position < program.size
+  claim @is_near_limits(memory, program) and @position < program.size
   claim if fails {
     trace.is_impossible(program[@position], @scalars, (old memory).main_size(), memory.log)
   } else if result is :halted {
@@ -150,7 +155,7 @@ inline fn Core.execute(edit self, program: [Instruction], edit memory: Memory) -
 
   while @steps < memory.budget.max_steps {
     invariant @is_logged_in(memory.log, program) and @executed.size == @steps
-    invariant @is_near_limits(memory)
+    invariant @is_near_limits(memory, program)
     decreases (1 << 48) - @steps
 
     Instruction { operation, fields, constant } = program[@position]

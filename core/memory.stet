@@ -58,8 +58,12 @@ pub type Memory {
     @seed() == (old self).seed()
       and @options == old @options
       and @main_size() == (old self).main_size()
-      and events.work_in(@log) <= events.work_in(old @log) + limits.most_step_work
+      and events.work_in(@log) <= events.work_in(old @log) + limits.most_list_work
       and @listed_count() <= (old self).listed_count() + limits.most_step_listed
+  }
+
+  claim every method except [into_contents, copy_list_later, enqueue] {
+    events.work_in(@log) <= events.work_in(old @log) + limits.most_step_work
   }
 
 // Whether a copy is inside both memories, and has as many bytes in one as in the other.
@@ -319,7 +323,8 @@ inline fn Memory.enqueue(edit self, request: Request, pieces: Frozen<Pieces>?, n
   proved require lists.spans_of(request.main, pieces).size <= 8192
 
   claim @local == old @local
-  claim events.work_in(@log) <= events.work_in(old @log) + 8192 * 64 + 4096 + 64 * 64
+  spec piece_count = max(lists.spans_of(request.main, pieces).size, 1)
+  claim events.work_in(@log) <= events.work_in(old @log) + 64 * piece_count + 4096 + 64 * 64
   claim @listed_count()
     <= (old self).listed_count()
       + 33

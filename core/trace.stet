@@ -93,7 +93,7 @@ spec fn is_copy(operation: Operation) -> Bool {
   operation is :get | :put | :fenced_get | :fenced_put
 }
 
-spec fn is_list_copy(operation: Operation) -> Bool {
+pub spec fn is_list_copy(operation: Operation) -> Bool {
   operation is :get_list | :put_list | :fenced_get_list | :fenced_put_list
 }
 
