@@ -43,17 +43,17 @@ x is 0
 | `main`, `local`, `registers` | Both memories and the scalar registers, as the run left them |
 | `cycles`, `waiting` | The whole time, and the part of it that was spent in `wait` |
 | `races` | One for each pair of instructions that clashed in a memory, with the bytes, the copy and the cycle of the first time. `times` counts them all, and `unlucky_times` those when the copy hadn't finished. `was_lucky()` is true if it always had |
-| `transfers` | When each copy was queued, started and finished, if you pass `Options { lists_transfers: true }` |
+| `transfers` | When each copy was queued, started and finished, if you pass `Options { lists_transfers: true }`. A list copy is one item: `request.entry_count` is its number of entries, which is none for a plain copy, and `request.local.size()` its total bytes. Its `request.main` reaches from its lowest byte to its highest, gaps and all, or is 0..0 if it has none |
 
 Three limits in `Options` stop a runaway program. The report then has everything up to that point.
 
 | Limit | Default | What it counts | `ending` |
 |-|-|-|-|
 | `max_steps` | A billion | Instructions | `:out_of_steps` |
-| `max_work` | 4 billion | 64 for each copy, 1 for each whole 16 bytes in it, and 64 each time a race happens | `:out_of_work` |
+| `max_work` | 4 billion | 64 for each copy, 1 for each whole 16 bytes in it, and 64 each time a race happens. Each entry of a list counts as a copy, and an empty list counts 64 | `:out_of_work` |
 | `max_listed` | A million | The report's `races` and `transfers` together | `:report_full` |
 
-The demo transforms a mesh with one buffer ([single.asm](demo/single.asm)), with two ([double.asm](demo/double.asm)), and with two of the usual mistakes. The benchmark runs double.asm at about 3.5 ns an instruction, or 25 million vertices a second.
+The demo transforms a mesh with one buffer ([single.asm](demo/single.asm)), with two ([double.asm](demo/double.asm)), and with two of the usual mistakes. It then updates indexed vertices with two buffers and list copies ([indexed.asm](demo/indexed.asm)), which for 4,096 of them spends about 1,100 of 80,500 cycles waiting. The benchmark runs double.asm at about 3.5 ns an instruction, or 25 million vertices a second.
 
     stet build demo/main.stet -o tmp/demo && tmp/demo
     stet build bench/main.stet -o tmp/bench && tmp/bench 10000000
@@ -68,6 +68,9 @@ A *value* is a register, a number, or a register plus or minus a number, as in `
 | `get rLocal, rMain, rSize, tag` | Queues a copy from main memory. The tag is a value from 0 to 31 |
 | `put rLocal, rMain, rSize, tag` | Queues a copy to main memory |
 | `getf`, `putf` | The same, but fenced: it starts when all earlier copies with its tag have finished |
+| `getl rLocal, rList, rCount, tag` | Queues one copy that gathers the pieces in a [list](#list-copies) |
+| `putl rLocal, rList, rCount, tag` | Queues one copy that scatters them |
+| `getlf`, `putlf` | The same, but fenced |
 | `wait tag` | Waits until all copies with that tag have finished |
 | `load rA, [value]`, `store rA, [value]` | Moves 4 bytes from or to the local store |
 | `vload vA, [value]`, `vstore vA, [value]` | Moves a vertex of four floats, which is 16 bytes |
@@ -94,9 +97,17 @@ A copy is *active* from when it's queued until you wait for its tag, however lon
 
 A race doesn't stop the run, so you can see what it did to the results.
 
+### List copies
+A list is `rCount` entries in the local store at `rList`. An entry is 8 bytes: a main address and then a size, each 32 bits. In the local store the pieces lie end to end from `rLocal`, in list order. Pieces may be empty, repeat or overlap, and the list may be empty.
+
+- **Reading the list.** The instruction reads all of it in its one cycle, as a load would. So it races with an active get that writes the list, and a fence doesn't excuse that. Afterward the list may be changed freely, even by the copy itself.
+- **It's one copy,** with one of the 32 places, one tag and one delay. Each piece adds its size divided by 16, rounded up, to the time. All the bytes move when it finishes, in list order, so in a scatter the later piece wins, and that's no race.
+- **Races.** In main memory it uses only its pieces, and never the gaps. A clash with one copy in one memory is one time, however many pieces meet, and the race's `bytes` are the lowest unbroken run that both sides use. Reading the list is judged first, and is a time of its own.
+- **Faults.** Nothing is queued if the tag is bad, the list or the packed pieces don't fit in the local store, a piece isn't all in main memory, or the queue is full. Counts and sizes never wrap around. `:entry_outside_main` names the first entry that's outside, counting from 0. If the tag is good and the list fits, a race in reading it is reported even when the instruction then faults.
+
 ## What's proved
-These hold of the report that `run` returns, for every program, data, seed and options. They're the claims on `run` in [core/machine.stet](core/machine.stet), which compare the report with the instructions that ran and the registers that each one found.
-- **Every race is reported, and nothing else is,** whatever the timing. That covers loads, stores, copies and the halt. Each is listed once, with the right counts, and the action, bytes, copy and cycle of its first time.
+These hold of the report that `run` returns, for every program, data, seed and options. They're the claims on `run` in [core/machine.stet](core/machine.stet), which compare the report with the instructions that ran, the registers that each one found and the entries that each list copy read. A claim on `Memory.copy_list_later` says that those are the entries that the local store held.
+- **Every race is reported, and nothing else is,** whatever the timing. That covers loads, stores, copies, the pieces of list copies, the reading of their lists, and the halt. Each is listed once, with the right counts, and the action, bytes, copy and cycle of its first time.
 - **A race is called lucky exactly when the copy had finished every time.**
 - **A fenced copy never starts before earlier copies with its tag have finished,** and it starts as soon as they have. Any other copy starts when it's queued.
 - **A wait lasts until its own tag's copies have finished, and no longer.** Other tags' copies can't hold up a copy's start, or change how long it takes.
@@ -108,9 +119,9 @@ These hold of the report that `run` returns, for every program, data, seed and o
 
 ### What's only tested
 - **Which instruction runs next,** whether or not it's after a jump.
-- **The values in the memories and registers:** the arithmetic, and that a copy moves the right bytes at its `finish`. So it's also only tested that a program that halts with no races gives the same results for every seed, and that lucky races don't change the results.
+- **The values in the memories and registers:** the arithmetic, and that a copy moves the right bytes at its `finish`. So it's also only tested that a program that halts with no races gives the same results for every seed, that lucky races don't change the results, and that a list copy leaves the same bytes as plain copies of its entries would.
 - **Reading the program:** the assembler, how bytes are decoded into instructions, and that a valid program is accepted.
-- The order of `races`, the reason that a fault gives, the `instruction` at which a limit stopped the run, how the seed spreads the delays, and the words of `explain`.
+- The order of `races`, the reason that a fault gives and the entry that it names, the `instruction` at which a limit stopped the run, how the seed spreads the delays, and the words of `explain`.
 - **Real time and memory.** At the default limits, the slowest runaway loop that we know of stops in about two minutes, and the largest takes about 300 MB. [slow/runaways.stet](slow/runaways.stet) times them, and the memory was measured by hand.
 
-Random and damaged programs are compared, on every field of the report, with a slow model that works a cycle and a byte at a time. Random programs are also run under several seeds, and random loops are compared with versions that wait for every copy. The scripts in test/ run the largest main memory, and runaway copies at the default limits.
+Random and damaged programs, with and without lists, are compared, on every field of the report, with a slow model that works a cycle and a byte at a time. Random programs are also run under several seeds, and random loops are compared with versions that wait for every copy. The scripts in test/ run the largest main memory, and runaway copies at the default limits.
