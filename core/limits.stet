@@ -1,5 +1,6 @@
 // What stops a program that would otherwise take all of the caller's time or memory.
 
+import hint
 import ./events
 import ./queue { Job }
 import ./report { Ending }
@@ -82,6 +83,12 @@ pub fn Budget.spend(edit self, work: Work, listed: Int) {
   if work > @work_left or @ending is :out_of_work { return @stop(:out_of_work) }
   @work_left -= work
   if listed > @max_listed { @stop(:report_full) }
+}
+
+// Read in place, the ending would be loaded before each of the machine's instructions.
+pub fn Budget.final_ending(self) -> Ending {
+  hint.no_inline()
+  @ending
 }
 
 fn Budget.stop(edit self, ending: Ending) {

@@ -216,7 +216,7 @@ inline fn Core.execute(edit self, program: [Instruction], edit memory: Memory) -
     @executed = proof_only(executed)
   }
 
-  memory.budget.ending
+  memory.budget.final_ending()
 }
 
 fn Core.request(self, instruction: Instruction) -> Request fails Fault {
