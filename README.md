@@ -124,4 +124,4 @@ These hold of the report that `run` returns, for every program, data, seed and o
 - The order of `races`, the reason that a fault gives and the entry that it names, the `instruction` at which a limit stopped the run, how the seed spreads the delays, and the words of `explain`.
 - **Real time and memory.** At the default limits, the slowest runaway loop that we know of stops in about two minutes, and the largest takes about 300 MB. [slow/runaways.stet](slow/runaways.stet) times them, and the memory was measured by hand.
 
-Random and damaged programs, with and without lists, are compared, on every field of the report, with a slow model that works a cycle and a byte at a time. Random programs are also run under several seeds, and random loops are compared with versions that wait for every copy. The scripts in test/ run the largest main memory, and runaway copies at the default limits.
+Random and damaged programs, with and without lists, are compared, on every field of the report, with a slow model that works a cycle and a byte at a time. Random programs are also run under several seeds, and random loops are compared with versions that wait for every copy. The scripts in test/ run the largest main memory and the longest list, and runaway copies at the default limits.

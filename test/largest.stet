@@ -11,6 +11,25 @@ const source = """
   store r1, [65532]
   put r0, r3, r2, 1
   wait 1
+
+  ; The longest list scatters the local store, which is that list, down from 64 KiB below the top.
+  set r5, 8
+  set r6, 0
+  entry: sub r3, r3, 16
+  store r3, [r6]
+  store r5, [r6 + 4]
+  add r6, r6, 8
+  jlt r6, r2, entry
+  set r7, 8192
+  putl r0, r0, r7, 2
+
+  ; And a list gathers the very last bytes.
+  sub r3, r1, 8
+  wait 2
+  store r3, [0]
+  set r7, 1
+  getl r0, r0, r7, 2
+  wait 2
   halt
   """
 
@@ -25,6 +44,8 @@ fn handles_largest(program: [u8]) -> Bool {
     and report.races.is_empty()
     and report.main[65535] == 7
     and report.main.load_le32(largest - 4) == largest
+    and report.main.load_le32(largest - 65536 - 16 * 8192) == largest - 65536 - 16 * 8192
+    and report.local.load_le32(4) == largest
 }
 
 fn refuses_more(program: [u8]) -> Bool {
