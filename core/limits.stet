@@ -1,6 +1,5 @@
 // What stops a program that would otherwise take all of the caller's time or memory.
 
-import hint
 import ./events
 import ./queue { Job }
 import ./report { Ending }
@@ -47,18 +46,30 @@ pub fn copy_work(job: Job) -> Int {
 
 fn piece_work(piece: Span) -> Int { 64 + piece.size() / 16 }
 
+// The machine loads this before each instruction, so it's kept smaller than an Ending.
+type Limit = out_of_steps | out_of_work | report_full
+
 // What's left of a run's limits. Passing max_work or max_listed takes away the remaining steps, so
 // that the machine has just one number to test before each instruction.
 pub type Budget {
   pub readonly max_steps: Steps,
-  pub readonly ending: Ending = :out_of_steps,  // How the run ends if it gets to max_steps.
+  limit: Limit = :out_of_steps,
   work_left: Work,
   max_listed: Size,
-} where ending is not (:halted | :faulted(_))
+}
+
+// How the run ends if it gets to max_steps.
+pub fn Budget.ending(self) -> Ending {
+  match @limit {
+    :out_of_steps => :out_of_steps
+    :out_of_work => :out_of_work
+    :report_full => :report_full
+  }
+}
 
 // Whether the budget is right for a run that has done this much work, and listed this much.
 pub spec fn Budget.reflects(self, options: Options, work: Int, listed: Int) -> Bool {
-  @max_listed == options.max_listed and match @ending {
+  @max_listed == options.max_listed and match @limit {
     :out_of_work =>
       @max_steps == 0 and work > options.max_work and @work_left >= options.max_work - work
     :report_full =>
@@ -80,20 +91,14 @@ pub fn Budget.new(options: Options) -> Budget {
 // `listed` is the number of races and copies that the report has so far.
 pub fn Budget.spend(edit self, work: Work, listed: Int) {
   // A list copy spends twice, and max_listed mustn't replace max_work as the ending.
-  if work > @work_left or @ending is :out_of_work { return @stop(:out_of_work) }
+  if work > @work_left or @limit is :out_of_work { return @stop(:out_of_work) }
   @work_left -= work
   if listed > @max_listed { @stop(:report_full) }
 }
 
-// Read in place, the ending would be loaded before each of the machine's instructions.
-pub fn Budget.final_ending(self) -> Ending {
-  hint.no_inline()
-  @ending
-}
-
-fn Budget.stop(edit self, ending: Ending) {
-  require ending is :out_of_work | :report_full
+fn Budget.stop(edit self, limit: Limit) {
+  require limit is :out_of_work | :report_full
 
   @max_steps = 0
-  @ending = ending
+  @limit = limit
 }

@@ -150,7 +150,7 @@ inline fn Core.execute(edit self, program: [Instruction], edit memory: Memory) -
   } else if result is :halted {
     program[@position].operation is :halt
   } else {
-    result == memory.budget.ending and @steps >= memory.budget.max_steps
+    result == memory.budget.ending() and @steps >= memory.budget.max_steps
   }
 
   while @steps < memory.budget.max_steps {
@@ -216,7 +216,7 @@ inline fn Core.execute(edit self, program: [Instruction], edit memory: Memory) -
     @executed = proof_only(executed)
   }
 
-  memory.budget.final_ending()
+  memory.budget.ending()
 }
 
 fn Core.request(self, instruction: Instruction) -> Request fails Fault {

@@ -1,6 +1,5 @@
 // Finds where a number falls among as many as 8,192 rising keys. One copy may have to search 31
-// such lists, and binary searches of them miss the cache so often that they take several times as
-// long.
+// such lists, where binary searches miss the cache so often that they take several times as long.
 
 const block = 16
 
