@@ -159,10 +159,17 @@ pub inline fn Memory.store<n>(edit self, address: u32, bytes: [u8; n], step: Ste
 }
 
 inline fn Memory.touch(edit self, span: Span, step: Step, writes: Bool) fails Fault {
+  proved require 1 <= span.size() <= watch.line_size
+
   if span.end > local_size { fail :outside_local(span) }
 
   action: Action = if writes { :writes } else { :reads }
   access = Access { instruction: step.instruction, action, place: :local, span }
+
+  // The watch only skips an access that has no race.
+  prove @watch.may_race(span, writes)
+    or every job in @queue.active { not races.is_race(access, job) }
+  prove @watch.may_race(span, writes) or races.sightings(access, @queue.active, step.now).size == 0
   count = if @watch.may_race(span, writes) {
     @races.check(access, @queue.active, step.now)
   } else {
