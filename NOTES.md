@@ -1,7 +1,8 @@
 # Notes
 
 ## Open questions
-None.
+- **Should a fill count toward `max_work`?** The ticket only says that it's one instruction toward `max_steps`. But a runaway loop could then write 64 KiB a billion times, which is a hang (rule 6). So for now a fill counts 1 for each whole 16 bytes, and the default allows about 60 GiB of them.
+- **What if a copy of a fill's bytes finishes while the fill is running?** The ticket doesn't say. It's a race either way (rule 2). For now a fill writes all of its bytes in its first cycle, as a store does. So that race is unlucky, a get's bytes replace the pattern, and a put sends the pattern.
 
 ## Rules that must always hold
 1. A fenced copy never starts before every earlier copy with its tag has finished.
@@ -15,6 +16,8 @@ None.
 9. Every rule about fences, waits, races and luck holds for list copies, exact to the byte.
 10. A runaway loop with lists, of any length or order, stops about as soon, and in about as much memory, as the worst one without them.
 11. Program bytes from before list copies give the same results, times and races as they did, and run as fast.
+12. A fill puts its pattern in every byte of its block, and in no other.
+13. Programs without a fill give the same results, times and races as before, and run as fast.
 
 ## Rules that the owner has settled
 - Queueing a 33rd active copy is a fault, even in a correct program. It doesn't stall, since its waiting would then depend on unrelated tags.
@@ -30,6 +33,7 @@ None.
 - A fault or a limit leaves the memories as they were at that cycle. The races so far are reported, but the copies that were still active aren't counted as races.
 - Copies that finish in the same cycle move their bytes in the order they were queued.
 - An empty copy is allowed. It takes its usual delay and a place in the queue, and races with nothing. It still faults if an address is past the end of its memory.
+- An empty fill races with nothing, and nor does a fill that faults. Neither counts toward `max_work`.
 - If a list copy has several faults, the one that's named is the first of these: its tag, its list, its packed pieces, a piece outside main memory, and a full queue.
 - An empty list, and an empty piece, still fault if an address is past the end of its memory. An empty list has two addresses, rLocal and rList.
 - Reading a list and using the copy's own buffer are both in the local store. If both clash with one earlier instruction, that's one race with two times, and it describes the reading.
