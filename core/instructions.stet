@@ -62,6 +62,7 @@ pub table Operation   | mnemonic: Str | operands: [Operand] {
   put_list            | "putl"        | [:input, :input, :input, :value]
   fenced_get_list     | "getlf"       | [:input, :input, :input, :value]
   fenced_put_list     | "putlf"       | [:input, :input, :input, :value]
+  fill                | "fill"        | [:input, :input, :value]
 }
 
 pub data Instruction { operation: Operation, fields: [Field; 4], constant: u32 }

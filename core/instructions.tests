@@ -23,10 +23,10 @@ test "a program that can't be run is refused, with the place" {
   expect decode(halt + [11, 0, 0, 0, 1, 0, 0, 0]) succeeds
 }
 
-test "only the 40 opcodes are accepted" {
+test "only the 41 opcodes are accepted" {
   for opcode in 0..1 << 16 {
     bytes = concat([u16(opcode).le_bytes(), [1, 0, 0, 0, 0, 0], halt])
-    if opcode < 40 {
+    if opcode < 41 {
       expect Int(decode(bytes)[0].operation) == opcode
     } else {
       expect decode(bytes) fails :unknown_opcode(0)

@@ -16,16 +16,22 @@ import ./vectors { Vector }
 // No copy takes 16,384 cycles, and each needs a step to queue it.
 type Waiting = Int where 0 <= it <= 1 << 61
 
+// The cycles that fills have taken after their first, which are fewer than 4,096 for each step.
+type Filling = Int where 0 <= it <= 1 << 60
+
+const fill_bytes_per_cycle = 16
+
 type Core {
   scalars: [u32; 16] = [0; 16],
   vectors: [Vector; 16] = [[0; 4]; 16],
   position: Size = 0,
   steps: Steps = 0,
   waiting: Waiting = 0,
+  filling: Filling = 0,
   executed: ProofOnly<List<Executed>> = proof_only([]),
 }
 
-fn Core.now(self) -> Cycle { @steps + @waiting }
+fn Core.now(self) -> Cycle { @steps + @waiting + @filling }
 
 fn Core.step(self) -> Step { Step { instruction: @position, now: @now() } }
 
@@ -207,7 +213,13 @@ inline fn Core.execute(edit self, program: [Instruction], edit memory: Memory) -
         memory.copy_list_later(@list_request(program[@position]), @now())
       :wait => {
         resumed = memory.wait(tag_for(@scalars[a] +% constant), @now())
-        @waiting = Waiting.of(resumed - @steps) else queue.clock_overflowed()
+        @waiting = Waiting.of(resumed - @steps - @filling) else queue.clock_overflowed()
+      }
+      :fill => {
+        block = Span.at(@scalars[a], @scalars[b])
+        memory.fill(block, @scalars[c] +% constant, @step())
+        cycles = max(block.size().ceil_div(fill_bytes_per_cycle), 1)
+        @filling = Filling.of(@filling + cycles - 1) else queue.clock_overflowed()
       }
     }
 

@@ -187,6 +187,24 @@ inline fn Memory.touch(edit self, span: Span, step: Step, writes: Bool) fails Fa
   }
 }
 
+// This is like a store, but a block may be too long for the watch, so it gets the exact check. All
+// of it is written in the fill's first cycle, so a copy that finishes any later is unlucky.
+pub fn Memory.fill(edit self, block: Span, pattern: u32, step: Step) fails Fault {
+  if block.end > local_size { fail :outside_local(block) }
+
+  access = Access { instruction: step.instruction, action: :writes, place: :local, span: block }
+  count = @races.check(access, @queue.active, step.now)
+  @budget.spend(count * limits.race_work, count_listed(@races, @listed))
+  if count > 0 { @land(step.now) }
+  repeat(pattern, edit @local[block.start..block.end])
+}
+
+fn repeat(pattern: u32, edit block: [u8]) {
+  words = block.size / 4
+  for word in 0..words { block.store_le32(4 * word, pattern) }
+  for at in 4 * words..block.size { block[at] = pattern.le_bytes()[at % 4] }
+}
+
 spec fn is_ordered(later: Request, earlier: Request) -> Bool {
   later.is_fenced and later.tag == earlier.tag
 }

@@ -14,7 +14,7 @@ pub data Report {
   main: List<u8>,             // Main memory, which began as the run's data.
   local: List<u8>,            // The local store.
   registers: [u32; 16],       // The scalar ones.
-  cycles: Int,                // One for each instruction that was completed, plus the waiting.
+  cycles: Int,                // The time that the completed instructions took, with the waiting.
   waiting: Int,               // The cycles that were spent in waits.
   transfers: List<Transfer>,  // Every copy in the order it was queued, if the options asked.
 }

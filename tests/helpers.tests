@@ -10,3 +10,13 @@ pub fn run(
   source = "{lines.replace(" | ", "\n")}\nhalt"
   workercore.run(workercore.assemble(source).bytes, data, seed, options)
 }
+
+pub fn counting(from: Int = 0, end: Int = 256) -> List<u8> {
+  List.filled_by(end - from, i => u8(from + i))
+}
+
+pub fn races_in(report: Report) -> Text {
+  report.races
+    .map(race => "{race.action} {race.place} {race.bytes.start}..{race.bytes.end} x{race.times}")
+    .join(", ")
+}

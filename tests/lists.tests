@@ -2,13 +2,9 @@
 
 import random
 import workercore { Options, Report, Span }
-import ./helpers { run }
+import ./helpers { counting, races_in, run }
 
 const listing = Options { max_steps: 100_000, lists_transfers: true }
-
-fn counting(from: Int = 0, end: Int = 256) -> List<u8> {
-  List.filled_by(end - from, i => u8(from + i))
-}
 
 // Stores a list at an address, and leaves that in r2 and the number of entries in r3.
 fn stored(entries: [(Int, Int)], address: Int = 1024) -> Text {
@@ -19,12 +15,6 @@ fn stored(entries: [(Int, Int)], address: Int = 1024) -> Text {
   }
 
   lines
-}
-
-fn races_in(report: Report) -> Text {
-  report.races
-    .map(race => "{race.action} {race.place} {race.bytes.start}..{race.bytes.end} x{race.times}")
-    .join(", ")
 }
 
 fn gather() -> Text {

@@ -147,12 +147,13 @@ fn Model.execute(edit self, word: [u8]) {
       @queue(opcode is 31 | 33, opcode >= 33, @scalars[a], [piece], tag, is_list: false)
     }
     35 => @wait(checked_tag(@scalars[a] +% constant))
-    else => {
+    36..=39 => {
       tag = checked_tag(@scalars[d] +% constant)
       list = @load(@scalars[b], 8 * Int(@scalars[c]))
       pieces = list.chunks(8).map(entry => (Int(entry.load_le32(0)), Int(entry.load_le32(4))))
       @queue(opcode is 36 | 38, opcode >= 38, @scalars[a], pieces, tag, is_list: true)
     }
+    else => @fill(@scalars[a], @scalars[b], @scalars[c] +% constant)
   }
 
   @position += 1
@@ -186,6 +187,18 @@ fn Model.store(edit self, address: Int, bytes: [u8]) {
   check_inside("local", @local, address, bytes.size)
   @use(true, byte => address <= byte < address + bytes.size, "writes")
   for i, byte in bytes { @local[address + i] = byte }
+}
+
+fn Model.fill(edit self, address: Int, size: Int, value: Int) {
+  check_inside("local", @local, address, size)
+  @store(address, List.filled_by(size, i => u8(value / 256.pow(i % 4) % 256)))
+
+  // Like any instruction, it gets one more cycle from `run`.
+  var left = size
+  while left > 16 {
+    @tick()
+    left -= 16
+  }
 }
 
 fn lowest_run(bytes: Set<Int>) -> List<Int> {
