@@ -17,9 +17,10 @@ pub data Options {
   // Whether the report lists every copy, which takes memory for each one.
   lists_transfers: Bool = false,
 
-  // Copies and races can make an instruction a thousand times as slow, so a run is also stopped
-  // once they've come to more than this. A copy counts 64 plus one for each whole 16 bytes, as does
-  // each entry of a list. An empty list counts 64, and so does a race each time that it happens.
+  // Copies, fills and races can make an instruction a thousand times as slow, so a run is also
+  // stopped once they've come to more than this. A copy counts 64 plus one for each whole 16 bytes,
+  // as does each entry of a list. An empty list counts 64, and so does a race each time that it
+  // happens. A fill counts one for each whole 16 bytes.
   max_work: Work = 4_000_000_000,
 
   // A run is stopped once its report lists more races and copies than this. None are left out.
@@ -45,6 +46,8 @@ pub fn copy_work(job: Job) -> Int {
 }
 
 fn piece_work(piece: Span) -> Int { 64 + piece.size() / 16 }
+
+pub fn fill_work(block: Span) -> Int { block.size() / 16 }
 
 // The machine loads this before each instruction, so it's kept smaller than an Ending.
 type Limit = out_of_steps | out_of_work | report_full

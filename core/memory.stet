@@ -194,7 +194,7 @@ pub fn Memory.fill(edit self, block: Span, pattern: u32, step: Step) fails Fault
 
   access = Access { instruction: step.instruction, action: :writes, place: :local, span: block }
   count = @races.check(access, @queue.active, step.now)
-  @budget.spend(count * limits.race_work, count_listed(@races, @listed))
+  @budget.spend(limits.fill_work(block) + count * limits.race_work, count_listed(@races, @listed))
   if count > 0 { @land(step.now) }
   repeat(pattern, edit @local[block.start..block.end])
 }

@@ -90,6 +90,15 @@ fn main() -> u8 {
     stops_in_time("racing copies", "top: {copies("put", 16)}{copies("get", 16)}wait 0", 16),
     stops_in_time("empty copies", "top: {copies("get", 32)}wait 0", 0),
     stops_in_time("distinct races", every_pair(10_000, "get r0, r0, r1, 0"), 16),
+    stops_in_time("large fills", "set r2, 1\nset r3, 65535\ntop: fill r2, r3, 0x01020304", 0),
+    stops_in_time("racing fills", "{crowd}top: {"fill r0, r1, 1\n".repeat(20_000)}", 15),
+
+    // This fill is as long as it can be while max_steps lasts, and is checked against 31 copies.
+    stops_in_time(
+      "short fills",
+      "{crowd}set r2, 33\nset r3, 79\ntop: {"fill r2, r3, 0x01020304\n".repeat(20)}",
+      16,
+    ),
     stops_in_time("tiny floats", "{tiny}top: {"vmul v0, v1, v2\n".repeat(20)}", 0),
 
     // This uses up max_steps and max_work together, so their times add up.

@@ -80,6 +80,23 @@ test "a fill of any size is one step" {
   expect stopped.local == repeated(65536)
 }
 
+test "a fill counts one toward max_work for each whole 16 bytes, and its races count too" {
+  (lines, work) = each(
+    (filling(0, 31), 1),
+    (filling(0, 65536), 4096),
+    ("get r0, r0, r1, 0 | {filling(0, 32)} | wait 0", 80 + 2 + 64),
+  )
+
+  expect run(lines, counting(), 7, Options { ..listing, max_work: work }).ending is :halted
+  expect run(lines, counting(), 7, Options { ..listing, max_work: work - 1 }).ending is :out_of_work
+}
+
+test "the fill that passes max_work is completed" {
+  report = run(filling(0, 65536), counting(), 7, Options { ..listing, max_work: 0 })
+  expect report.ending is :out_of_work and (report.instruction, report.cycles) == (3, 4098)
+  expect report.local == repeated(65536)
+}
+
 test "a fill takes no place in the queue" {
   report = listed("{"get r0, r0, r0, 0 | ".repeat(32)}{filling(0, 16)} | wait 0")
   expect report.ending is :halted and report.transfers.size == 32

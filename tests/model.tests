@@ -48,6 +48,7 @@ pub data Model {
   races: Map<Pair, Found> = Map(),
   race_times: Int = 0,
   copy_work: Int = 0,
+  fill_work: Int = 0,
   position: Int = 0,
   cycle: Int = 0,
   waiting: Int = 0,
@@ -73,7 +74,7 @@ pub fn run(
     }
 
     model.tick()
-    work = model.copy_work + 64 * model.race_times
+    work = model.copy_work + model.fill_work + 64 * model.race_times
     if work > max_work or model.jobs.size + model.races.size > max_listed {
       model.ending = if work > max_work { "out of work" } else { "report full" }
       break
@@ -192,6 +193,7 @@ fn Model.store(edit self, address: Int, bytes: [u8]) {
 fn Model.fill(edit self, address: Int, size: Int, value: Int) {
   check_inside("local", @local, address, size)
   @store(address, List.filled_by(size, i => u8(value / 256.pow(i % 4) % 256)))
+  @fill_work += size / 16
 
   // Like any instruction, it gets one more cycle from `run`.
   var left = size
