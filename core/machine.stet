@@ -13,30 +13,30 @@ import ./spans { Span }
 import ./trace { Executed }
 import ./vectors { Vector }
 
-// No copy takes 16,384 cycles, and each needs a step to queue it.
-type Waiting = Int where 0 <= it <= 1 << 61
-
-// The cycles that fills have taken after their first, which are fewer than 4,096 for each step.
-type Filling = Int where 0 <= it <= 1 << 60
-
-const fill_bytes_per_cycle = 16
+// The cycles that waits and fills have taken, besides the one for each step. No copy or fill takes
+// 16,384 cycles, and each needs a step to start it.
+type Stall = Int where 0 <= it <= 1 << 61
 
 type Core {
   scalars: [u32; 16] = [0; 16],
   vectors: [Vector; 16] = [[0; 4]; 16],
   position: Size = 0,
   steps: Steps = 0,
-  waiting: Waiting = 0,
-  filling: Filling = 0,
+  stall: Stall = 0,
   executed: ProofOnly<List<Executed>> = proof_only([]),
 }
 
-fn Core.now(self) -> Cycle { @steps + @waiting + @filling }
+fn Core.now(self) -> Cycle { @steps + @stall }
+
+// Makes the instruction that's running last until the end of this cycle.
+fn Core.stall_until(edit self, cycle: Cycle) {
+  @stall = Stall.of(cycle - @steps) else queue.clock_overflowed()
+}
 
 fn Core.step(self) -> Step { Step { instruction: @position, now: @now() } }
 
 spec fn Core.is_logged_in(self, log: [Event], program: [Instruction]) -> Bool {
-  trace.is_log_of(log, @executed, program) and @waiting == events.waiting_in(log)
+  trace.is_log_of(log, @executed, program) and @stall == events.waiting_in(log)
 }
 
 spec fn most_step_work(program: [Instruction]) -> Int {
@@ -109,6 +109,7 @@ pub fn run(program: [Instruction], take data: List<u8>, seed: u64, options: Opti
   ending = core.execute(program, edit memory) catch fault { :faulted(fault) }
 
   log = memory.log
+  waiting = core.stall - memory.filling
   contents = memory.into_contents(core.now())
   report = Report {
     ending,
@@ -118,7 +119,7 @@ pub fn run(program: [Instruction], take data: List<u8>, seed: u64, options: Opti
     local: contents.local,
     registers: core.scalars,
     cycles: core.now(),
-    waiting: core.waiting,
+    waiting,
     transfers: contents.transfers,
   }
 
@@ -136,7 +137,7 @@ inline fn Core.execute(edit self, program: [Instruction], edit memory: Memory) -
   proved require @is_logged_in(memory.log, program) and @executed.size == @steps
   proved require @is_near_limits(memory, program)
 
-  claim @waiting == events.waiting_in(memory.log)
+  claim @stall == events.waiting_in(memory.log)
   claim if fails {
     trace.is_log_of_fault(
       memory.log,
@@ -211,15 +212,10 @@ inline fn Core.execute(edit self, program: [Instruction], edit memory: Memory) -
         memory.copy_later(@request(program[@position]), @now())
       :get_list | :put_list | :fenced_get_list | :fenced_put_list =>
         memory.copy_list_later(@list_request(program[@position]), @now())
-      :wait => {
-        resumed = memory.wait(tag_for(@scalars[a] +% constant), @now())
-        @waiting = Waiting.of(resumed - @steps - @filling) else queue.clock_overflowed()
-      }
+      :wait => @stall_until(memory.wait(tag_for(@scalars[a] +% constant), @now()))
       :fill => {
         block = Span.at(@scalars[a], @scalars[b])
-        memory.fill(block, @scalars[c] +% constant, @step())
-        cycles = max(block.size().ceil_div(fill_bytes_per_cycle), 1)
-        @filling = Filling.of(@filling + cycles - 1) else queue.clock_overflowed()
+        @stall_until(memory.fill(block, @scalars[c] +% constant, @step()))
       }
     }
 
