@@ -84,9 +84,23 @@ fn list_statement(edit rng: Rng, label: Int) -> Text {
   "{lines}{pick(edit rng, "getl putl getlf putlf")} r10, r11, r12, {rng.below(3)}"
 }
 
+// Some fills last long enough for copies to finish meanwhile, and a few don't fit.
+fn fill_statement(edit rng: Rng) -> Text {
+  address = if rng.chance(0.03) { 65500 + rng.below(40) } else { rng.below(data_size + 200) }
+  size = if rng.chance(0.1) {
+    0
+  } else {
+    rng.below(if rng.chance(0.3) { 5000 } else { 50 })
+  }
+
+  "set r10, {address}\nset r12, {size}\nfill r10, r12, r{rng.below(6)} + {rng.below(1 << 32)}"
+}
+
 // Most programs end by waiting for everything. All of them then store their vector registers.
-fn program(edit rng: Rng, length: Int, has_lists: Bool) -> List<u8> {
+fn program(edit rng: Rng, length: Int, has_lists: Bool, has_fills: Bool) -> List<u8> {
   var lines = List.filled_by(length, at => {
+    if has_fills and rng.chance(0.2) { return "at{at}: {fill_statement(edit rng)}" }
+
     is_list = has_lists and rng.chance(0.3)
     "at{at}: {if is_list { list_statement(edit rng, at) } else { statement(edit rng, at, length) }}"
   })
@@ -155,15 +169,19 @@ fn expect_agreement(bytes: [u8], data: [u8], seed: u64, limits: Options = option
 }
 
 test "the machine agrees with a plain model" (seed: u64) {
-  has_lists = each(false, true)
+  (has_lists, has_fills) = (each(false, true), each(false, true))
   var rng = random.new(seed)
   for length in [4, 12, 40] {
-    expect_agreement(program(edit rng, length, has_lists), data_for(edit rng, has_lists), seed)
+    expect_agreement(
+      program(edit rng, length, has_lists, has_fills),
+      data_for(edit rng, has_lists),
+      seed,
+    )
   }
 }
 
 test "a run stops at its limits as the model does" (seed: u64) {
-  has_lists = each(false, true)
+  (has_lists, has_fills) = (each(false, true), each(false, true))
   var rng = random.new(seed)
   limits = Options {
     ..options,
@@ -172,14 +190,19 @@ test "a run stops at its limits as the model does" (seed: u64) {
     max_listed: rng.below(16),
   }
 
-  expect_agreement(program(edit rng, 30, has_lists), data_for(edit rng, has_lists), seed, limits)
+  expect_agreement(
+    program(edit rng, 30, has_lists, has_fills),
+    data_for(edit rng, has_lists),
+    seed,
+    limits,
+  )
 }
 
 test "a damaged program is refused, or runs as the model does" (seed: u64) {
-  has_lists = each(false, true)
+  (has_lists, has_fills) = (each(false, true), each(false, true))
   var rng = random.new(seed)
-  var bytes = program(edit rng, 20, has_lists)
-  for _ in 0..3 { bytes[rng.below(bytes.size)] = u8(rng.below(each(40, 256))) }
+  var bytes = program(edit rng, 20, has_lists, has_fills)
+  for _ in 0..3 { bytes[rng.below(bytes.size)] = u8(rng.below(each(41, 256))) }
   data = data_for(edit rng, has_lists)
   _ = workercore.run(bytes, data, seed, options) catch _ { return }
   expect_agreement(bytes, data, seed)
@@ -227,10 +250,10 @@ fn results(report: Report) -> (List<u8>, List<u8>, [u32; 16]) {
 // This doesn't depend on what the model calls a race. If timing can change the results at all, then
 // a race was missed.
 test "no seed changes a clean run's results, or hides a program's first race" (seed: u64) {
-  has_lists = each(false, true)
+  (has_lists, has_fills) = (each(false, true), each(false, true))
   var rng = random.new(seed)
   for length in [3, 6, 9, 12, 15] {
-    (bytes, data) = (program(edit rng, length, has_lists), data_for(edit rng, has_lists))
+    (bytes, data) = (program(edit rng, length, has_lists, has_fills), data_for(edit rng, has_lists))
     first = workercore.run(bytes, data, 0, options)
     expect workercore.run(bytes, data, 0, options) == first
     for _ in 0..4 {

@@ -26,8 +26,15 @@ test "a load that gets old bytes isn't lucky, though its other bytes had arrived
 }
 
 // Returns a statement, and what follows it in a version of the program that waits for every copy.
-fn statement(edit rng: Rng, label: Int, has_lists: Bool) -> (Text, Text) {
+fn statement(edit rng: Rng, label: Int, has_lists: Bool, has_fills: Bool) -> (Text, Text) {
   (address, tag) = ("r9 + {rng.below(32)}", rng.below(2))
+  if has_fills and rng.chance(0.25) {
+    // A long fill covers the lists too, so its pattern has to make entries that fit.
+    size = rng.below(if rng.chance(0.5) { 6000 } else { 32 })
+    value = if has_lists and size > 32 { 0 } else { rng.below(1 << 32) }
+    return ("set r10, {address} | set r12, {size} | fill r10, r12, {value}", "")
+  }
+
   match rng.below(if has_lists { 11 } else { 8 }) {
     0..=2 => {
       setup = "set r10, {address} | set r11, r9 + {rng.below(32)} | set r12, {1 + rng.below(16)}"
@@ -52,10 +59,10 @@ fn statement(edit rng: Rng, label: Int, has_lists: Bool) -> (Text, Text) {
 
 // This doesn't depend on what counts as a race, or as luck.
 test "if every race was lucky, the results are as if each copy had been waited for" (seed: u64) {
-  has_lists = each(false, true)
+  (has_lists, has_fills) = (each(false, true), each(false, true))
   var rng = random.new(seed)
   for _ in 0..20 {
-    var statements = List.filled_by(5, at => statement(edit rng, at, has_lists))
+    var statements = List.filled_by(5, at => statement(edit rng, at, has_lists, has_fills))
     statements.insert(1 + rng.below(5), ("add r9, r9, 16 | set r8, 48 | jlt r9, r8, top", ""))
     hasty = statements.map(((text, _)) => text).join(" | ")
     patient = statements.map(((text, wait)) => "{text} | {wait}").join(" | ")
