@@ -14,6 +14,7 @@ pub type Event =
   | loads(Span, Step)
   | reads_list(Span, Step, List<Span>)  // With the pieces that it found there.
   | stores(Span, Step)
+  | fills(Span, Step, u32)  // With its pattern.
   | queues(Job)
   | waits(Wait)
   | halts(Step)
@@ -28,9 +29,21 @@ pub spec fn waiting_in(log: [Event]) -> Int {
   log.sum(event => if event is :waits(wait) { wait.until - wait.from } else { 0 })
 }
 
+// A fill takes a cycle for each 16 bytes, rounded up, or one if it's empty. These are the cycles
+// that fills took after their first.
+pub spec fn filling_in(log: [Event]) -> Int {
+  log.sum(event => {
+    if event is :fills(span, _, _) { max((span.end - span.start + 15) / 16, 1) - 1 } else { 0 }
+  })
+}
+
+// The time that was taken besides one cycle for each instruction.
+pub spec fn stall_in(log: [Event]) -> Int { waiting_in(log) + filling_in(log) }
+
 // What counts toward max_work.
 pub spec fn work_in(log: [Event]) -> Int {
   log.sum(event => if event is :queues(job) { work_of(job) } else { 0 })
+    + log.sum(event => if event is :fills(span, _, _) { (span.end - span.start) / 16 } else { 0 })
     + 64 * sightings_in(log).size
 }
 
@@ -47,7 +60,7 @@ pub spec fn active_after(log: [Event]) -> [Job] {
   match last {
     :queues(job) => before + [job]
     :waits(wait) => before.filter(job => job.transfer.request.tag != wait.tag)
-    :loads(_, _) | :reads_list(_, _, _) | :stores(_, _) | :halts(_) => before
+    :loads(_, _) | :reads_list(_, _, _) | :stores(_, _) | :fills(_, _, _) | :halts(_) => before
   }
 }
 
@@ -62,7 +75,7 @@ pub spec fn Event.sightings(self, active: [Job]) -> [Sighting] {
   match self {
     :loads(span, Step { instruction, now }) | :reads_list(span, Step { instruction, now }, _) =>
       races.sightings(Access { instruction, action: :reads, place: :local, span }, active, now)
-    :stores(span, Step { instruction, now }) =>
+    :stores(span, Step { instruction, now }) | :fills(span, Step { instruction, now }, _) =>
       races.sightings(Access { instruction, action: :writes, place: :local, span }, active, now)
     :queues(Job { transfer: Transfer { request, queued, .. }, pieces }) => {
       is_get = request.direction is :get
@@ -106,6 +119,6 @@ pub spec fn is_on_time(log: [Event], seed: u64) -> Bool {
   is_on_time(before, seed) and match last {
     :queues(job) => job.is_on_time(copies_in(before), seed)
     :waits(wait) => queue.is_first_clear(wait.until, wait.from, wait.tag, copies_in(before))
-    :loads(_, _) | :reads_list(_, _, _) | :stores(_, _) | :halts(_) => true
+    :loads(_, _) | :reads_list(_, _, _) | :stores(_, _) | :fills(_, _, _) | :halts(_) => true
   }
 }

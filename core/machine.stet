@@ -36,7 +36,7 @@ fn Core.stall_until(edit self, cycle: Cycle) {
 fn Core.step(self) -> Step { Step { instruction: @position, now: @now() } }
 
 spec fn Core.is_logged_in(self, log: [Event], program: [Instruction]) -> Bool {
-  trace.is_log_of(log, @executed, program) and @stall == events.waiting_in(log)
+  trace.is_log_of(log, @executed, program) and @stall == events.stall_in(log)
 }
 
 spec fn most_step_work(program: [Instruction]) -> Int {
@@ -66,8 +66,8 @@ pub fn run(program: [Instruction], take data: List<u8>, seed: u64, options: Opti
   }
 
   claim result.report.waiting == events.waiting_in(result.log)
-  claim result.report.cycles
-    == result.executed.size - Int(result.report.ending is :halted) + result.report.waiting
+  spec steps = result.executed.size - Int(result.report.ending is :halted)
+  claim result.report.cycles == steps + result.report.waiting + events.filling_in(result.log)
 
   // The report has every race, with the right details, and no others.
   claim races.is_summary(result.report.races, events.sightings_in(result.log))
@@ -84,7 +84,6 @@ pub fn run(program: [Instruction], take data: List<u8>, seed: u64, options: Opti
   claim promises.harm_is_never_lucky(result.log, result.report.races)
 
   // A run keeps to its limits, give or take its last instruction, and only stops for a true reason.
-  spec steps = result.report.cycles - result.report.waiting
   spec work = events.work_in(result.log)
   spec listed = result.report.races.size + result.report.transfers.size
   claim steps <= options.max_steps
@@ -137,7 +136,7 @@ inline fn Core.execute(edit self, program: [Instruction], edit memory: Memory) -
   proved require @is_logged_in(memory.log, program) and @executed.size == @steps
   proved require @is_near_limits(memory, program)
 
-  claim @stall == events.waiting_in(memory.log)
+  claim @stall == events.stall_in(memory.log)
   claim if fails {
     trace.is_log_of_fault(
       memory.log,

@@ -54,6 +54,7 @@ pub type Memory {
   // The races are exactly those in the log, and no copy or wait in it took too long or too little.
   claim @races.seen == events.sightings_in(@log)
   claim events.is_on_time(@log, @seed())
+  claim @filling == events.filling_in(@log)
   claim @queue.active == events.active_after(@log) and @queue.history == events.copies_in(@log)
   claim if @listed is some(listed) { listed == @queue.history }
 
@@ -197,20 +198,48 @@ inline fn Memory.touch(edit self, span: Span, step: Step, writes: Bool) fails Fa
 // of it is written in the fill's first cycle, so a copy that finishes any later is unlucky.
 // Returns its last cycle.
 pub fn Memory.fill(edit self, block: Span, pattern: u32, step: Step) -> Cycle fails Fault {
+  claim fails == (block.end > local_size)
+  claim if fails { identical(self, old self) }
+  claim if succeeds {
+    @log == old @log + [Event.fills(block, step, pattern)]
+      and result == step.now + @filling - old @filling
+  }
+
+  // The pattern is in every byte of the block.
+  claim if succeeds { repeats(pattern, @local[block.start..block.end]) }
+
+  // Any other byte is left alone, unless a get was on its way to it.
+  claim every byte in 0..local_size {
+    block.has(byte) or @local[byte] == (old @local)[byte] or is_incoming(byte, old @in_flight)
+  }
+
   if block.end > local_size { fail :outside_local(block) }
 
   access = Access { instruction: step.instruction, action: :writes, place: :local, span: block }
   count = @races.check(access, @queue.active, step.now)
+  stall = max(block.size().ceil_div(fill_bytes_per_cycle) - 1, 0)
+  @filling = Cycle.of(@filling + stall) else queue.clock_overflowed()
+  @log = proof_only(@log + [Event.fills(block, step, pattern)])
   @budget.spend(limits.fill_work(block) + count * limits.race_work, count_listed(@races, @listed))
   @land(step.now)
   repeat(pattern, edit @local[block.start..block.end])
-
-  stall = max(block.size().ceil_div(fill_bytes_per_cycle) - 1, 0)
-  @filling = Cycle.of(@filling + stall) else queue.clock_overflowed()
   Cycle.of(step.now + stall) else queue.clock_overflowed()
 }
 
+// Whether these are a pattern's four bytes over and over, lowest first.
+spec fn repeats(pattern: u32, bytes: [u8]) -> Bool {
+  every at, byte in bytes { byte == (pattern >> (8 * (at % 4))) % 256 }
+}
+
+spec fn is_incoming(byte: Int, in_flight: [Job]) -> Bool {
+  any job in in_flight {
+    job.transfer.request.direction is :get and job.transfer.request.local.has(byte)
+  }
+}
+
 fn repeat(pattern: u32, edit block: [u8]) {
+  claim repeats(pattern, block)
+
   words = block.size / 4
   for word in 0..words { block.store_le32(4 * word, pattern) }
   for at in 4 * words..block.size { block[at] = pattern.le_bytes()[at % 4] }
@@ -459,6 +488,10 @@ pub fn Memory.halt(edit self, step: Step) {
 // Moves the bytes of the copies that have finished. A copy reads and writes all of its bytes at its
 // last moment, so that using either of its buffers too soon does visible harm.
 fn Memory.land(edit self, now: Cycle) {
+  claim every byte in 0..local_size {
+    @local[byte] == (old @local)[byte] or is_incoming(byte, old @in_flight)
+  }
+
   finished = @in_flight.partition_point(job => job.transfer.finish <= now)
   if finished == 0 { return }
 

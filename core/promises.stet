@@ -42,7 +42,10 @@ spec fn have_finished(log: [Event], tag: Int, cycle: Int) -> Bool {
 pub spec fn early_touches_are_listed(log: [Event], listed: [Race]) -> Bool {
   every at, event in log {
     every queued_at, earlier in log[..at] {
-      if event is (:loads(span, step) | :reads_list(span, step, _) | :stores(span, step))
+      if event is (:loads(span, step)
+            | :reads_list(span, step, _)
+            | :stores(span, step)
+            | :fills(span, step, _))
           and earlier is :queues(Job { transfer, .. })
           and transfer.request.direction is :get
           and span.overlaps(transfer.request.local)
@@ -83,12 +86,16 @@ spec fn has_race(listed: [Race], instruction: Size, earlier: Request, place: Pla
   }
 }
 
-// A load, the reading of a list, a store or a halt that came before its copy had finished is never
-// put down to luck.
+// A load, the reading of a list, a store, a fill or a halt that came before its copy had finished
+// is never put down to luck.
 pub spec fn harm_is_never_lucky(log: [Event], listed: [Race]) -> Bool {
   every at, event in log {
     every queued_at, earlier in log[..at] {
-      if event is (:loads(_, step) | :reads_list(_, step, _) | :stores(_, step) | :halts(step))
+      if event is (:loads(_, step)
+            | :reads_list(_, step, _)
+            | :stores(_, step)
+            | :fills(_, step, _)
+            | :halts(step))
           and earlier is :queues(job)
           and step.now < job.transfer.finish
           and is_harmed_by(event, job)
@@ -107,14 +114,14 @@ spec fn has_unlucky(listed: [Race], instruction: Size, request: Request) -> Bool
   }
 }
 
-// While a copy is unfinished, a load may get old bytes, a store may be lost or sent too soon, and a
-// halt loses the copy.
+// While a copy is unfinished, a load may get old bytes, a store or a fill may be lost or sent too
+// soon, and a halt loses the copy.
 spec fn is_harmed_by(event: Event, job: Job) -> Bool {
   request = job.transfer.request
   match event {
     :loads(span, _) | :reads_list(span, _, _) =>
       request.direction is :get and span.overlaps(request.local)
-    :stores(span, _) => span.overlaps(request.local)
+    :stores(span, _) | :fills(span, _, _) => span.overlaps(request.local)
     :halts(_) => match request.direction {
       :get => request.local.size() > 0
       :put => job.main_spans().any(span => span.size() > 0)
@@ -169,7 +176,10 @@ proof fn sees_touches(event: Event, active: [Job], listed: [Race]) {
   require races.lists_all(listed, event.sightings(active))
 
   claim every job in active {
-    if event is (:loads(span, step) | :reads_list(span, step, _) | :stores(span, step))
+    if event is (:loads(span, step)
+          | :reads_list(span, step, _)
+          | :stores(span, step)
+          | :fills(span, step, _))
         and job.transfer.request.direction is :get
         and span.overlaps(job.transfer.request.local) {
       has_race(listed, step.instruction, job.transfer.request, :local)
@@ -217,7 +227,11 @@ proof fn sees_harm(event: Event, active: [Job], listed: [Race]) {
   require races.lists_all(listed, event.sightings(active))
 
   claim every job in active {
-    if event is (:loads(_, step) | :reads_list(_, step, _) | :stores(_, step) | :halts(step))
+    if event is (:loads(_, step)
+          | :reads_list(_, step, _)
+          | :stores(_, step)
+          | :fills(_, step, _)
+          | :halts(step))
         and step.now < job.transfer.finish
         and is_harmed_by(event, job) {
       has_unlucky(listed, step.instruction, job.transfer.request)

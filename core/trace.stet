@@ -22,7 +22,7 @@ pub spec fn is_log_of(log: [Event], executed: [Executed], program: [Instruction]
   if is_list_copy(instruction.operation) {
     reading = earlier.last() else return false
     start = earlier[..earlier.size - 1]
-    cycle = before.size + events.waiting_in(start)
+    cycle = before.size + events.stall_in(start)
     return is_log_of(start, before, program)
       and last.asks_to_read(reading, instruction, cycle)
       and reading is :reads_list(_, _, pieces)
@@ -30,7 +30,7 @@ pub spec fn is_log_of(log: [Event], executed: [Executed], program: [Instruction]
   }
 
   is_log_of(earlier, before, program)
-    and last.asks_for(event, instruction, before.size + events.waiting_in(earlier))
+    and last.asks_for(event, instruction, before.size + events.stall_in(earlier))
 }
 
 // An instruction that faults adds nothing to the log, unless it got as far as reading its list.
@@ -46,7 +46,7 @@ pub spec fn is_log_of_fault(
   event = log.last() else return false
   earlier = log[..log.size - 1]
   is_log_of(earlier, executed, program)
-    and faulted.asks_to_read(event, instruction, executed.size + events.waiting_in(earlier))
+    and faulted.asks_to_read(event, instruction, executed.size + events.stall_in(earlier))
 }
 
 spec fn can_read_list(instruction: Instruction, scalars: [u32; 16]) -> Bool {
@@ -63,6 +63,7 @@ pub spec fn is_impossible(
 ) -> Bool {
   Instruction { operation, fields: [a, b, c, d], constant } = instruction
   if operation is :wait { return scalars[a] +% constant > 31 }
+  if operation is :fill { return scalars[a] + scalars[b] > 65536 }
   if is_copy(operation) {
     return scalars[d] +% constant > 31
       or scalars[a] + scalars[c] > 65536
@@ -86,7 +87,7 @@ spec fn uses_memory(operation: Operation) -> Bool {
   read_size(operation) + write_size(operation) > 0
     or is_copy(operation)
     or is_list_copy(operation)
-    or operation is (:wait | :halt)
+    or operation is (:fill | :wait | :halt)
 }
 
 spec fn is_copy(operation: Operation) -> Bool {
@@ -126,6 +127,10 @@ spec fn Executed.asks_for(self, event: Event, instruction: Instruction, cycle: I
     :stores(span, step) => @is_at(step, cycle)
       and write_size(operation) > 0
       and is_span(span, address, write_size(operation))
+    :fills(span, step, pattern) => operation is :fill
+      and @is_at(step, cycle)
+      and is_span(span, @scalars[a], @scalars[b])
+      and pattern == @scalars[c] +% constant
     :queues(Job { transfer, pieces }) => {
       request = transfer.request
       is_copy(operation)
