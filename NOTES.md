@@ -33,7 +33,7 @@
 - A fault or a limit leaves the memories as they were at that cycle. The races so far are reported, but the copies that were still active aren't counted as races.
 - Copies that finish in the same cycle move their bytes in the order they were queued.
 - An empty copy is allowed. It takes its usual delay and a place in the queue, and races with nothing. It still faults if an address is past the end of its memory.
-- An empty fill races with nothing, and nor does a fill that faults. Neither counts toward `max_work`.
+- A fill that's empty, or that faults, races with nothing and adds nothing to `max_work`.
 - If a list copy has several faults, the one that's named is the first of these: its tag, its list, its packed pieces, a piece outside main memory, and a full queue.
 - An empty list, and an empty piece, still fault if an address is past the end of its memory. An empty list has two addresses, rLocal and rList.
 - Reading a list and using the copy's own buffer are both in the local store. If both clash with one earlier instruction, that's one race with two times, and it describes the reading.

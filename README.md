@@ -49,8 +49,8 @@ Three limits in `Options` stop a runaway program. The report then has everything
 
 | Limit | Default | What it counts | `ending` |
 |-|-|-|-|
-| `max_steps` | A billion | Instructions | `:out_of_steps` |
-| `max_work` | 4 billion | 64 for each copy, 1 for each whole 16 bytes in it, and 64 each time a race happens. Each entry of a list counts as a copy, and an empty list counts 64 | `:out_of_work` |
+| `max_steps` | A billion | Instructions. A fill of any size is one | `:out_of_steps` |
+| `max_work` | 4 billion | 64 for each copy, 1 for each whole 16 bytes in it, and 64 each time a race happens. Each entry of a list counts as a copy, and an empty list counts 64. A fill counts 1 for each whole 16 bytes | `:out_of_work` |
 | `max_listed` | A million | The report's `races` and `transfers` together | `:report_full` |
 
 The demo transforms a mesh with one buffer ([single.asm](demo/single.asm)), with two ([double.asm](demo/double.asm)), and with two of the usual mistakes. It then updates indexed vertices with two buffers and list copies ([indexed.asm](demo/indexed.asm)), which for 4,096 of them spends about 1,100 of 80,500 cycles waiting. The benchmark runs double.asm at about 3.5 ns an instruction, or 25 million vertices a second.
@@ -59,7 +59,7 @@ The demo transforms a mesh with one buffer ([single.asm](demo/single.asm)), with
     stet build bench/main.stet -o tmp/bench && tmp/bench 10000000
 
 ## The machine
-There are 16 scalar registers of 32 bits, and 16 vector registers of four floats. `r0` is always 0, `r1` starts as the size of main memory, and the other registers and the local store start as zeros. Memory is little-endian and needs no alignment. The program is kept apart from both memories, and has to end with `halt` or `jump`. An instruction takes one cycle. An address outside its memory is a fault, which ends the run.
+There are 16 scalar registers of 32 bits, and 16 vector registers of four floats. `r0` is always 0, `r1` starts as the size of main memory, and the other registers and the local store start as zeros. Memory is little-endian and needs no alignment. The program is kept apart from both memories, and has to end with `halt` or `jump`. An instruction takes one cycle, though a wait or a fill can take more. An address outside its memory is a fault, which ends the run.
 
 A *value* is a register, a number, or a register plus or minus a number, as in `r2`, `0x40` or `r2 + 16`. Scalars are unsigned, and wrap around.
 
@@ -73,6 +73,7 @@ A *value* is a register, a number, or a register plus or minus a number, as in `
 | `getlf`, `putlf` | The same, but fenced |
 | `wait tag` | Waits until all copies with that tag have finished |
 | `load rA, [value]`, `store rA, [value]` | Moves 4 bytes from or to the local store |
+| `fill rLocal, rSize, value` | [Fills](#fills) rSize bytes of the local store with the value's four bytes, over and over |
 | `vload vA, [value]`, `vstore vA, [value]` | Moves a vertex of four floats, which is 16 bytes |
 | `vunpack vA, [value]`, `vpack vA, [value]` | Moves a packed vertex of four signed 16-bit integers. Packing rounds ties to even, saturates, and turns NaN into 0 |
 | `vadd vA, vB, vC`, and `vsub`, `vmul`, `vdiv`, `vmin`, `vmax` | A = B op C, in each lane |
@@ -105,23 +106,33 @@ A list is `rCount` entries in the local store at `rList`. An entry is 8 bytes: a
 - **Races.** In main memory it uses only its pieces, and never the gaps. A clash with one copy in one memory is one time, however many pieces meet, and the race's `bytes` are the lowest unbroken run that both sides use. Reading the list is judged first, and is a time of its own.
 - **Faults.** Nothing is queued if the tag is bad, the list or the packed pieces don't fit in the local store, a piece isn't all in main memory, or the queue is full. Counts and sizes never wrap around. `:entry_outside_main` names the first entry that's outside, counting from 0. If the tag is good and the list fits, a race in reading it is reported even when the instruction then faults.
 
+### Fills
+`fill r2, r3, 0` clears r3 bytes at r2. The value's four bytes repeat, little-endian, from `rLocal` whatever its alignment, and the last repeat is cut short if the size isn't a multiple of 4. No register changes.
+
+- **Time.** It takes one cycle for each 16 bytes, rounded up, or one if it's empty, and the next instruction runs when it's done. Those cycles count in `cycles` but not in `waiting`. Copies go on meanwhile, so clearing one buffer can hide the fetch of the other.
+- **It isn't a copy.** It has no tag, takes no place in the queue, draws no delay, and isn't among the `transfers`.
+- **Races.** It writes the whole block in its first cycle, as a store would, so it races with any active copy that uses those bytes. That's only lucky if the copy had finished by that cycle.
+- **Faults.** If the block doesn't fit in the local store, nothing is written and no cycle is taken. Sizes never wrap around. An empty fill only faults if its address is past the end, which is 65536.
+
 ## What's proved
 These hold of the report that `run` returns, for every program, data, seed and options. They're the claims on `run` in [core/machine.stet](core/machine.stet), which compare the report with the instructions that ran, the registers that each one found and the entries that each list copy read. A claim on `Memory.copy_list_later` says that those are the entries that the local store held.
-- **Every race is reported, and nothing else is,** whatever the timing. That covers loads, stores, copies, the pieces of list copies, the reading of their lists, and the halt. Each is listed once, with the right counts, and the action, bytes, copy and cycle of its first time.
+- **Every race is reported, and nothing else is,** whatever the timing. That covers loads, stores, fills, copies, the pieces of list copies, the reading of their lists, and the halt. Each is listed once, with the right counts, and the action, bytes, copy and cycle of its first time.
 - **A race is called lucky exactly when the copy had finished every time.**
 - **A fenced copy never starts before earlier copies with its tag have finished,** and it starts as soon as they have. Any other copy starts when it's queued.
 - **A wait lasts until its own tag's copies have finished, and no longer.** Other tags' copies can't hold up a copy's start, or change how long it takes.
-- `cycles`, `waiting` and `transfers` are exact.
+- `cycles`, `waiting` and `transfers` are exact, with each fill's time.
 - A run stays within `max_steps`, and passes the other two limits by no more than one instruction could add. It only ends at a `halt`, at an instruction that can't be done, or at a limit that it did reach.
 - A run always ends, never indexes out of range, and reads nothing but its arguments, so the same ones give the same report. It doesn't panic, except that two overflows are checked at run time, the clock's and a race's count. The limit on steps keeps both far out of reach, but that isn't proved.
+
+**A fill puts its pattern in every byte of its block,** and faults, changing nothing, exactly when the block doesn't fit. It leaves the rest of the local store alone, though that isn't proved of bytes that a get has yet to deliver. These are the claims on `Memory.fill` in [core/memory.stet](core/memory.stet), and those on `run` say that it's given the instruction's operands.
 
 `assemble` and `explain` are proved to end without a panic. No proof covers running out of memory.
 
 ### What's only tested
 - **Which instruction runs next,** whether or not it's after a jump.
-- **The values in the memories and registers:** the arithmetic, and that a copy moves the right bytes at its `finish`. So it's also only tested that a program that halts with no races gives the same results for every seed, that lucky races don't change the results, and that a list copy leaves the same bytes as plain copies of its entries would.
+- **The values in the memories and registers:** the arithmetic, that a copy moves the right bytes at its `finish`, and that a fill leaves alone the registers, main memory and the bytes that a get has yet to deliver. So it's also only tested that a program that halts with no races gives the same results for every seed, that lucky races don't change the results, and that a list copy leaves the same bytes as plain copies of its entries would.
 - **Reading the program:** the assembler, how bytes are decoded into instructions, and that a valid program is accepted.
 - The order of `races`, the reason that a fault gives and the entry that it names, the `instruction` at which a limit stopped the run, how the seed spreads the delays, and the words of `explain`.
 - **Real time and memory.** At the default limits, the slowest runaway loop that we know of stops in about two minutes, and the largest takes about 300 MB. [slow/runaways.stet](slow/runaways.stet) times them, and the memory was measured by hand.
 
-Random and damaged programs, with and without lists, are compared, on every field of the report, with a slow model that works a cycle and a byte at a time. Random programs are also run under several seeds, and random loops are compared with versions that wait for every copy. The scripts in test/ run the largest main memory and the longest list, and runaway copies at the default limits.
+Random and damaged programs, with and without lists and fills, are compared, on every field of the report, with a slow model that works a cycle and a byte at a time. Random programs are also run under several seeds, and random loops are compared with versions that wait for every copy. The scripts in test/ run the largest main memory and the longest list, and runaway copies and fills at the default limits.
