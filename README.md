@@ -115,8 +115,8 @@ A list is `rCount` entries in the local store at `rList`. An entry is 8 bytes: a
 - **Faults.** If the block doesn't fit in the local store, nothing is written and no cycle is taken. Sizes never wrap around. An empty fill only faults if its address is past the end, which is 65536.
 
 ## What's proved
-These hold of the report that `run` returns, for every program, data, seed and options. They're the claims on `run` in [core/machine.stet](core/machine.stet), which compare the report with the instructions that ran, the registers that each one found and the entries that each list copy read. A claim on `Memory.copy_list_later` says that those are the entries that the local store held.
-- **Every race is reported, and nothing else is,** whatever the timing. That covers loads, stores, fills, copies, the pieces of list copies, the reading of their lists, and the halt. Each is listed once, with the right counts, and the action, bytes, copy and cycle of its first time.
+These hold of the report that `run` returns, for every program, data, seed and options. They take as given which instructions ran, and what the registers and the local store held at the time. Those are [only tested](#whats-only-tested).
+- **Every race is reported, and nothing else is,** whatever the timing. That covers loads, stores, fills, copies, the pieces of list copies, the reading of their lists, and the halt. Each is listed once, with the right counts, and the action, bytes, copy and cycle of its first time. A copy that a fault or a limit cuts off isn't a race, so check `ending` too.
 - **A race is called lucky exactly when the copy had finished every time.**
 - **A fenced copy never starts before earlier copies with its tag have finished,** and it starts as soon as they have. Any other copy starts when it's queued.
 - **A wait lasts until its own tag's copies have finished, and no longer.** Other tags' copies can't hold up a copy's start, or change how long it takes.
@@ -124,13 +124,20 @@ These hold of the report that `run` returns, for every program, data, seed and o
 - A run stays within `max_steps`, and passes the other two limits by no more than one instruction could add. It only ends at a `halt`, at an instruction that can't be done, or at a limit that it did reach.
 - A run always ends, never indexes out of range, and reads nothing but its arguments, so the same ones give the same report. It doesn't panic, except that two overflows are checked at run time, the clock's and a race's count. The limit on steps keeps both far out of reach, but that isn't proved.
 
-**A fill puts its pattern in every byte of its block,** and faults, changing nothing, exactly when the block doesn't fit. It leaves the rest of the local store alone, though that isn't proved of bytes that a get has yet to deliver. These are the claims on `Memory.fill` in [core/memory.stet](core/memory.stet), and those on `run` say that it's given the instruction's operands.
+**At the moment it runs, a fill puts its pattern in every byte of its block.** It changes no other byte of the local store, leaving aside those that a get has yet to deliver. It faults exactly when the block doesn't fit, and then writes nothing. That the pattern is still there for a later load, a put or the report is only tested.
 
 `assemble` and `explain` are proved to end without a panic. No proof covers running out of memory.
 
+The claims are on `run` in [core/machine.stet](core/machine.stet), on `Memory.fill` and `Memory.copy_list_later` in [core/memory.stet](core/memory.stet), and in [workercore.stet](workercore.stet).
+
 ### What's only tested
 - **Which instruction runs next,** whether or not it's after a jump.
-- **The values in the memories and registers:** the arithmetic, that a copy moves the right bytes at its `finish`, and that a fill leaves alone the registers, main memory and the bytes that a get has yet to deliver. So it's also only tested that a program that halts with no races gives the same results for every seed, that lucky races don't change the results, and that a list copy leaves the same bytes as plain copies of its entries would.
+- **The values in the memories and registers,** apart from what a fill has just written. The proofs say when a copy finishes, but not that it moves the right bytes, or moves them at that moment. So these rules are only tested too:
+  - A program that halts with no races gives the same results for every seed, and lucky races don't change the results.
+  - A list copy leaves the same bytes as plain copies of its entries would.
+  - A get that finished before a fill doesn't overwrite the pattern.
+  - A fill leaves alone the registers, main memory and the bytes that a get has yet to deliver.
+  - The arithmetic gives the right answers.
 - **Reading the program:** the assembler, how bytes are decoded into instructions, and that a valid program is accepted.
 - The order of `races`, the reason that a fault gives and the entry that it names, the `instruction` at which a limit stopped the run, how the seed spreads the delays, and the words of `explain`.
 - **Real time and memory.** At the default limits, the slowest runaway loop that we know of stops in about two minutes, and the largest takes about 300 MB. [slow/runaways.stet](slow/runaways.stet) times them, and the memory was measured by hand.
