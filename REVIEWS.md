@@ -20,3 +20,20 @@ One more gap that NOTES.md names is silent, though it needs a source with stray 
 
 ### What's called proved
 README.md said that a fill's pattern is proved to be in its block, but that's only so at the moment of the fill. In a scratch copy without the call of `land` in `Memory.fill`, a get that had finished before the fill overwrote the pattern, and all 183 claims were still proved. A test in tests/fills.tests does catch that slip. The committed program is right.
+
+## 2027-01-07, a second look (at 2087e96)
+**No bug found.**
+
+### What was tried
+This went where the review above didn't, again through a separate package that imports this one.
+- **Odd floats.** 510,592 sets of operands, with NaNs, infinities, both zeros, subnormals and ties, through each arithmetic instruction and `vpack`, and all 65,536 integers through `vunpack`. All matched Python, bit for bit. So did 60,000 `vset` numbers at or just beside a tie between two floats. `inf`, `nan`, `1e39` and hex are refused.
+- **The assembler, from known answers.** 100,000 sources with odd spacing, mixed line endings, names such as `v0`, `r16` and `halt`, and comments that look like definitions, all gave the right bytes and lines. As many damaged ones caused no panic. Sums that it doesn't support, such as `r3 - 1 + 2`, are refused and not misread.
+- **Old program bytes.** 20,000 programs written as bytes, some damaged or with rubbish in unused fields, gave the same reports as before list copies (69bde07). They included the least and greatest seeds, limits of 0, and the greatest `max_work` and `max_listed`. Against that commit, the benchmark's copies are about 2% slower, and the rest is as fast or faster.
+- **The words of `explain`** agreed with the report for each of those programs' 39,906 races. Explaining nearly a million races takes 0.1 s.
+- **The seeds.** Over 4,000 of them, the delays were evenly spread, with no link between tags or neighboring seeds.
+- **The demo's three programs,** on random matrices and meshes of 0 to 5,000 vertices, gave the right bytes and no races.
+- **New runaway loops:** scattered lists and large puts across 4 GiB of main memory, subnormal `vmadd` and `vdiv`, two million instructions, and fills beside 32 list copies. The slowest stopped in 27 s.
+- **Other callers.** A run in a `const`, at build time, and 20,000 runs on several threads gave the same reports as ordinary calls. Callers in other languages weren't tried, since the package exports nothing to them.
+
+### For the owner to decide
+Nothing new. The three questions above still stand.
