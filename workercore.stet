@@ -55,7 +55,18 @@ pub fn assemble(source: Str) -> Assembly fails BadSource {
   claim terminates
   claim never panics
 
+  // A source with a stray carriage return is refused at the first one's line, whatever else it has.
+  claim every at in 0..source.size {
+    if is_stray_return(source, at) and not any before in 0..at { is_stray_return(source, before) } {
+      fails BadSource(e) and e.line == 1 + source.bytes[..at].count(byte => byte == '\n')
+    }
+  }
+
   assembler.assemble(source)
+}
+
+spec fn is_stray_return(source: [u8], at: Int) -> Bool {
+  source.get(at) == '\r' and source.get(at + 1) != '\n'
 }
 
 // Runs a program, with the data as its main memory. The seed decides how long each copy takes. It

@@ -36,3 +36,37 @@ test "CR LF ends a comment's line" {
   expect report.ending is :halted and report.cycles == 2
   expect report.registers[2] == 1 and report.registers[3] == 1
 }
+
+// The long comment has the other characters that some editors take for the end of a line.
+table Line  | text: Str | has_instruction: Bool {
+  blank     | " "       | false
+  comment   | "; note"  | false
+  plain     | "wait 0"  | true
+  commented | "wait 0 ; \u{b}a \u{c}b \u{85}c \u{2028}d \u{2029}e" | true
+}
+
+table LineEnd | text: Str {
+  lf          | "\n"
+  cr_lf       | "\r\n"
+  cr          | "\r"
+}
+
+test "however its lines end, a source keeps every instruction or is refused" (
+  lines: List<(Line, LineEnd)>,
+) {
+  var source = "", instruction_lines = List<Size>()
+  for at, (line, end) in lines {
+    source.add("{line.text}{end.text}")
+    if line.has_instruction { instruction_lines.push(at + 1) }
+  }
+
+  source.add("halt")
+  if lines.find_where(((_, end)) => end is :cr) is some(at) {
+    expect refusal(source) == "line {at + 1}: {stray_return}"
+    return
+  }
+
+  program = workercore.assemble(source)
+  expect program.lines == instruction_lines + [lines.size + 1]
+  expect run_source(source).cycles == instruction_lines.size
+}
