@@ -41,4 +41,3 @@
 - Each tag draws its own delays from the seed, so adding copies with one tag doesn't change how long another's take.
 - `vmin` and `vmax` keep B's lane if either lane is a NaN. Arithmetic always gives the same NaN, and `vload` and `vstore` leave any bits alone.
 - A named number has to be defined before another name's definition uses it. Instructions can use names and labels from anywhere in the source. `vset` can't use a name, and only a jump can use a label.
-- A line of source ends with LF or CR LF. A CR by itself doesn't end a line, so a comment runs on past it.

@@ -88,6 +88,10 @@ A *value* is a register, a number, or a register plus or minus a number, as in `
 
 In the source, `name:` is a label, `name = 512` names a number, and `;` starts a comment. To write the bytes yourself, see [core/instructions.stet](core/instructions.stet).
 
+### Source
+`assemble` refuses a source that has a mistake, with its line and what's wrong.
+- **Lines** end with LF or CR LF, which may be mixed. Nothing else ends a line. A CR that isn't directly followed by LF is a mistake wherever it stands, even in a comment, and the first one is named before any other mistake.
+
 ### Copies and races
 A copy takes 64 cycles, plus 0 to 255 that the seed chooses, plus one for each 16 bytes. Copies run side by side, so they finish out of order, even with the same tag. All of a copy's bytes move at the moment it finishes.
 
@@ -126,6 +130,8 @@ These hold of the report that `run` returns, for every program, data, seed and o
 
 **At the moment it runs, a fill puts its pattern in every byte of its block.** It changes no other byte of the local store, leaving aside those that a get has yet to deliver. It faults exactly when the block doesn't fit, and then writes nothing. That the pattern is still there for a later load, a put or the report is only tested.
 
+**A source with a stray carriage return is always refused,** at the first one's line.
+
 `assemble` and `explain` are proved to end without a panic. No proof covers running out of memory.
 
 The claims are on `run` in [core/machine.stet](core/machine.stet), on `Memory.fill` and `Memory.copy_list_later` in [core/memory.stet](core/memory.stet), and in [workercore.stet](workercore.stet).
@@ -138,7 +144,7 @@ The claims are on `run` in [core/machine.stet](core/machine.stet), on `Memory.fi
   - A get that finished before a fill doesn't overwrite the pattern.
   - A fill leaves alone the registers, main memory and the bytes that a get has yet to deliver.
   - The arithmetic gives the right answers.
-- **Reading the program:** the assembler, how bytes are decoded into instructions, and that a valid program is accepted.
+- **Reading the program:** the rest of the assembler, the words of its refusals, how bytes are decoded into instructions, and that a valid program is accepted.
 - The order of `races`, the reason that a fault gives and the entry that it names, the `instruction` at which a limit stopped the run, how the seed spreads the delays, and the words of `explain`.
 - **Real time and memory.** At the default limits, the slowest runaway loop that we know of stops in about two minutes, and the largest takes about 300 MB. [slow/runaways.stet](slow/runaways.stet) times them, and the memory was measured by hand.
 

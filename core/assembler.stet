@@ -20,6 +20,8 @@ data Mistake { problem: Text }
 type Names { labels: Map<Text, Size> = Map(), numbers: Map<Text, u32> = Map() }
 
 pub fn assemble(source: Str) -> Assembly fails BadSource {
+  check_line_endings(source)
+
   var names = Names {}, statements = List<(Size, Str)>()
   for index, line in source.lines() {
     statement = names.define(line.cut(';').0, statements.size) catch e {
@@ -34,6 +36,20 @@ pub fn assemble(source: Str) -> Assembly fails BadSource {
   })
 
   Assembly { bytes: instructions.encode(program), lines: statements.map(((line, _)) => line) }
+}
+
+// A carriage return by itself may or may not be meant to end a line. After a comment, a wrong guess
+// would lose an instruction, or run one that was commented out.
+fn check_line_endings(source: Str) {
+  for at, byte in source.bytes {
+    if byte == '\r' and source.get(at + 1) != '\n' {
+      line = source.bytes[..at].count(each => each == '\n') + 1
+      fail BadSource {
+        line,
+        problem: "there's a stray carriage return, with no line feed after it",
+      }
+    }
+  }
 }
 
 // Records the label or the number that a line defines, and returns what's left of the line.
