@@ -70,3 +70,42 @@ test "however its lines end, a source keeps every instruction or is refused" (
   expect program.lines == instruction_lines + [lines.size + 1]
   expect run_source(source).cycles == instruction_lines.size
 }
+
+fn no_instruction_after(label: Str) -> Text { "there's no instruction after the label '{label}'" }
+
+const bad_ending = "a program has to end with halt or jump"
+const no_instructions = "there are no instructions, and a program has to end with halt or jump"
+
+test "a jump to a label with no instruction after it is refused at the jump" {
+  countdown = "; count\nset r2, 3\ntop: sub r2, r2, 1\njeq r2, r0, done\njump top\ndone:"
+  expect refusal(countdown) == "line 4: {no_instruction_after("done")}"
+  expect refusal("set r2, 1\njump end\njump end\nset r3, 1\nend:")
+    == "line 2: {no_instruction_after("end")}"
+  expect refusal("jump end\nend:\n; nothing\nsize = 16") == "line 1: {no_instruction_after("end")}"
+
+  report = run_source("{countdown} halt")
+  expect report.ending is :halted and report.cycles == 9 and report.registers[2] == 0
+}
+
+test "a label can come last if nothing jumps to it" {
+  report = run_source("set r2, 1\nhalt\nend:")
+  expect report.ending is :halted and report.cycles == 1
+}
+
+test "a source has to end with halt or jump" {
+  expect refusal("set r2, 3\ntop: sub r2, r2, 1\njne r2, r0, top\n; end") == "line 3: {bad_ending}"
+  expect refusal(each("", "; nothing\nsize = 16", "\n\nend:")) == "line 1: {no_instructions}"
+  expect refusal("top: jump top") == "accepted"
+}
+
+test "how a source ends is only named if it has no other mistake" {
+  expect refusal("fly r1\nset r2, 1") == "line 1: there's no instruction called 'fly'"
+  expect refusal("set r2, 1\nend:\nend:") == "line 3: 'end' is already defined"
+  expect refusal("; nothing\n3 = 1") == "line 2: '3' can't be a name"
+}
+
+test "a jump past the end takes its turn among the mistakes in instructions" {
+  expect refusal("jump end\nfly r1\nend:") == "line 1: {no_instruction_after("end")}"
+  expect refusal("fly r1\njump end\nend:") == "line 1: there's no instruction called 'fly'"
+  expect refusal("jump end\nend: fly r1") == "line 2: there's no instruction called 'fly'"
+}
