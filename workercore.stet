@@ -55,6 +55,9 @@ pub fn assemble(source: Str) -> Assembly fails BadSource {
   claim terminates
   claim never panics
 
+  // Whatever assembles is a program that `run` accepts.
+  claim if succeeds { instructions.decode(result.bytes) succeeds }
+
   // A source with a stray carriage return is refused at the first one's line, whatever else it has.
   claim every at in 0..source.size {
     if is_stray_return(source, at) and not any before in 0..at { is_stray_return(source, before) } {
@@ -75,6 +78,8 @@ pub fn run(program: [u8], take data: List<u8>, seed: u64, options: Options = Opt
     fails BadProgram | TooMuchData uses nothing {
   claim terminates
   claim never panics except [queue.clock_overflowed, races.count_overflowed]
+
+  claim succeeds == (data.size < 1 << 32 and instructions.decode(program) succeeds)
 
   // The caller gets the very report that machine.run's claims are about.
   claim if succeeds {

@@ -1,6 +1,6 @@
 // How source is read, as a caller sees it.
 
-import workercore { Options, Report }
+import workercore { Assembly, BadProgram, Options, Report }
 
 // Unlike helpers.run, this adds no halt.
 fn run_source(source: Str) -> Report {
@@ -108,4 +108,47 @@ test "a jump past the end takes its turn among the mistakes in instructions" {
   expect refusal("jump end\nfly r1\nend:") == "line 1: {no_instruction_after("end")}"
   expect refusal("fly r1\njump end\nend:") == "line 1: there's no instruction called 'fly'"
   expect refusal("jump end\nend: fly r1") == "line 2: there's no instruction called 'fly'"
+}
+
+table Statement | text: Str     | opcode: u8 | fields: u8 | is_jump: Bool {
+  halt          | "halt"        | 0          | 0          | false
+  set           | "set r2, 0"   | 1          | 0x02       | false
+  jump          | "jump"        | 11         | 0          | true
+  jeq           | "jeq r2, r3," | 12         | 0x32       | true
+  jne           | "jne r2, r3," | 13         | 0x32       | true
+  jlt           | "jlt r2, r3," | 14         | 0x32       | true
+  jge           | "jge r2, r3," | 15         | 0x32       | true
+}
+
+// Writes a program both as source and as bytes. Each position has a label on a line of its own, and
+// so does the end. A jump's number chooses among them.
+test "a source assembles exactly when its bytes would run, and to those bytes" (
+  program: List<(Statement, u8)>,
+) {
+  var source = "", bytes = List<u8>(), lines = List<Size>(), mistakes = List<Text>()
+  for at, (statement, number) in program {
+    (line, target) = (2 * at + 2, Int(number) % (program.size + 1))
+    source.add("at{at}:\n{statement.text} {if statement.is_jump { "at{target}" } else { "" }}\n")
+    bytes.extend([statement.opcode, 0, statement.fields, 0])
+    bytes.put_le32(if statement.is_jump { u32(target) } else { 0 })
+    lines.push(line)
+    if statement.is_jump and target == program.size {
+      mistakes.push("line {line}: {no_instruction_after("at{target}")}")
+    }
+  }
+
+  source.add("at{program.size}:")
+  match program.last() {
+    none => mistakes.push("line 1: {no_instructions}")
+    some((:halt | :jump, _)) => {}
+    some(_) => mistakes.push("line {2 * program.size}: {bad_ending}")
+  }
+
+  if mistakes.first() is some(mistake) {
+    expect refusal(source) == mistake
+    expect workercore.run(bytes, [], 0, Options { max_steps: 10 }) fails BadProgram(_)
+  } else {
+    expect workercore.assemble(source) == Assembly { bytes, lines }
+    expect workercore.run(bytes, [], 0, Options { max_steps: 10 }) succeeds
+  }
 }
