@@ -18,6 +18,8 @@
 11. Program bytes from before list copies give the same results, times and races as they did, and run as fast.
 12. A fill puts its pattern in every byte of its block, and in no other.
 13. Programs without a fill give the same results, times and races as before, and run as fast.
+14. Whatever assembles is accepted as a program when I run it.
+15. Any source that assembled and ran before, and has no stray CR, gives the same bytes and lines.
 
 ## Rules that the owner has settled
 - Queueing a 33rd active copy is a fault, even in a correct program. It doesn't stall, since its waiting would then depend on unrelated tags.
@@ -41,3 +43,4 @@
 - Each tag draws its own delays from the seed, so adding copies with one tag doesn't change how long another's take.
 - `vmin` and `vmax` keep B's lane if either lane is a NaN. Arithmetic always gives the same NaN, and `vload` and `vstore` leave any bits alone.
 - A named number has to be defined before another name's definition uses it. Instructions can use names and labels from anywhere in the source. `vset` can't use a name, and only a jump can use a label.
+- If a source has several mistakes, the one that's named is the first of these: a stray CR, a bad definition of a label or a number, a bad instruction, and how it ends. Of two of a kind, it's the earlier. A jump to a label with no instruction after it is a bad instruction.

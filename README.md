@@ -35,7 +35,7 @@ Halted after 383 cycles, 376 of them waiting, with 1 race.
 x is 0
 ```
 
-`run` fails only if the program's bytes are malformed or the data is 4 GiB or more. Otherwise look at the report's `ending` and `races` before you trust its results.
+`run` fails only if the program's bytes are malformed, which those from `assemble` never are, or the data is 4 GiB or more. Otherwise look at the report's `ending` and `races` before you trust its results.
 
 | In the report | |
 |-|-|
@@ -91,6 +91,8 @@ In the source, `name:` is a label, `name = 512` names a number, and `;` starts a
 ### Source
 `assemble` refuses a source that has a mistake, with its line and what's wrong.
 - **Lines** end with LF or CR LF, which may be mixed. Nothing else ends a line. A CR that isn't directly followed by LF is a mistake wherever it stands, even in a comment, and the first one is named before any other mistake.
+- **A jump** of any kind to a label with no instruction after it is refused at the jump's line. Such a label is allowed if nothing jumps to it.
+- **The last instruction** has to be `halt` or `jump`, or the source is refused at that instruction's line, so a fragment doesn't assemble by itself. A source with no instructions is refused at line 1. These two are only named if there's no other mistake.
 
 ### Copies and races
 A copy takes 64 cycles, plus 0 to 255 that the seed chooses, plus one for each 16 bytes. Copies run side by side, so they finish out of order, even with the same tag. All of a copy's bytes move at the moment it finishes.

@@ -32,11 +32,22 @@ pub fn assemble(source: Str) -> Assembly fails BadSource {
   }
 
   program = statements.map(((line, statement)) => {
-    names.instruction(statement) catch e { fail BadSource { line, problem: e.problem } }
+    names.instruction(statement, statements.size) catch e {
+      fail BadSource { line, problem: e.problem }
+    }
   })
 
-  Assembly { bytes: instructions.encode(program), lines: statements.map(((line, _)) => line) }
+  lines = statements.map(((line, _)) => line)
+  last = program.last()
+    else fail BadSource { line: 1, problem: "there are no instructions, and {ending_rule}" }
+  if last.operation is not (:halt | :jump) {
+    fail BadSource { line: lines[program.size - 1], problem: ending_rule }
+  }
+
+  Assembly { bytes: instructions.encode(program), lines }
 }
+
+const ending_rule = "a program has to end with halt or jump"
 
 // A carriage return by itself may or may not be meant to end a line. After a comment, a wrong guess
 // would lose an instruction, or run one that was commented out.
@@ -79,7 +90,7 @@ fn Names.check_new(self, name: Str) {
   }
 }
 
-fn Names.instruction(self, statement: Str) -> Instruction {
+fn Names.instruction(self, statement: Str, instruction_count: Size) -> Instruction {
   mnemonic = statement[..statement.find_in(blank) else statement.size]
   operation = Operation.all.first_where(each => each.mnemonic == mnemonic)
     else fail Mistake { problem: "there's no instruction called '{mnemonic}'" }
@@ -92,7 +103,7 @@ fn Names.instruction(self, statement: Str) -> Instruction {
 
   var instruction = Instruction { operation, fields: [0; 4], constant: 0 }
   for at, operand in operation.operands {
-    (field, constant) = @operand(operand, texts[at].trim())
+    (field, constant) = @operand(operand, texts[at].trim(), instruction_count)
     instruction.fields[at] = field
     instruction.constant |= constant  // No operation has two operands that use the constant.
   }
@@ -103,7 +114,7 @@ fn Names.instruction(self, statement: Str) -> Instruction {
 const blank = ascii_set(" \t")
 
 // Returns an operand's register and its constant, with 0 for whichever it lacks.
-fn Names.operand(self, operand: Operand, text: Str) -> (Field, u32) {
+fn Names.operand(self, operand: Operand, text: Str, instruction_count: Size) -> (Field, u32) {
   match operand {
     :output | :input => {
       field = register('r', text) else fail expected("a register from r0 to r15", text)
@@ -117,6 +128,10 @@ fn Names.operand(self, operand: Operand, text: Str) -> (Field, u32) {
     }
     :target => {
       position = @labels.get(text) else fail expected("a label", text)
+      if position >= instruction_count {
+        fail Mistake { problem: "there's no instruction after the label '{text}'" }
+      }
+
       (0, u32.of(position) else fail Mistake { problem: "'{text}' is too far to jump to" })
     }
     :vector => (register('v', text) else fail expected("a register from v0 to v15", text), 0)

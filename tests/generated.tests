@@ -2,6 +2,7 @@
 
 import random { Rng }
 import workercore { Ending, Options, Report, Transfer }
+import ./helpers { fragment }
 import ./model { Found, Job }
 
 const data_size = 300
@@ -228,7 +229,7 @@ test "each arithmetic instruction agrees with the model, on awkward values in an
 
   loads = List.filled_by(16, n => "vload v{n}, [{16 * n}]\nload r{max(n, 1)}, [{256 + 4 * n}]")
   stores = List.filled_by(16, n => "vstore v{n}, [{16 * n}]\nvpack v{n}, [{256 + 8 * n}]")
-  before = workercore.assemble("get r0, r0, r1, 0\nwait 0\n{loads.join("\n")}").bytes
+  before = fragment("get r0, r0, r1, 0\nwait 0\n{loads.join("\n")}")
   after = workercore.assemble("{stores.join("\n")}\nhalt").bytes
   for opcode in 1..=30 {
     if opcode is 11..=21 { continue }

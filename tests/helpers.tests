@@ -11,6 +11,12 @@ pub fn run(
   workercore.run(workercore.assemble(source).bytes, data, seed, options)
 }
 
+// The bytes of the start of a program, which can't be assembled without an ending.
+pub fn fragment(lines: Str) -> List<u8> {
+  bytes = workercore.assemble("{lines}\nhalt").bytes
+  copy bytes[..bytes.size - 8]
+}
+
 pub fn counting(from: Int = 0, end: Int = 256) -> List<u8> {
   List.filled_by(end - from, i => u8(from + i))
 }

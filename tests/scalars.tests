@@ -1,5 +1,5 @@
 import workercore { Options, Span }
-import ./helpers { run }
+import ./helpers { fragment, run }
 
 fn r2_after(lines: Str) -> u32 { run(lines).registers[2] }
 
@@ -64,7 +64,7 @@ test "the halt needs a step too" {
 }
 
 test "no instruction changes r0" {
-  before = workercore.assemble("set r2, 7\nstore r2, [11]").bytes
+  before = fragment("set r2, 7\nstore r2, [11]")
   program =
     before + [u8(each(0..36)), 0, 0x20, 0x02, 4, 0, 0, 0] + workercore.assemble("halt\nhalt").bytes
   report = workercore.run(program, [], 0, Options { max_steps: 100 }) catch e {
