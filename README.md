@@ -132,7 +132,7 @@ These hold of the report that `run` returns, for every program, data, seed and o
 
 **At the moment it runs, a fill puts its pattern in every byte of its block.** It changes no other byte of the local store, leaving aside those that a get has yet to deliver. It faults exactly when the block doesn't fit, and then writes nothing. That the pattern is still there for a later load, a put or the report is only tested.
 
-**A source with a stray carriage return is always refused,** at the first one's line.
+**`run` accepts whatever assembles,** with any data under 4 GiB. **A source with a stray carriage return is always refused,** at the first one's line.
 
 `assemble` and `explain` are proved to end without a panic. No proof covers running out of memory.
 
@@ -146,7 +146,7 @@ The claims are on `run` in [core/machine.stet](core/machine.stet), on `Memory.fi
   - A get that finished before a fill doesn't overwrite the pattern.
   - A fill leaves alone the registers, main memory and the bytes that a get has yet to deliver.
   - The arithmetic gives the right answers.
-- **Reading the program:** the rest of the assembler, the words of its refusals, how bytes are decoded into instructions, and that a valid program is accepted.
+- **Reading the program:** that a correct source assembles, and to the right bytes and lines, the words of a refusal and the line of any other mistake, and how bytes are decoded into instructions.
 - The order of `races`, the reason that a fault gives and the entry that it names, the `instruction` at which a limit stopped the run, how the seed spreads the delays, and the words of `explain`.
 - **Real time and memory.** At the default limits, the slowest runaway loop that we know of stops in about two minutes, and the largest takes about 300 MB. [slow/runaways.stet](slow/runaways.stet) times them, and the memory was measured by hand.
 

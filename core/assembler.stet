@@ -91,6 +91,9 @@ fn Names.check_new(self, name: Str) {
 }
 
 fn Names.instruction(self, statement: Str, instruction_count: Size) -> Instruction {
+  claim if succeeds { not instructions.writes_r0(result) }
+  claim if succeeds and result.operation.is_jump() { result.constant < instruction_count }
+
   mnemonic = statement[..statement.find_in(blank) else statement.size]
   operation = Operation.all.first_where(each => each.mnemonic == mnemonic)
     else fail Mistake { problem: "there's no instruction called '{mnemonic}'" }
@@ -103,6 +106,15 @@ fn Names.instruction(self, statement: Str, instruction_count: Size) -> Instructi
 
   var instruction = Instruction { operation, fields: [0; 4], constant: 0 }
   for at, operand in operation.operands {
+    // A jump's target is its last operand, and the only one with a constant.
+    invariant if operation.is_jump() {
+      if at < operation.operands.size {
+        instruction.constant == 0
+      } else {
+        instruction.constant < instruction_count
+      }
+    }
+
     (field, constant) = @operand(operand, texts[at].trim(), instruction_count)
     instruction.fields[at] = field
     instruction.constant |= constant  // No operation has two operands that use the constant.

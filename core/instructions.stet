@@ -88,8 +88,12 @@ pub BadProgram is Shown {
 }
 
 pub fn encode(program: [Instruction]) -> List<u8> {
+  claim spells(result, program)
+
   var bytes = List<u8>()
-  for instruction in program {
+  for at, instruction in program {
+    invariant spells(bytes, program[..at])
+
     [a, b, c, d] = instruction.fields
     bytes.put_le16(u16(Int(instruction.operation)))
     bytes.extend([a + 16 * b, c + 16 * d])
@@ -97,6 +101,21 @@ pub fn encode(program: [Instruction]) -> List<u8> {
   }
 
   bytes
+}
+
+// Whether these bytes are the program, in the format at the top of this file.
+spec fn spells(bytes: [u8], program: [Instruction]) -> Bool {
+  bytes.size == program.size * instruction_size and every at, each in program {
+    start = at * instruction_size
+    bytes.load_le16(start) == Int(each.operation)
+      and bytes[start + 2] == each.fields[0] + 16 * each.fields[1]
+      and bytes[start + 3] == each.fields[2] + 16 * each.fields[3]
+      and bytes.load_le32(start + 4) == each.constant
+  }
+}
+
+pub spec fn writes_r0(instruction: Instruction) -> Bool {
+  instruction.operation.operands.first() == :output and instruction.fields[0] == 0
 }
 
 // Whether a run of this program is sure to stay among its instructions.
@@ -114,6 +133,9 @@ pub fn Operation.is_jump(self) -> Bool {
 
 pub fn decode(bytes: [u8]) -> List<Instruction> fails BadProgram {
   claim if succeeds { is_closed(result) }
+  claim every program: List<Instruction> {
+    if spells(bytes, program) and is_closed(program) and not program.any(writes_r0) { succeeds }
+  }
 
   if bytes.size % instruction_size != 0 { fail :partial_instruction }
 
