@@ -152,3 +152,24 @@ test "a source assembles exactly when its bytes would run, and to those bytes" (
     expect workercore.run(bytes, [], 0, Options { max_steps: 10 }) succeeds
   }
 }
+
+test "a negative number can be written in hex" {
+  expect run_source("set r2, 37\nand r2, r2, -0x10\nhalt").registers[2] == 32
+
+  source = """
+    mask = -0x10
+    set r2, mask
+    set r3, r1 + -0x10
+    set r4, r1 - -0x10
+    set r5, -0x80000000
+    halt
+    """
+
+  expect run_source(source).registers[2..=5] == [0xffff_fff0, 240, 272, 0x8000_0000]
+}
+
+test "hex that's out of range or misspelled is refused, and so is hex for a float" {
+  text = each("-0x80000001", "0x-10", "--0x10", "-0x", "-+0x10", "-0x+10", "- 0x10")
+  expect refusal("set r2, {text}\nhalt") == "line 1: expected a 32-bit number, but found '{text}'"
+  expect refusal("vset v0, -0x10\nhalt") == "line 1: expected a float, but found '-0x10'"
+}
