@@ -173,3 +173,34 @@ test "hex that's out of range or misspelled is refused, and so is hex for a floa
   expect refusal("set r2, {text}\nhalt") == "line 1: expected a 32-bit number, but found '{text}'"
   expect refusal("vset v0, -0x10\nhalt") == "line 1: expected a float, but found '-0x10'"
 }
+
+// Each place where a number can stand.
+const number_places = [
+  "set r2, N",
+  "set r2, r3 + N",
+  "set r2, r3-N",
+  "load r2, [N]",
+  "store r2, [r3 - N]",
+  "wait N",
+  "size = N\nset r2, size",
+]
+
+// The edges put the number on both sides of each end of the range, and of zero.
+test "a number means the same in decimal and in hex, wherever it stands" (offset: i32) {
+  (sign, edge) = (each("", "-", "+"), each(0, 1 << 31, 1 << 32))
+  magnitude = (edge + Int(offset)).abs()
+  number = if sign == "-" { -magnitude } else { magnitude }
+  for place in number_places {
+    for text in ["{sign}{magnitude}", "{sign}0x{magnitude.to_radix(16, 1)}"] {
+      source = "{place.replace("N", text)}\nhalt"
+      if -0x8000_0000 <= number <= 0xffff_ffff {
+        constant = if place.has('-') { -number } else { number }
+        expect workercore.assemble(source).bytes.load_le32(4) == constant.floor_mod(1 << 32)
+        expect workercore.assemble(source)
+          == workercore.assemble("{place.replace("N", "{number}")}\nhalt")
+      } else {
+        expect refusal(source) == "line 1: expected a 32-bit number, but found '{text}'"
+      }
+    }
+  }
+}
