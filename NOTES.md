@@ -19,7 +19,8 @@
 12. A fill puts its pattern in every byte of its block, and in no other.
 13. Programs without a fill give the same results, times and races as before, and run as fast.
 14. Whatever assembles is accepted as a program when I run it.
-15. Any source that assembled and ran before, and has no stray CR, gives the same bytes and lines.
+15. Floats aside, a number gives the same bytes whether I write it in decimal or in hex. That includes one with a plus sign, as in `+0x10`.
+16. Any source that assembled and ran before, and has no stray CR, gives the same bytes and lines.
 
 ## Rules that the owner has settled
 - Queueing a 33rd active copy is a fault, even in a correct program. It doesn't stall, since its waiting would then depend on unrelated tags.

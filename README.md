@@ -91,6 +91,7 @@ In the source, `name:` is a label, `name = 512` names a number, and `;` starts a
 ### Source
 `assemble` refuses a source that has a mistake, with its line and what's wrong.
 - **Lines** end with LF or CR LF, which may be mixed. Nothing else ends a line. A CR that isn't directly followed by LF is a mistake wherever it stands, even in a comment, and the first one is named before any other mistake.
+- **Numbers** are decimal, or hex after `0x`, from `-0x80000000` to `0xffffffff`. Either kind can have a sign directly before it, as in `-16` or `-0x10`, and gives the same bytes. A float can't be in hex.
 - **A jump** of any kind to a label with no instruction after it is refused at the jump's line. Such a label is allowed if nothing jumps to it.
 - **The last instruction** has to be `halt` or `jump`, or the source is refused at that instruction's line, so a fragment doesn't assemble by itself. A source with no instructions is refused at line 1. These two are only named if there's no other mistake.
 

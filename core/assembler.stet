@@ -174,9 +174,16 @@ fn Names.value(self, text: Str) -> (Field, u32) {
 fn Names.number(self, text: Str) -> u32 {
   if @numbers.get(text) is some(number) { return number }
 
-  parsed = if text.strip_prefix("0x") is some(hex) { hex.parse_digits(16) } else { text.to_int() }
-  if parsed is some(number) and -(1 << 31) <= number < 1 << 32 { return u32.wrap(number) }
+  if integer(text) is some(number) and -(1 << 31) <= number < 1 << 32 { return u32.wrap(number) }
   fail expected("a 32-bit number", text)
+}
+
+// Reads decimal digits, or 0x and hex digits, after an optional sign.
+fn integer(text: Str) -> Int? {
+  unsigned = text.strip_prefix("-") else text.trim_prefix("+")
+  radix = if unsigned.starts_with("0x") { 16 } else { 10 }
+  magnitude = try unsigned.trim_prefix("0x").parse_digits(radix)
+  if text.starts_with("-") { -magnitude } else { magnitude }
 }
 
 fn register(prefix: u8, text: Str) -> Field? {

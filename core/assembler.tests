@@ -31,6 +31,8 @@ test value_in {
   "set r1, -1"          => (0, 0xffff_ffff)
   "set r1, -2147483648" => (0, 0x8000_0000)
   "set r1, 4294967295"  => (0, 0xffff_ffff)
+  "set r1, 0xFFFFFFFF"  => (0, 0xffff_ffff)
+  "set r1, +0x10"       => (0, 16)
   "load r1, [ r2 + 8 ]" => (2, 8)
   "store r1, [r2-8]"    => (2, 0xffff_fff8)
 }

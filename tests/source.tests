@@ -169,7 +169,7 @@ test "a negative number can be written in hex" {
 }
 
 test "hex that's out of range or misspelled is refused, and so is hex for a float" {
-  text = each("-0x80000001", "0x-10", "--0x10", "-0x", "-+0x10", "-0x+10", "- 0x10")
+  text = each("-0x80000001", "0x-10", "--0x10", "-0x", "-+0x10", "-0x+10", "- 0x10", "0x0x10")
   expect refusal("set r2, {text}\nhalt") == "line 1: expected a 32-bit number, but found '{text}'"
   expect refusal("vset v0, -0x10\nhalt") == "line 1: expected a float, but found '-0x10'"
 }
