@@ -1,8 +1,7 @@
 # Notes
 
 ## Open questions
-- **Should a fill count toward `max_work`?** The ticket only says that it's one instruction toward `max_steps`. But a runaway loop could then write 64 KiB a billion times, which is a hang (rule 6). So for now a fill counts 1 for each whole 16 bytes, and the default allows about 60 GiB of them.
-- **What if a copy of a fill's bytes finishes while the fill is running?** The ticket doesn't say. It's a race either way (rule 2). For now a fill writes all of its bytes in its first cycle, as a store does. So that race is unlucky, a get's bytes replace the pattern, and a put sends the pattern.
+None.
 
 ## Rules that must always hold
 1. A fenced copy never starts before every earlier copy with its tag has finished.
@@ -29,6 +28,8 @@
 - `max_steps`, `max_work` and `max_listed` decide when a long run is a hang. A correct program that needs more than their defaults has to raise them.
 - Only a `halt` lists the copies that it cuts off. After a fault or a limit, `main` can lack a put's bytes while `races` is empty, and only `ending` warns of it.
 - A repeated race describes its first time, even if that copy had finished and a later one hadn't. So `unlucky_times` says that there may have been harm, but not to which bytes.
+- A fill counts toward `max_work`, 1 for each whole 16 bytes.
+- A fill writes its whole block in its first cycle, even if a copy of those bytes finishes while it runs. So that race is unlucky, a get's bytes replace the pattern, and a put sends the pattern.
 
 ## Other rules
 - A `halt`, or an instruction that faults, takes no cycle, but it needs a step to be left under `max_steps`.
