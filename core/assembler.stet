@@ -52,14 +52,20 @@ const ending_rule = "a program has to end with halt or jump"
 // A carriage return by itself may or may not be meant to end a line. After a comment, a wrong guess
 // would lose an instruction, or run one that was commented out.
 fn check_line_endings(source: Str) {
-  for at, byte in source.bytes {
-    if byte == '\r' and source.get(at + 1) != '\n' {
+  var from = 0
+  while source.bytes[from..].find('\r') is some(offset) {
+    invariant every before in 0..from { source[before] != '\r' or source.get(before + 1) == '\n' }
+
+    at = from + offset
+    if source.get(at + 1) != '\n' {
       line = source.bytes[..at].count(each => each == '\n') + 1
       fail BadSource {
         line,
         problem: "there's a stray carriage return, with no line feed after it",
       }
     }
+
+    from = at + 1
   }
 }
 
