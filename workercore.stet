@@ -79,6 +79,7 @@ pub fn run(program: [u8], take data: List<u8>, seed: u64, options: Options = Opt
   claim terminates
   claim never panics except [queue.clock_overflowed, races.count_overflowed]
 
+  // Only malformed bytes or too much data stop a program from starting.
   claim succeeds == (data.size < 1 << 32 and instructions.decode(program) succeeds)
 
   // The caller gets the very report that machine.run's claims are about.
