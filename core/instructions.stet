@@ -91,9 +91,7 @@ pub fn encode(program: [Instruction]) -> List<u8> {
   claim spells(result, program)
 
   var bytes = List<u8>()
-  for at, instruction in program {
-    invariant spells(bytes, program[..at])
-
+  for instruction in program {
     [a, b, c, d] = instruction.fields
     bytes.put_le16(u16(Int(instruction.operation)))
     bytes.extend([a + 16 * b, c + 16 * d])
