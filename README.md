@@ -45,7 +45,7 @@ x is 0
 | `races` | One for each pair of instructions that clashed in a memory, with the bytes, the copy and the cycle of the first time. `times` counts them all, and `unlucky_times` those when the copy hadn't finished. `was_lucky()` is true if it always had |
 | `transfers` | When each copy was queued, started and finished, if you pass `Options { lists_transfers: true }`. A list copy is one item: `request.entry_count` is its number of entries, which is none for a plain copy, and `request.local.size()` its total bytes. Its `request.main` reaches from its lowest byte to its highest, gaps and all, or is 0..0 if it has none |
 
-Three limits in `Options` stop a runaway program. The report then has everything up to that point.
+Three limits in `Options` stop a runaway program. The report then has everything up to that point. A correct program that needs more than their defaults has to raise them.
 
 | Limit | Default | What it counts | `ending` |
 |-|-|-|-|
@@ -96,9 +96,11 @@ In the source, `name:` is a label, `name = 512` names a number, and `;` starts a
 - **The last instruction** has to be `halt` or `jump`, or the source is refused at that instruction's line, so a fragment doesn't assemble by itself. A source with no instructions is refused at line 1. These two are only named if there's no other mistake.
 
 ### Copies and races
-A copy takes 64 cycles, plus 0 to 255 that the seed chooses, plus one for each 16 bytes. Copies run side by side, so they finish out of order, even with the same tag. All of a copy's bytes move at the moment it finishes.
+A copy takes 64 cycles, plus 0 to 255 that the seed chooses, plus one for each 16 bytes. Each tag draws its own delays, so adding copies with one tag doesn't change how long another's take. Copies run side by side, so they finish out of order, even with the same tag. All of a copy's bytes move at the moment it finishes.
 
-A copy is *active* from when it's queued until you wait for its tag, however long ago it finished. Up to 32 can be active, and queueing one more is a fault. It's a race to:
+A copy is *active* from when it's queued until you wait for its tag, however long ago it finished. Up to 32 can be active, and queueing one more is a fault, even in a correct program. It doesn't stall, since its waiting would then depend on unrelated tags.
+
+It's a race to:
 - read or write bytes that an active copy writes, or write bytes that it reads.
 - queue a copy that does either, in the local store or in main memory, unless it's fenced and has that copy's tag. A fence doesn't hold back the copies that come after it.
 - halt while a copy that writes any bytes is active. If it hasn't finished, it's lost.
