@@ -56,10 +56,10 @@ test "a finished copy keeps its place until it's waited for" {
 }
 
 test "a list copy draws one delay, and each piece's time is rounded up" (seed: u64) {
-  var plain = Queue.new(seed), listing = Queue.new(seed)
+  var plain = Queue.new(seed), with_list = Queue.new(seed)
   pieces = Pieces.new([Span.at(200, 17), Span.at(16, 3), Span.at(100, 0)])
   list = Request { ..request(0, size: 20), main: pieces.bounds(), entry_count: 3 }
-  expect listing.add(list, 0, Frozen.of(pieces)).finish
+  expect with_list.add(list, 0, Frozen.of(pieces)).finish
     == plain.add(request(0, size: 0), 0).finish + 3
-  expect listing.add(request(0), 1) == plain.add(request(0), 1)
+  expect with_list.add(request(0), 1) == plain.add(request(0), 1)
 }

@@ -1,11 +1,9 @@
 import workercore { Options, Span }
-import ./helpers { run }
-
-const listing = Options { max_steps: 100_000, lists_transfers: true }
+import ./helpers { run, with_transfers }
 
 test "data goes in, is changed and comes back out" (seed: u64) {
   lines = "get r0, r0, r1, 5 | wait 5 | load r2, [0] | add r2, r2, 1 | store r2, [0]"
-  report = run("{lines} | put r0, r0, r1, 6 | wait 6", [1, 2, 3, 4, 5], seed, listing)
+  report = run("{lines} | put r0, r0, r1, 6 | wait 6", [1, 2, 3, 4, 5], seed, with_transfers)
   expect report.ending is :halted and report.main == [2, 2, 3, 4, 5]
 
   // Each wait comes one cycle after its copy was queued.
@@ -16,7 +14,7 @@ test "data goes in, is changed and comes back out" (seed: u64) {
 
 test "a get's bytes appear at the cycle when it finishes" (seed: u64) {
   spin = "get r0, r0, r1, 0 | top: add r3, r3, 1 | load r2, [0] | jeq r2, r0, top"
-  report = run(spin, [7], seed, listing)
+  report = run(spin, [7], seed, with_transfers)
 
   // The nth load is at cycle 3n - 1.
   last_load = 3 * Int(report.registers[3]) - 1
@@ -37,7 +35,7 @@ test "a fence lets a buffer be refilled while it's still being sent" {
 
 test "a wait leaves another tag's copy unfinished, and the halt loses it" (seed: u64) {
   lines = "put r0, r0, r1, 0 | set r2, 16 | get r1, r0, r2, 1 | wait 1"
-  report = run(lines, List.filled(60_000, u8(7)), seed, listing)
+  report = run(lines, List.filled(60_000, u8(7)), seed, with_transfers)
   expect report.cycles == report.transfers[1].finish + 1
   expect report.local[60_000] == 7 and report.main[0] == 7
 }
@@ -51,14 +49,14 @@ test "a copy that can't be made is a fault" {
   expect run("get r0, r0, r0, 32").ending == :faulted(:no_such_tag(32))
   expect run("wait 256").ending == :faulted(:no_such_tag(256))
 
-  flood = run("top: get r0, r0, r0, 31 | jump top", options: listing)
+  flood = run("top: get r0, r0, r0, 31 | jump top", options: with_transfers)
   expect flood.ending == :faulted(:too_many_copies) and flood.transfers.size == 32
 }
 
 test "of two copies that finish in the same cycle, the one that was queued last wins" {
   lines = "set r2, 1 | get r0, r0, r2, 0 | get r0, r2, r2, 0 | wait 0"
   for seed in 0..3000 {
-    report = run(lines, [7, 8], u64(seed), listing)
+    report = run(lines, [7, 8], u64(seed), with_transfers)
     if report.transfers[0].finish == report.transfers[1].finish {
       expect report.local[0] == 8
       return

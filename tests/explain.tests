@@ -88,12 +88,12 @@ test "without the source, an instruction goes by its position" {
   expect workercore.explain(report).starts_with("Faulted at instruction 0 ")
 }
 
-fn refusal(program: [u8]) -> Text {
+fn program_refusal(program: [u8]) -> Text {
   _ = workercore.run(program, [], 0, Options { max_steps: 10 }) catch e { return "{e}" }
   "accepted"
 }
 
-test refusal {
+test program_refusal {
   [0]                       => "the program's size isn't a multiple of 8 bytes"
   []                        => "the program's last instruction has to be halt or jump"
   [99, 0, 0, 0, 0, 0, 0, 0] => "instruction 0 has an unknown opcode"

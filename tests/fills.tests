@@ -1,11 +1,5 @@
-// Main memory is 256 bytes, and byte i holds i. Seed 7's first delay for tag 0 is 179.
-
 import workercore { Options, Report, Span }
-import ./helpers { counting, races_in, run }
-
-const listing = Options { max_steps: 100_000, lists_transfers: true }
-
-fn listed(lines: Str) -> Report { run(lines, counting(), 7, listing) }
+import ./helpers { counting, races_in, run, run_case, with_transfers }
 
 fn filling(address: Int, size: Int) -> Text {
   "set r2, {address} | set r3, {size} | fill r2, r3, 0x04030201"
@@ -16,27 +10,27 @@ fn repeated(size: Int) -> List<u8> { List.filled_by(size, i => u8(1 + i % 4)) }
 fn zeros(size: Int) -> List<u8> { List.filled(size, u8(0)) }
 
 test "the pattern starts at the block, and its last repeat is cut short" {
-  report = listed(filling(5, 10))
+  report = run_case(filling(5, 10))
   expect report.ending is :halted and (report.cycles, report.waiting) == (3, 0)
   expect report.local[4..16] == [0, 1, 2, 3, 4, 1, 2, 3, 4, 1, 2, 0]
 }
 
 test "a fill changes its block and nothing else, at any alignment" {
   (address, size) = (each(0..5), each(0..70))
-  report = listed(filling(address, size))
+  report = run_case(filling(address, size))
   expect report.local == zeros(address) + repeated(size) + zeros(65536 - address - size)
   expect report.main == counting() and report.transfers.is_empty()
-  expect report.registers == listed("set r2, {address} | set r3, {size}").registers
+  expect report.registers == run_case("set r2, {address} | set r3, {size}").registers
 }
 
 test "a fill takes a cycle for each 16 bytes, and none of them is waiting" {
   (size, cycles) = each((0, 3), (16, 3), (17, 4), (65536, 4098))
-  report = listed(filling(0, size))
+  report = run_case(filling(0, size))
   expect report.ending is :halted and (report.cycles, report.waiting) == (cycles, 0)
 }
 
 test "the value is written as for set" {
-  report = listed(
+  report = run_case(
     "set r3, 16 | fill r0, r3, -1 | set r2, 6 | set r3, 3 | set r4, -1 | fill r2, r3, r4 + 1"
   )
   expect report.local[..16] == List.filled(6, u8(255)) + zeros(3) + List.filled(7, u8(255))
@@ -44,14 +38,14 @@ test "the value is written as for set" {
 
 test "a fill hides the fetch of another buffer" {
   (size, cycles, waiting) = each((1600, 262, 158), (16384, 1028, 0))
-  report = listed("set r2, 4096 | set r3, {size} | get r0, r0, r1, 0 | fill r2, r3, 0 | wait 0")
+  report = run_case("set r2, 4096 | set r3, {size} | get r0, r0, r1, 0 | fill r2, r3, 0 | wait 0")
   expect report.ending is :halted and (report.cycles, report.waiting) == (cycles, waiting)
   expect report.local[..256] == counting() and report.races.is_empty()
   expect report.transfers is [transfer] and (transfer.queued, transfer.finish) == (2, 261)
 }
 
 test "a copy is queued when the fill before it is done" {
-  report = listed("set r3, 33 | fill r0, r3, 0x3F800000 | put r0, r0, r3, 0 | wait 0")
+  report = run_case("set r3, 33 | fill r0, r3, 0x3F800000 | put r0, r0, r3, 0 | wait 0")
   expect report.ending is :halted and (report.cycles, report.waiting) == (251, 245)
   expect report.transfers is [transfer] and transfer.queued == 4
   expect report.main[..32].load_le32s(bits => F32.from_bits(bits)) == List.filled(8, F32(1.0))
@@ -60,22 +54,22 @@ test "a copy is queued when the fill before it is done" {
 
 test "a block may reach the end of the local store" {
   (address, size) = each((65520, 16), (65536, 0))
-  report = listed(filling(address, size))
+  report = run_case(filling(address, size))
   expect report.ending is :halted and report.local[address..] == repeated(size)
 }
 
 test "a block that doesn't fit is a fault, which writes nothing and takes no cycle" {
   (address, size) = each((65521, 16), (65537, 0), (1, 0xffff_ffff), (0xffff_ffff, 0xffff_ffff))
-  report = listed(filling(address, size))
+  report = run_case(filling(address, size))
   expect report.ending == :faulted(:outside_local(Span { start: address, end: address + size }))
   expect (report.instruction, report.cycles) == (2, 2) and report.local == zeros(65536)
 }
 
 test "a fill of any size is one step" {
   lines = filling(0, 65536)
-  expect run(lines, counting(), 7, Options { max_steps: 4 }).ending is :halted
+  expect run_case(lines, Options { max_steps: 4 }).ending is :halted
 
-  stopped = run(lines, counting(), 7, Options { max_steps: 3 })
+  stopped = run_case(lines, Options { max_steps: 3 })
   expect stopped.ending is :out_of_steps and (stopped.instruction, stopped.cycles) == (3, 4098)
   expect stopped.local == repeated(65536)
 }
@@ -87,18 +81,18 @@ test "a fill counts one toward max_work for each whole 16 bytes, and its races c
     ("get r0, r0, r1, 0 | {filling(0, 32)} | wait 0", 80 + 2 + 64),
   )
 
-  expect run(lines, counting(), 7, Options { ..listing, max_work: work }).ending is :halted
-  expect run(lines, counting(), 7, Options { ..listing, max_work: work - 1 }).ending is :out_of_work
+  expect run_case(lines, Options { ..with_transfers, max_work: work }).ending is :halted
+  expect run_case(lines, Options { ..with_transfers, max_work: work - 1 }).ending is :out_of_work
 }
 
 test "the fill that passes max_work is completed" {
-  report = run(filling(0, 65536), counting(), 7, Options { ..listing, max_work: 0 })
+  report = run_case(filling(0, 65536), Options { ..with_transfers, max_work: 0 })
   expect report.ending is :out_of_work and (report.instruction, report.cycles) == (3, 4098)
   expect report.local == repeated(65536)
 }
 
 test "a fill takes no place in the queue" {
-  report = listed("{"get r0, r0, r0, 0 | ".repeat(32)}{filling(0, 16)} | wait 0")
+  report = run_case("{"get r0, r0, r0, 0 | ".repeat(32)}{filling(0, 16)} | wait 0")
   expect report.ending is :halted and report.transfers.size == 32
   expect report.local[..16] == repeated(16)
 }
@@ -122,7 +116,7 @@ test "a fill races as a store does, even with a copy that's far from both its en
 // The copy finishes at cycle 259. A fill elsewhere passes the time, until one of 100 cycles starts
 // on the copy's bytes.
 fn fill_over(mnemonic: Str, cycle: Int) -> Report {
-  listed(
+  run_case(
     "{mnemonic} r0, r0, r1, 0 | {filling(4096, 16 * (cycle - 5))} | {filling(0, 1600)} | wait 0"
   )
 }
@@ -143,11 +137,11 @@ test "a copy that finishes during the fill is an unlucky race, and its bytes mov
 
 test "a copy that finishes during a run's last fill has moved its bytes" {
   lines = "get r0, r0, r1, 0 | {filling(4096, 16384)}"
-  report = run(lines, counting(), 7, Options { max_steps: 4 })
+  report = run_case(lines, Options { max_steps: 4 })
   expect report.ending is :out_of_steps and report.local[..256] == counting()
 }
 
 test "older source may still use fill as a name" {
   lines = each("fill = 3 | set r2, fill", "set r2, 3 | jump fill | set r2, 4 | fill:")
-  expect listed(lines).registers[2] == 3
+  expect run_case(lines).registers[2] == 3
 }

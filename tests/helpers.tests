@@ -1,20 +1,32 @@
 import workercore { Options, Report }
 
-// Runs some lines and then a halt. They can be separated by " | ", to keep a short test short.
+pub const with_transfers = Options { max_steps: 100_000, lists_transfers: true }
+
+// Assembles some lines and then a halt. They can be separated by " | ", to keep a short test short.
+pub fn assembled(lines: Str) -> List<u8> {
+  workercore.assemble("{lines.replace(" | ", "\n")}\nhalt").bytes
+}
+
+// The same bytes without the halt, for the start of a program.
+pub fn fragment(lines: Str) -> List<u8> {
+  bytes = assembled(lines)
+  copy bytes[..bytes.size - 8]
+}
+
+// Runs some lines and then a halt.
 pub fn run(
   lines: Str,
   data: [u8] = [],
   seed: u64 = 0,
   options: Options = Options { max_steps: 100_000 },
 ) -> Report {
-  source = "{lines.replace(" | ", "\n")}\nhalt"
-  workercore.run(workercore.assemble(source).bytes, data, seed, options)
+  workercore.run(assembled(lines), data, seed, options)
 }
 
-// The bytes of the start of a program, which can't be assembled without an ending.
-pub fn fragment(lines: Str) -> List<u8> {
-  bytes = workercore.assemble("{lines}\nhalt").bytes
-  copy bytes[..bytes.size - 8]
+// Runs a case that was worked out by hand. Main memory is 256 bytes, and byte i holds i. The seed
+// is 7, whose first delay for tag 0 is 179.
+pub fn run_case(lines: Str, options: Options = with_transfers) -> Report {
+  run(lines, counting(), 7, options)
 }
 
 pub fn counting(from: Int = 0, end: Int = 256) -> List<u8> {

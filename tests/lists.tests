@@ -2,9 +2,7 @@
 
 import random
 import workercore { Options, Report, Span }
-import ./helpers { counting, races_in, run }
-
-const listing = Options { max_steps: 100_000, lists_transfers: true }
+import ./helpers { counting, races_in, run, run_case, with_transfers }
 
 // Stores a list at an address, and leaves that in r2 and the number of entries in r3.
 fn stored(entries: [(Int, Int)], address: Int = 1024) -> Text {
@@ -23,7 +21,7 @@ fn gather() -> Text {
 }
 
 test "a gather packs its pieces in list order, and its list may be changed at once" {
-  report = run(gather(), counting(), 7, listing)
+  report = run_case(gather())
   expect report.ending is :halted and report.races.is_empty()
   expect report.local[..20] == counting(200, 208) + counting(16, 19) + counting(200, 208) + [0]
 
@@ -40,8 +38,8 @@ test "each entry counts toward max_work as a plain copy does, and an empty list 
     ("getl r0, r0, r0, 0 | wait 0", 64),
   )
 
-  expect run(lines, counting(), 7, Options { ..listing, max_work: work }).ending is :halted
-  expect run(lines, counting(), 7, Options { ..listing, max_work: work - 1 }).ending is :out_of_work
+  expect run_case(lines, Options { ..with_transfers, max_work: work }).ending is :halted
+  expect run_case(lines, Options { ..with_transfers, max_work: work - 1 }).ending is :out_of_work
 }
 
 test "a gather may overwrite its own list" (seed: u64) {
@@ -59,7 +57,7 @@ test "in a scatter the later piece wins, and that's no race" (seed: u64) {
 
 fn after_scatter(lines: Str, seed: u64) -> Report {
   scatter = "{stored([(32, 8), (8, 8), (0, 8)])} | putl r0, r2, r3, 0 | set r4, 512"
-  run("{scatter} | {lines}", counting(), seed, listing)
+  run("{scatter} | {lines}", counting(), seed, with_transfers)
 }
 
 test "a list copy races on its pieces, and never on the gaps" (seed: u64) {
@@ -122,7 +120,7 @@ test "if reading a list passes max_work, that's the ending, though max_listed is
 
 test "a race in reading a list is reported, though the instruction then faults" (seed: u64) {
   lines = "{stored([(0, 8), (250, 8)])} | set r4, 16 | get r2, r0, r4, 0 | getl r0, r2, r3, 1"
-  report = run(lines, counting(), seed, listing)
+  report = run(lines, counting(), seed, with_transfers)
   expect report.ending == :faulted(:entry_outside_main(1, Span { start: 250, end: 258 }))
   expect races_in(report) == "reads local 1024..1040 x1"
   expect report.transfers is [transfer] and transfer.request.entry_count is none
@@ -173,7 +171,8 @@ test "the largest sizes in the longest list are added up exactly" {
 }
 
 test "a list copy takes one place in the queue" {
-  report = run("set r3, 100 | top: getl r0, r0, r3, 0 | jump top", counting(), options: listing)
+  report =
+    run("set r3, 100 | top: getl r0, r0, r3, 0 | jump top", counting(), options: with_transfers)
   expect report.ending == :faulted(:too_many_copies) and report.transfers.size == 32
 }
 
@@ -192,8 +191,8 @@ test "a list copy leaves the bytes that plain copies of its entries would" (seed
     "set r5, {address} | set r6, {size} | {mnemonic} r4, r5, r6, 0 | wait 0 | add r4, r4, r6"
   })
 
-  listed = run("{setup} | {mnemonic}{each("l", "lf")} r4, r2, r3, 0 | wait 0", data, seed)
+  by_list = run("{setup} | {mnemonic}{each("l", "lf")} r4, r2, r3, 0 | wait 0", data, seed)
   plain = run("{setup} | {singly.join(" | ")}", data, seed)
-  expect listed.ending is :halted and listed.races.is_empty()
-  expect listed.main == plain.main and listed.local == plain.local
+  expect by_list.ending is :halted and by_list.races.is_empty()
+  expect by_list.main == plain.main and by_list.local == plain.local
 }

@@ -1,8 +1,9 @@
 import workercore { Span }
 import ./helpers { run }
 
-// r2 and r3 are 16 and 32. Positions count from the first of the lines.
-fn races_in(lines: Str, seed: u64) -> Text {
+// Runs the lines with 16 in r2 and 32 in r3, and names both instructions of each race. Positions
+// count from the first of the lines.
+fn racing_pairs(lines: Str, seed: u64) -> Text {
   report = run("set r2, 16 | set r3, 32 | {lines}", List.filled(64, u8(1)), seed)
   found = report.races.map(race => {
     both = "{race.instruction - 2} with {race.transfer.request.instruction - 2}"
@@ -14,24 +15,24 @@ fn races_in(lines: Str, seed: u64) -> Text {
 
 test "a load or a store races with a get on the bytes that they share" (seed: u64) {
   get = "get r2, r0, r2, 0"
-  expect races_in("{get} | load r4, [12] | load r4, [32] | wait 0", seed) == ""
-  expect races_in("{get} | load r4, [13] | wait 0", seed) == "1 with 0 reads local 16..17"
-  expect races_in("{get} | store r4, [31] | wait 0", seed) == "1 with 0 writes local 31..32"
-  expect races_in("{get} | vload v0, [1] | wait 0", seed) == "1 with 0 reads local 16..17"
-  expect races_in("{get} | vstore v0, [1] | wait 0", seed) == "1 with 0 writes local 16..17"
-  expect races_in("{get} | vunpack v0, [9] | wait 0", seed) == "1 with 0 reads local 16..17"
-  expect races_in("{get} | vpack v0, [9] | wait 0", seed) == "1 with 0 writes local 16..17"
+  expect racing_pairs("{get} | load r4, [12] | load r4, [32] | wait 0", seed) == ""
+  expect racing_pairs("{get} | load r4, [13] | wait 0", seed) == "1 with 0 reads local 16..17"
+  expect racing_pairs("{get} | store r4, [31] | wait 0", seed) == "1 with 0 writes local 31..32"
+  expect racing_pairs("{get} | vload v0, [1] | wait 0", seed) == "1 with 0 reads local 16..17"
+  expect racing_pairs("{get} | vstore v0, [1] | wait 0", seed) == "1 with 0 writes local 16..17"
+  expect racing_pairs("{get} | vunpack v0, [9] | wait 0", seed) == "1 with 0 reads local 16..17"
+  expect racing_pairs("{get} | vpack v0, [9] | wait 0", seed) == "1 with 0 writes local 16..17"
 }
 
 test "a put's buffer may be read, but not written" (seed: u64) {
   lines = "put r0, r0, r2, 0 | load r4, [0] | store r4, [0] | wait 0"
-  expect races_in(lines, seed) == "2 with 0 writes local 0..4"
+  expect racing_pairs(lines, seed) == "2 with 0 writes local 0..4"
 }
 
 test "only a wait for the copy's own tag makes its bytes safe" (seed: u64) {
-  expect races_in("get r0, r0, r2, 1 | wait 1 | load r4, [0]", seed) == ""
+  expect racing_pairs("get r0, r0, r2, 1 | wait 1 | load r4, [0]", seed) == ""
   lines = "get r0, r0, r2, 1 | wait 0 | load r4, [0] | wait 1"
-  expect races_in(lines, seed) == "2 with 0 reads local 0..4"
+  expect racing_pairs(lines, seed) == "2 with 0 reads local 0..4"
 }
 
 test "a race is reported even if the copy finished long before" (seed: u64) {
@@ -83,7 +84,7 @@ test "copies race with each other, in both memories" (seed: u64) {
     ("get r0, r0, r3, 0 | get r2, r2, r0, 0", ""),
   )
 
-  expect races_in("{lines} | wait 0", seed) == expected
+  expect racing_pairs("{lines} | wait 0", seed) == expected
 }
 
 test "a fence covers only its own copy, and only against its own tag" (seed: u64) {
@@ -94,11 +95,11 @@ test "a fence covers only its own copy, and only against its own tag" (seed: u64
     ("getf r0, r0, r0, 0 | store r0, [0]", "2 with 0 writes local 0..4"),
   )
 
-  expect races_in("put r0, r0, r2, 0 | {lines} | wait 0 | wait 1", seed) == expected
+  expect racing_pairs("put r0, r0, r2, 0 | {lines} | wait 0 | wait 1", seed) == expected
 }
 
 test "a halt races with every copy that hasn't been waited for" (seed: u64) {
-  found = races_in("get r0, r0, r2, 0 | put r2, r3, r2, 1", seed)
+  found = racing_pairs("get r0, r0, r2, 0 | put r2, r3, r2, 1", seed)
   expect found == "2 with 0 halts local 0..16, 2 with 1 halts main 32..48"
 }
 

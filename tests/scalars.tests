@@ -1,5 +1,5 @@
 import workercore { Options, Span }
-import ./helpers { fragment, run }
+import ./helpers { assembled, fragment, run }
 
 fn r2_after(lines: Str) -> u32 { run(lines).registers[2] }
 
@@ -64,9 +64,8 @@ test "the halt needs a step too" {
 }
 
 test "no instruction changes r0" {
-  before = fragment("set r2, 7\nstore r2, [11]")
-  program =
-    before + [u8(each(0..36)), 0, 0x20, 0x02, 4, 0, 0, 0] + workercore.assemble("halt\nhalt").bytes
+  before = fragment("set r2, 7 | store r2, [11]")
+  program = before + [u8(each(0..36)), 0, 0x20, 0x02, 4, 0, 0, 0] + assembled("halt")
   report = workercore.run(program, [], 0, Options { max_steps: 100 }) catch e {
     expect "{e}" == "instruction 2 writes to r0, which is always 0"
     return

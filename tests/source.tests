@@ -8,9 +8,34 @@ fn run_source(source: Str) -> Report {
   workercore.run(workercore.assemble(source).bytes, data, 0, Options { max_steps: 1000 })
 }
 
-fn refusal(source: Str) -> Text {
+fn source_refusal(source: Str) -> Text {
   _ = workercore.assemble(source) catch e { return "{e}" }
   "accepted"
+}
+
+test source_refusal {
+  "\nfly r1"               => "line 2: there's no instruction called 'fly'"
+  "set r1"                 => "line 1: set takes 2 operands"
+  "halt 1"                 => "line 1: halt takes 0 operands"
+  "set r0, 1"              => "line 1: r0 is always 0"
+  "set r16, 1"             => "line 1: expected a register from r0 to r15, but found 'r16'"
+  "set r1, 4294967296"     => "line 1: expected a 32-bit number, but found '4294967296'"
+  "set r1, -2147483649"    => "line 1: expected a 32-bit number, but found '-2147483649'"
+  "set r1, r2 + r3"        => "line 1: expected a 32-bit number, but found 'r3'"
+  "load r1, r2"            => "line 1: expected an [address], but found 'r2'"
+  "vset r1, 1"             => "line 1: expected a register from v0 to v15, but found 'r1'"
+  "vset v1, one"           => "line 1: expected a float, but found 'one'"
+  "vsplat v1, v1, 4"       => "line 1: expected x, y, z or w, but found '4'"
+  "jump nowhere"           => "line 1: expected a label, but found 'nowhere'"
+  "a:\na = 1"              => "line 2: 'a' is already defined"
+  "a = 1\na: halt"         => "line 2: 'a' is already defined"
+  "a = 1\na = 2"           => "line 2: 'a' is already defined"
+  "a = b\nb = 1"           => "line 1: expected a 32-bit number, but found 'b'"
+  "b = 1\na = b\nhalt"     => "accepted"
+  "set r1, a\na = 1\nhalt" => "accepted"
+  "r3 = 1"                 => "line 1: 'r3' can't be a name"
+  "3 = 1"                  => "line 1: '3' can't be a name"
+  ": halt"                 => "line 1: '' can't be a name"
 }
 
 const stray_return = "there's a stray carriage return, with no line feed after it"
@@ -28,7 +53,7 @@ test "a stray carriage return is refused at its line, before any other mistake" 
     ("\r", 1),
   )
 
-  expect refusal(source) == "line {line}: {stray_return}"
+  expect source_refusal(source) == "line {line}: {stray_return}"
 }
 
 test "CR LF ends a comment's line" {
@@ -62,7 +87,7 @@ test "however its lines end, a source keeps every instruction or is refused" (
 
   source.add("halt")
   if lines.find_where(((_, end)) => end is :cr) is some(at) {
-    expect refusal(source) == "line {at + 1}: {stray_return}"
+    expect source_refusal(source) == "line {at + 1}: {stray_return}"
     return
   }
 
@@ -78,10 +103,11 @@ const no_instructions = "there are no instructions, and a program has to end wit
 
 test "a jump to a label with no instruction after it is refused at the jump" {
   countdown = "; count\nset r2, 3\ntop: sub r2, r2, 1\njeq r2, r0, done\njump top\ndone:"
-  expect refusal(countdown) == "line 4: {no_instruction_after("done")}"
-  expect refusal("set r2, 1\njump end\njump end\nset r3, 1\nend:")
+  expect source_refusal(countdown) == "line 4: {no_instruction_after("done")}"
+  expect source_refusal("set r2, 1\njump end\njump end\nset r3, 1\nend:")
     == "line 2: {no_instruction_after("end")}"
-  expect refusal("jump end\nend:\n; nothing\nsize = 16") == "line 1: {no_instruction_after("end")}"
+  expect source_refusal("jump end\nend:\n; nothing\nsize = 16")
+    == "line 1: {no_instruction_after("end")}"
 
   report = run_source("{countdown} halt")
   expect report.ending is :halted and report.cycles == 9 and report.registers[2] == 0
@@ -93,21 +119,22 @@ test "a label can come last if nothing jumps to it" {
 }
 
 test "a source has to end with halt or jump" {
-  expect refusal("set r2, 3\ntop: sub r2, r2, 1\njne r2, r0, top\n; end") == "line 3: {bad_ending}"
-  expect refusal(each("", "; nothing\nsize = 16", "\n\nend:")) == "line 1: {no_instructions}"
-  expect refusal("top: jump top") == "accepted"
+  expect source_refusal("set r2, 3\ntop: sub r2, r2, 1\njne r2, r0, top\n; end")
+    == "line 3: {bad_ending}"
+  expect source_refusal(each("", "; nothing\nsize = 16", "\n\nend:")) == "line 1: {no_instructions}"
+  expect source_refusal("top: jump top") == "accepted"
 }
 
 test "how a source ends is only named if it has no other mistake" {
-  expect refusal("fly r1\nset r2, 1") == "line 1: there's no instruction called 'fly'"
-  expect refusal("set r2, 1\nend:\nend:") == "line 3: 'end' is already defined"
-  expect refusal("; nothing\n3 = 1") == "line 2: '3' can't be a name"
+  expect source_refusal("fly r1\nset r2, 1") == "line 1: there's no instruction called 'fly'"
+  expect source_refusal("set r2, 1\nend:\nend:") == "line 3: 'end' is already defined"
+  expect source_refusal("; nothing\n3 = 1") == "line 2: '3' can't be a name"
 }
 
 test "a jump past the end takes its turn among the mistakes in instructions" {
-  expect refusal("jump end\nfly r1\nend:") == "line 1: {no_instruction_after("end")}"
-  expect refusal("fly r1\njump end\nend:") == "line 1: there's no instruction called 'fly'"
-  expect refusal("jump end\nend: fly r1") == "line 2: there's no instruction called 'fly'"
+  expect source_refusal("jump end\nfly r1\nend:") == "line 1: {no_instruction_after("end")}"
+  expect source_refusal("fly r1\njump end\nend:") == "line 1: there's no instruction called 'fly'"
+  expect source_refusal("jump end\nend: fly r1") == "line 2: there's no instruction called 'fly'"
 }
 
 table Statement | text: Str     | opcode: u8 | fields: u8 | is_jump: Bool {
@@ -145,7 +172,7 @@ test "a source assembles exactly when its bytes would run, and to those bytes" (
   }
 
   if mistakes.first() is some(mistake) {
-    expect refusal(source) == mistake
+    expect source_refusal(source) == mistake
     expect workercore.run(bytes, [], 0, Options { max_steps: 10 }) fails BadProgram(_)
   } else {
     expect workercore.assemble(source) == Assembly { bytes, lines }
@@ -170,8 +197,9 @@ test "a negative number can be written in hex" {
 
 test "hex that's out of range or misspelled is refused, and so is hex for a float" {
   text = each("-0x80000001", "0x-10", "--0x10", "-0x", "-+0x10", "-0x+10", "- 0x10", "0x0x10")
-  expect refusal("set r2, {text}\nhalt") == "line 1: expected a 32-bit number, but found '{text}'"
-  expect refusal("vset v0, -0x10\nhalt") == "line 1: expected a float, but found '-0x10'"
+  expect source_refusal("set r2, {text}\nhalt")
+    == "line 1: expected a 32-bit number, but found '{text}'"
+  expect source_refusal("vset v0, -0x10\nhalt") == "line 1: expected a float, but found '-0x10'"
 }
 
 // Each place where a number can stand.
@@ -199,7 +227,7 @@ test "a number means the same in decimal and in hex, wherever it stands" (offset
         expect workercore.assemble(source)
           == workercore.assemble("{place.replace("N", "{number}")}\nhalt")
       } else {
-        expect refusal(source) == "line 1: expected a 32-bit number, but found '{text}'"
+        expect source_refusal(source) == "line 1: expected a 32-bit number, but found '{text}'"
       }
     }
   }
