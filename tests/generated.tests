@@ -2,42 +2,57 @@
 
 import random { Rng }
 import workercore { Ending, Options, Report, Transfer }
-import ./helpers { fragment }
+import ./helpers { assembled, delay, fragment, pick, pick_weighted }
 import ./model { Found, Job }
 
 const data_size = 300
 const options = Options { max_steps: 1500, lists_transfers: true }
 
-fn pick(edit rng: Rng, words: Str) -> Text {
-  rng.choice(words.words().list()) else panic("no words")
+// A program is drawn from some of these kinds of statement, in proportion to their weights.
+table Kind          | weight: F64 {
+  plain_copy        | 3.0
+  wait              | 2.0
+  delay             | 1.0
+  scalar_access     | 1.0
+  vector_access     | 2.0
+  scalar_arithmetic | 1.0
+  vector_arithmetic | 1.0
+  jump              | 1.0
+  list_copy         | 5.0
+  fill              | 4.0
 }
 
-fn spin(edit rng: Rng, label: Int) -> Text {
-  "set r13, {1 + rng.below(150)}\nspin{label}: sub r13, r13, 1\njne r13, r0, spin{label}"
+// The kinds that a program may have. A test runs with and without list copies, and likewise fills.
+fn each_mix() -> List<Kind> {
+  left_out: List<Kind> = each([:list_copy, :fill], [:list_copy], [:fill], [])
+  Kind.all.filter(kind => not left_out.has(kind))
 }
 
 // A copy's operands are set just before it, and r13 is kept for delays, so that few programs fault.
-fn statement(edit rng: Rng, label: Int, label_count: Int) -> Text {
+fn statement(edit rng: Rng, kind: Kind, label: Int, label_count: Int) -> Text {
   (a, b, c) = (2 + rng.below(4), rng.below(6), rng.below(6))
   address = if rng.chance(0.01) { 65520 + rng.below(20) } else { rng.below(data_size) }
-  match rng.below(12) {
-    0..=2 => {
+  match kind {
+    :plain_copy => {
       size = if rng.chance(0.1) { 0 } else { rng.below(50) }
-      setup = "set r10, {address}\nset r11, {rng.below(data_size - 48)}\nset r12, {size}"
-      "{setup}\n{pick(edit rng, "get put getf putf")} r10, r11, r12, {rng.below(3)}"
+      setup = "set r10, {address} | set r11, {rng.below(data_size - 48)} | set r12, {size}"
+      "{setup} | {pick(edit rng, "get put getf putf")} r10, r11, r12, {rng.below(3)}"
     }
-    3 | 4 => "wait {rng.below(3)}"
-    5 => spin(edit rng, label)
-    6 => "{pick(edit rng, "load store")} r{a}, [{address}]"
-    7 | 8 => "{pick(edit rng, "vload vstore vunpack vpack")} v{a}, [{address}]"
-    9 => "{pick(edit rng, "add sub mul min and or xor shl shr")} r{a}, r{b}, r{c} + {rng.below(99)}"
-    10 => match rng.below(6) {
+    :wait => "wait {rng.below(3)}"
+    :delay => delay(1 + rng.below(150), label)
+    :scalar_access => "{pick(edit rng, "load store")} r{a}, [{address}]"
+    :vector_access => "{pick(edit rng, "vload vstore vunpack vpack")} v{a}, [{address}]"
+    :scalar_arithmetic =>
+      "{pick(edit rng, "add sub mul min and or xor shl shr")} r{a}, r{b}, r{c} + {rng.below(99)}"
+    :vector_arithmetic => match rng.below(6) {
       0 => "vset v{a}, {rng.normal() * 100.0}"
       1 => "vsplat v{a}, v{b}, {pick(edit rng, "x y z w")}"
       2 => "vmadd v{a}, v{b}, v{c}, v{rng.below(6)}"
       else => "{pick(edit rng, "vadd vsub vmul vdiv vmin vmax")} v{a}, v{b}, v{c}"
     }
-    else => "{pick(edit rng, "jeq jne jlt jge")} r{b}, r{c}, at{rng.below(label_count)}"
+    :jump => "{pick(edit rng, "jeq jne jlt jge")} r{b}, r{c}, at{rng.below(label_count)}"
+    :list_copy => list_statement(edit rng, label)
+    :fill => fill_statement(edit rng)
   }
 }
 
@@ -47,9 +62,9 @@ fn entry(edit rng: Rng) -> (Int, Int) {
 }
 
 // A program with lists also gets a table of entries to fetch them from.
-fn data_for(edit rng: Rng, has_lists: Bool) -> List<u8> {
+fn data_for(edit rng: Rng, mix: [Kind]) -> List<u8> {
   var data = rng.bytes(data_size)
-  if not has_lists { return data }
+  if not mix.has(:list_copy) { return data }
 
   for _ in 0..24 {
     (address, size) = entry(edit rng)
@@ -64,24 +79,26 @@ fn data_for(edit rng: Rng, has_lists: Bool) -> List<u8> {
 fn list_statement(edit rng: Rng, label: Int) -> Text {
   count = rng.below(9)
   list = if rng.chance(0.2) { rng.below(data_size) } else { 400 + 8 * rng.below(16) }
-  var lines = "set r11, {list}\n"
+  var lines = "set r11, {list} | "
   if rng.chance(0.5) {
     for at in 0..count {
       (address, size) = entry(edit rng)
-      lines.add("set r12, {address}\nstore r12, [r11 + {8 * at}]\n")
-      lines.add("set r12, {size}\nstore r12, [r11 + {8 * at + 4}]\n")
+      lines.add("set r12, {address} | store r12, [r11 + {8 * at}] | ")
+      lines.add("set r12, {size} | store r12, [r11 + {8 * at + 4}] | ")
     }
   } else {
     tag = rng.below(3)
-    lines.add("set r10, {data_size + 8 * rng.below(16)}\nset r12, {8 * count}\n")
-    lines.add("get r11, r10, r12, {tag}\n")
+    lines.add("set r10, {data_size + 8 * rng.below(16)} | set r12, {8 * count} | ")
+    lines.add("get r11, r10, r12, {tag} | ")
     if rng.chance(0.7) {
-      lines.add("{if rng.chance(0.7) { "wait {tag}" } else { spin(edit rng, label) }}\n")
+      lines.add(
+        "{if rng.chance(0.7) { "wait {tag}" } else { delay(1 + rng.below(150), label) }} | "
+      )
     }
   }
 
   local = if rng.chance(0.02) { 65500 + rng.below(40) } else { rng.below(data_size + 200) }
-  lines.add("set r10, {local}\nset r12, {count}\n")
+  lines.add("set r10, {local} | set r12, {count} | ")
   "{lines}{pick(edit rng, "getl putl getlf putlf")} r10, r11, r12, {rng.below(3)}"
 }
 
@@ -94,21 +111,19 @@ fn fill_statement(edit rng: Rng) -> Text {
     rng.below(if rng.chance(0.3) { 5000 } else { 50 })
   }
 
-  "set r10, {address}\nset r12, {size}\nfill r10, r12, r{rng.below(6)} + {rng.below(1 << 32)}"
+  "set r10, {address} | set r12, {size} | fill r10, r12, r{rng.below(6)} + {rng.below(1 << 32)}"
 }
 
 // Most programs end by waiting for everything. All of them then store their vector registers.
-fn program(edit rng: Rng, length: Int, has_lists: Bool, has_fills: Bool) -> List<u8> {
+fn program(edit rng: Rng, mix: [Kind], length: Int) -> List<u8> {
   var lines = List.filled_by(length, at => {
-    if has_fills and rng.chance(0.2) { return "at{at}: {fill_statement(edit rng)}" }
-
-    is_list = has_lists and rng.chance(0.3)
-    "at{at}: {if is_list { list_statement(edit rng, at) } else { statement(edit rng, at, length) }}"
+    kind = pick_weighted(edit rng, mix, each => each.weight)
+    "at{at}: {statement(edit rng, kind, at, length)}"
   })
 
-  if rng.chance(0.8) { lines.push("wait 0\nwait 1\nwait 2") }
+  if rng.chance(0.8) { lines.push("wait 0 | wait 1 | wait 2") }
   for v in 2..6 { lines.push("vstore v{v}, [{1000 + 16 * v}]") }
-  workercore.assemble("{lines.join("\n")}\nhalt").bytes
+  assembled(lines.join(" | "))
 }
 
 fn in_model_words(ending: Ending) -> Text {
@@ -170,41 +185,32 @@ fn expect_agreement(bytes: [u8], data: [u8], seed: u64, limits: Options = option
 }
 
 test "the machine agrees with a plain model" (seed: u64) {
-  (has_lists, has_fills) = (each(false, true), each(false, true))
+  mix = each_mix()
   var rng = random.new(seed)
   for length in [4, 12, 40] {
-    expect_agreement(
-      program(edit rng, length, has_lists, has_fills),
-      data_for(edit rng, has_lists),
-      seed,
-    )
+    expect_agreement(program(edit rng, mix, length), data_for(edit rng, mix), seed)
   }
 }
 
 test "a run stops at its limits as the model does" (seed: u64) {
-  (has_lists, has_fills) = (each(false, true), each(false, true))
+  mix = each_mix()
   var rng = random.new(seed)
   limits = Options {
     ..options,
     max_steps: rng.below(400),
-    max_work: rng.below(if has_lists { 3000 } else { 1000 }),
+    max_work: rng.below(if mix.has(:list_copy) { 3000 } else { 1000 }),
     max_listed: rng.below(16),
   }
 
-  expect_agreement(
-    program(edit rng, 30, has_lists, has_fills),
-    data_for(edit rng, has_lists),
-    seed,
-    limits,
-  )
+  expect_agreement(program(edit rng, mix, 30), data_for(edit rng, mix), seed, limits)
 }
 
 test "a damaged program is refused, or runs as the model does" (seed: u64) {
-  (has_lists, has_fills) = (each(false, true), each(false, true))
+  mix = each_mix()
   var rng = random.new(seed)
-  var bytes = program(edit rng, 20, has_lists, has_fills)
+  var bytes = program(edit rng, mix, 20)
   for _ in 0..3 { bytes[rng.below(bytes.size)] = u8(rng.below(each(41, 256))) }
-  data = data_for(edit rng, has_lists)
+  data = data_for(edit rng, mix)
   _ = workercore.run(bytes, data, seed, options) catch _ { return }
   expect_agreement(bytes, data, seed)
 }
@@ -227,10 +233,10 @@ test "each arithmetic instruction agrees with the model, on awkward values in an
   var rng = random.new(seed), data = List<u8>()
   for _ in 0..80 { data.put_le32(awkward_bits(edit rng)) }
 
-  loads = List.filled_by(16, n => "vload v{n}, [{16 * n}]\nload r{max(n, 1)}, [{256 + 4 * n}]")
-  stores = List.filled_by(16, n => "vstore v{n}, [{16 * n}]\nvpack v{n}, [{256 + 8 * n}]")
-  before = fragment("get r0, r0, r1, 0\nwait 0\n{loads.join("\n")}")
-  after = workercore.assemble("{stores.join("\n")}\nhalt").bytes
+  loads = List.filled_by(16, n => "vload v{n}, [{16 * n}] | load r{max(n, 1)}, [{256 + 4 * n}]")
+  stores = List.filled_by(16, n => "vstore v{n}, [{16 * n}] | vpack v{n}, [{256 + 8 * n}]")
+  before = fragment("get r0, r0, r1, 0 | wait 0 | {loads.join(" | ")}")
+  after = assembled(stores.join(" | "))
   for opcode in 1..=30 {
     if opcode is 11..=21 { continue }
     var word: List<u8> = [
@@ -251,10 +257,10 @@ fn results(report: Report) -> (List<u8>, List<u8>, [u32; 16]) {
 // This doesn't depend on what the model calls a race. If timing can change the results at all, then
 // a race was missed.
 test "no seed changes a clean run's results, or hides a program's first race" (seed: u64) {
-  (has_lists, has_fills) = (each(false, true), each(false, true))
+  mix = each_mix()
   var rng = random.new(seed)
   for length in [3, 6, 9, 12, 15] {
-    (bytes, data) = (program(edit rng, length, has_lists, has_fills), data_for(edit rng, has_lists))
+    (bytes, data) = (program(edit rng, mix, length), data_for(edit rng, mix))
     first = workercore.run(bytes, data, 0, options)
     expect workercore.run(bytes, data, 0, options) == first
     for _ in 0..4 {

@@ -1,3 +1,4 @@
+import random { Rng }
 import workercore { Options, Report }
 
 pub const with_transfers = Options { max_steps: 100_000, lists_transfers: true }
@@ -37,4 +38,17 @@ pub fn races_in(report: Report) -> Text {
   report.races
     .map(race => "{race.action} {race.place} {race.bytes.start}..{race.bytes.end} x{race.times}")
     .join(", ")
+}
+
+// A loop that only passes the time, counting down in r13. A program's delays need different labels.
+pub fn delay(passes: Int, label: Int = 0) -> Text {
+  "set r13, {passes} | spin{label}: sub r13, r13, 1 | jne r13, r0, spin{label}"
+}
+
+pub fn pick(edit rng: Rng, words: Str) -> Text {
+  rng.choice(words.words().list()) else panic("no words")
+}
+
+pub fn pick_weighted<T: Plain>(edit rng: Rng, choices: [T], weight_of: fn(T) -> F64) -> T {
+  choices[rng.weighted(choices.map(weight_of)) else panic("no choices")]
 }

@@ -2,13 +2,12 @@
 
 import random { Rng }
 import workercore
-import ./helpers { run }
+import ./helpers { delay, pick, pick_weighted, run }
 
 // Copies the data 8 bytes at a time, from one instruction. Each copy finishes before the next one
 // is queued, and the last is still going when the loop ends.
 fn slow_copies(mnemonic: Str) -> Text {
-  delay = "set r4, 200 | spin: sub r4, r4, 1 | jne r4, r0, spin"
-  "set r3, 8 | top: {delay} | {mnemonic} r2, r2, r3, 0 | add r2, r2, 8 | jlt r2, r1, top"
+  "set r3, 8 | top: {delay(200)} | {mnemonic} r2, r2, r3, 0 | add r2, r2, 8 | jlt r2, r1, top"
 }
 
 test "a halt that loses a put isn't lucky, though the loop's other puts had finished" (seed: u64) {
@@ -25,44 +24,69 @@ test "a load that gets old bytes isn't lucky, though its other bytes had arrived
   expect not workercore.explain(report).contains("luck")
 }
 
-// Returns a statement, and what follows it in a version of the program that waits for every copy.
-fn statement(edit rng: Rng, label: Int, has_lists: Bool, has_fills: Bool) -> (Text, Text) {
-  (address, tag) = ("r9 + {rng.below(32)}", rng.below(2))
-  if has_fills and rng.chance(0.25) {
-    // A long fill covers the lists too, so its pattern has to make entries that fit.
-    size = rng.below(if rng.chance(0.5) { 6000 } else { 32 })
-    value = if has_lists and size > 32 { 0 } else { rng.below(1 << 32) }
-    return ("set r10, {address} | set r12, {size} | fill r10, r12, {value}", "")
-  }
+// A loop is drawn from some of these kinds of statement, in proportion to their weights.
+table Kind   | weight: F64 {
+  plain_copy | 3.0
+  load       | 1.0
+  store      | 1.0
+  wait       | 1.0
+  delay      | 2.0
+  list_fetch | 1.0
+  list_copy  | 2.0
+  short_fill | 1.5
+  long_fill  | 1.5
+  long_clear | 1.5
+}
 
-  match rng.below(if has_lists { 11 } else { 8 }) {
-    0..=2 => {
+// The kinds that a loop may have. A test runs with and without list copies, and likewise fills. A
+// long fill covers the lists too, so beside them it has to clear, which makes entries that fit.
+fn each_mix() -> List<Kind> {
+  plain: List<Kind> = [:plain_copy, :load, :store, :wait, :delay]
+  others: List<Kind> = each(
+    [],
+    [:short_fill, :long_fill],
+    [:list_fetch, :list_copy],
+    [:list_fetch, :list_copy, :short_fill, :long_clear],
+  )
+
+  plain + others
+}
+
+// Returns a statement, and what follows it in a version of the program that waits for every copy.
+fn statement(edit rng: Rng, mix: [Kind], label: Int) -> (Text, Text) {
+  (address, tag) = ("r9 + {rng.below(32)}", rng.below(2))
+  wait = "wait {tag}"
+  match pick_weighted(edit rng, mix, kind => kind.weight) {
+    :plain_copy => {
       setup = "set r10, {address} | set r11, r9 + {rng.below(32)} | set r12, {1 + rng.below(16)}"
-      mnemonic = ["get", "put", "getf", "putf"][rng.below(4)]
-      ("{setup} | {mnemonic} r10, r11, r12, {tag}", "wait {tag}")
+      ("{setup} | {pick(edit rng, "get put getf putf")} r10, r11, r12, {tag}", wait)
     }
-    3 => ("load r2, [{address}] | add r3, r3, r2 + 1", "")
-    4 => ("store r3, [{address}]", "")
-    5 => ("wait {tag}", "")
-    8 => ("set r10, 200 | set r11, r9 + 100 | set r12, 24 | get r10, r11, r12, {tag}", "wait {tag}")
-    9 | 10 => {
-      mnemonic = ["getl", "putl", "getlf", "putlf"][rng.below(4)]
-      (
-        "set r10, {address} | set r11, 200 | set r12, 3 | {mnemonic} r10, r11, r12, {tag}",
-        "wait {tag}",
-      )
+    :load => ("load r2, [{address}] | add r3, r3, r2 + 1", "")
+    :store => ("store r3, [{address}]", "")
+    :wait => (wait, "")
+    :delay => (delay(1 + rng.below(200), label), "")
+    :list_fetch =>
+      ("set r10, 200 | set r11, r9 + 100 | set r12, 24 | get r10, r11, r12, {tag}", wait)
+    :list_copy => {
+      setup = "set r10, {address} | set r11, 200 | set r12, 3"
+      ("{setup} | {pick(edit rng, "getl putl getlf putlf")} r10, r11, r12, {tag}", wait)
     }
-    else =>
-      ("set r4, {1 + rng.below(200)} | spin{label}: sub r4, r4, 1 | jne r4, r0, spin{label}", "")
+    :short_fill => (fill(address, rng.between(0, 32), rng.below(1 << 32)), "")
+    :long_fill => (fill(address, rng.below(6000), rng.below(1 << 32)), "")
+    :long_clear => (fill(address, rng.below(6000), 0), "")
   }
+}
+
+fn fill(address: Str, size: Int, pattern: Int) -> Text {
+  "set r10, {address} | set r12, {size} | fill r10, r12, {pattern}"
 }
 
 // This doesn't depend on what counts as a race, or as luck.
 test "if every race was lucky, the results are as if each copy had been waited for" (seed: u64) {
-  (has_lists, has_fills) = (each(false, true), each(false, true))
+  mix = each_mix()
   var rng = random.new(seed)
   for _ in 0..20 {
-    var statements = List.filled_by(5, at => statement(edit rng, at, has_lists, has_fills))
+    var statements = List.filled_by(5, at => statement(edit rng, mix, at))
     statements.insert(1 + rng.below(5), ("add r9, r9, 16 | set r8, 48 | jlt r9, r8, top", ""))
     hasty = statements.map(((text, _)) => text).join(" | ")
     patient = statements.map(((text, wait)) => "{text} | {wait}").join(" | ")

@@ -154,7 +154,8 @@ fn Model.execute(edit self, word: [u8]) {
       pieces = list.chunks(8).map(entry => (Int(entry.load_le32(0)), Int(entry.load_le32(4))))
       @queue(opcode is 36 | 38, opcode >= 38, @scalars[a], pieces, tag, is_list: true)
     }
-    else => @fill(@scalars[a], @scalars[b], @scalars[c] +% constant)
+    40 => @fill(@scalars[a], @scalars[b], @scalars[c] +% constant)
+    else => panic("the model has no opcode {opcode}")
   }
 
   @position += 1
