@@ -10,9 +10,9 @@ const crowded = """
         set r2, 1000
         set r3, 8
         set r4, 1256
-  fill: get r2, r0, r3, 0
+  more: get r2, r0, r3, 0
         add r2, r2, 8
-        jlt r2, r4, fill
+        jlt r2, r4, more
   top:  vload v0, [0]
         vload v1, [2000]
         vstore v0, [2016]

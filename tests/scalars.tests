@@ -1,4 +1,5 @@
 import workercore { Options, Span }
+import ../core/instructions { Operation }
 import ./helpers { assembled, fragment, run }
 
 fn r2_after(lines: Str) -> u32 { run(lines).registers[2] }
@@ -64,8 +65,8 @@ test "the halt needs a step too" {
 }
 
 test "no instruction changes r0" {
-  before = fragment("set r2, 7 | store r2, [11]")
-  program = before + [u8(each(0..36)), 0, 0x20, 0x02, 4, 0, 0, 0] + assembled("halt")
+  word: [u8] = [u8(Int(each(Operation.all))), 0, 0x20, 0x02, 4, 0, 0, 0]
+  program = fragment("set r2, 7 | store r2, [11]") + word + assembled("halt")
   report = workercore.run(program, [], 0, Options { max_steps: 100 }) catch e {
     expect "{e}" == "instruction 2 writes to r0, which is always 0"
     return
