@@ -1,5 +1,5 @@
 import workercore { Options, Span }
-import ./helpers { run, with_transfers }
+import ./helpers { counting, run, run_case, with_transfers }
 
 test "data goes in, is changed and comes back out" (seed: u64) {
   lines = "get r0, r0, r1, 5 | wait 5 | load r2, [0] | add r2, r2, 1 | store r2, [0]"
@@ -70,4 +70,25 @@ test "a copy may be empty, or fill the local store" {
   data = List.filled_by(65536, i => u8.wrap(i * 7))
   report = run("get r0, r0, r1, 0 | put r1, r1, r0, 0 | wait 0", data)
   expect report.ending is :halted and report.local == data and report.transfers.is_empty()
+}
+
+test "an empty copy may be at the end of main memory, and no further" {
+  at_end = run_case("set r2, 256 | get r0, r2, r0, 0")
+  expect at_end.ending is :halted and at_end.cycles == 2
+  expect at_end.transfers.size == 1 and at_end.races.is_empty()
+
+  past_end = run_case("set r2, 257 | get r0, r2, r0, 0")
+  expect past_end.ending == :faulted(:outside_main(Span { start: 257, end: 257 }))
+  expect past_end.cycles == 1 and past_end.transfers.is_empty()
+}
+
+test "a fault keeps a put's bytes only if it had finished, and reports no race" {
+  early = run_case("put r0, r0, r1, 0 | wait 32")
+  expect early.ending == :faulted(:no_such_tag(32)) and early.cycles == 1
+  expect early.races.is_empty() and early.main == counting()
+
+  late = run_case("put r0, r0, r1, 0 | set r2, 8192 | fill r2, r2, 0 | wait 32")
+  expect late.ending == :faulted(:no_such_tag(32)) and late.cycles == 514
+  expect late.races.is_empty() and late.main == List.filled(256, u8(0))
+  expect late.transfers is [transfer] and transfer.finish == 259
 }

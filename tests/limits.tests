@@ -1,5 +1,5 @@
-import workercore { Options }
-import ./helpers { run }
+import workercore { Ending, Options }
+import ./helpers { run, run_case, with_transfers }
 
 // A thorough run damages the programs, and some then loop for ever.
 const short = Options { max_steps: 1000 }
@@ -48,4 +48,16 @@ test "a halt that passes a limit is still a halt" {
 test "the largest limits can be asked for" {
   options = Options { max_steps: 1 << 48, max_work: Int.max_value(), max_listed: 1 << 56 }
   expect run("get r0, r0, r1, 0 | load r2, [0] | wait 0", [7], options: options).ending is :halted
+}
+
+test "of several limits at once, the ending names max_work first and max_steps last" {
+  one_step = Options { ..with_transfers, max_steps: 1 }
+  (options, ending) = each(
+    (one_step, Ending.out_of_steps),
+    (Options { ..one_step, max_listed: 0 }, Ending.report_full),
+    (Options { ..one_step, max_listed: 0, max_work: 0 }, Ending.out_of_work),
+  )
+
+  report = run_case("get r0, r0, r1, 0 | wait 0", options)
+  expect (report.ending, report.instruction, report.cycles) == (ending, 1, 1)
 }

@@ -1,7 +1,7 @@
 // Main memory is 256 bytes, and byte i holds i.
 
 import random
-import workercore { Options, Report, Span }
+import workercore { Fault, Options, Report, Span }
 import ./helpers { counting, races_in, run, run_case, with_transfers }
 
 // Stores a list at an address, and leaves that in r2 and the number of entries in r3.
@@ -106,6 +106,13 @@ test "reading a list races with a get that writes it, fence or no fence" (seed: 
   expect patient.races.is_empty() and patient.local[..11] == gathered
 }
 
+test "a list may be read while a put is sending it" {
+  sending = "set r2, 1024 | set r3, 1 | set r4, 8 | store r4, [1028] | put r2, r4, r4, 0"
+  report = run_case("{sending} | getl r0, r2, r3, 1 | wait 0 | wait 1")
+  expect report.ending is :halted and (report.cycles, report.waiting) == (256, 248)
+  expect report.races.is_empty() and report.local[..8] == counting(0, 8)
+}
+
 test "reading the list is judged first, and is a time of its own" (seed: u64) {
   lines = "{stored([(0, 8)], 64)} | get r0, r0, r1, 0 | getl r0, r2, r3, 1 | wait 0 | wait 1"
   expect races_in(run(lines, counting(), seed)) == "reads local 64..72 x2"
@@ -174,6 +181,19 @@ test "a list copy takes one place in the queue" {
   report =
     run("set r3, 100 | top: getl r0, r0, r3, 0 | jump top", counting(), options: with_transfers)
   expect report.ending == :faulted(:too_many_copies) and report.transfers.size == 32
+}
+
+test "a list copy's faults are named in order: the local store, main memory and a full queue" {
+  (size, fault) = each(
+    (65537, Fault.outside_local(Span { start: 0, end: 65537 })),
+    (257, Fault.entry_outside_main(0, Span { start: 0, end: 257 })),
+    (256, Fault.too_many_copies),
+  )
+
+  gets = "get r0, r0, r0, 0 | ".repeat(32)
+  report = run_case("{gets}set r2, {size} | store r2, [4] | set r3, 1 | getl r0, r0, r3, 0")
+  expect report.ending == :faulted(fault)
+  expect (report.instruction, report.cycles, report.transfers.size) == (35, 35, 32)
 }
 
 test "the explanation calls it a list copy" {

@@ -125,6 +125,18 @@ test "a source has to end with halt or jump" {
   expect source_refusal("top: jump top") == "accepted"
 }
 
+test "a bad definition is named before an earlier bad instruction" {
+  expect source_refusal("fly r1\n3 = 1\nhalt") == "line 2: '3' can't be a name"
+}
+
+test "a named number isn't a float or a label, and a label isn't a number" {
+  expect source_refusal("one = 1\nvset v0, one\nhalt")
+    == "line 2: expected a float, but found 'one'"
+  expect source_refusal("n = 0\njump n") == "line 2: expected a label, but found 'n'"
+  expect source_refusal("top: set r2, top\nhalt")
+    == "line 1: expected a 32-bit number, but found 'top'"
+}
+
 test "how a source ends is only named if it has no other mistake" {
   expect source_refusal("fly r1\nset r2, 1") == "line 1: there's no instruction called 'fly'"
   expect source_refusal("set r2, 1\nend:\nend:") == "line 3: 'end' is already defined"
