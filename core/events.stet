@@ -2,6 +2,7 @@
 // that log, and nothing here is built. Don't share code between these and the machine, or one slip
 // would change both.
 
+import ./hazards
 import ./memory { Step }
 import ./queue { Cycle, Job, Tag, Transfer }
 import ./races { Access, Sighting }
@@ -72,6 +73,10 @@ pub spec fn sightings_in(log: [Event]) -> [Sighting] {
 }
 
 pub spec fn Event.sightings(self, active: [Job]) -> [Sighting] {
+  claim hazards.are_seen(self, active, :local, result)
+  claim hazards.are_seen(self, active, :main, result)
+  claim hazards.account_for(self, active, result)
+
   match self {
     :loads(span, Step { instruction, now }) | :reads_list(span, Step { instruction, now }, _) =>
       races.sightings(Access { instruction, action: :reads, place: :local, span }, active, now)

@@ -114,23 +114,6 @@ fn count_listed(recorded: Races, listed: List<Transfer>?) -> Int {
 pub inline fn Memory.load<n>(edit self, address: u32, step: Step) -> [u8; n] fails Fault {
   claim fails == (address + n > local_size)
   claim @log == old @log + if succeeds { [Event.loads(Span.at(address, u32(n)), step)] } else { [] }
-  claim @queue.active == old @queue.active and @races.includes(old @races)
-
-  // Reading a byte that an active get writes is reported, whatever the time is.
-  claim if succeeds {
-    every job in @queue.active {
-      if job.transfer.request.direction is :get
-          and job.transfer.request.local.overlaps(Span.at(address, u32(n))) {
-        @races.has(step.instruction, job, :local)
-      }
-    }
-  }
-
-  // No other load is reported.
-  claim identical(@races, old @races) or any job in @queue.active {
-    job.transfer.request.direction is :get
-      and job.transfer.request.local.overlaps(Span.at(address, u32(n)))
-  }
 
   span = Span.at(address, u32(n))
   @touch(span, step, writes: false)
@@ -144,21 +127,6 @@ pub inline fn Memory.store<n>(edit self, address: u32, bytes: [u8; n], step: Ste
   claim fails == (address + n > local_size)
   claim @log
     == old @log + if succeeds { [Event.stores(Span.at(address, u32(n)), step)] } else { [] }
-  claim @queue.active == old @queue.active and @races.includes(old @races)
-
-  // Writing a byte that any active copy uses is reported.
-  claim if succeeds {
-    every job in @queue.active {
-      if job.transfer.request.local.overlaps(Span.at(address, u32(n))) {
-        @races.has(step.instruction, job, :local)
-      }
-    }
-  }
-
-  // No other store is reported.
-  claim identical(@races, old @races) or any job in @queue.active {
-    job.transfer.request.local.overlaps(Span.at(address, u32(n)))
-  }
 
   span = Span.at(address, u32(n))
   @touch(span, step, writes: true)
@@ -243,22 +211,6 @@ fn repeat(pattern: u32, edit block: [u8]) {
   words = block.size / 4
   for word in 0..words { block.store_le32(4 * word, pattern) }
   for at in 4 * words..block.size { block[at] = pattern.le_bytes()[at % 4] }
-}
-
-spec fn is_ordered(later: Request, earlier: Request) -> Bool {
-  later.is_fenced and later.tag == earlier.tag
-}
-
-spec fn clash_locally(later: Request, earlier: Request) -> Bool {
-  has_writer = later.direction is :get or earlier.direction is :get
-  has_writer and later.local.overlaps(earlier.local) and not is_ordered(later, earlier)
-}
-
-spec fn clash_in_main(later: Request, pieces: Frozen<Pieces>?, earlier: Job) -> Bool {
-  has_writer = later.direction is :put or earlier.transfer.request.direction is :put
-  has_writer
-    and spans.meet(lists.spans_of(later.main, pieces), earlier.main_spans())
-    and not is_ordered(later, earlier.transfer.request)
 }
 
 pub fn Memory.copy_later(edit self, request: Request, now: Cycle) fails Fault {
@@ -351,7 +303,6 @@ fn Memory.read_list(edit self, span: Span, step: Step) -> List<Span> fails Fault
   }
 
   claim if succeeds { lists.are_listed(result, @local[span.start..span.end]) }
-  claim @queue.active == old @queue.active
   claim events.work_in(@log) <= events.work_in(old @log) + 32 * 64
   claim @listed_count()
     <= (old self).listed_count()
@@ -396,31 +347,6 @@ inline fn Memory.enqueue(edit self, request: Request, pieces: Frozen<Pieces>?, n
       + (old @queue.active).count(job => not (old @races).has(request.instruction, job, :local))
   claim fails == (old @queue.active.size >= queue.max_active)
   claim if fails { @log == old @log } else { has_queued(@log, old @log, request, pieces, now) }
-  claim if succeeds {
-    @queue.active.last() is some(added)
-      and added.transfer.request == request
-      and @queue.active == old @queue.active + [added]
-  }
-
-  claim @races.includes(old @races)
-  claim if succeeds {
-    every earlier in old @queue.active {
-      if clash_locally(request, earlier.transfer.request) {
-        @races.has(request.instruction, earlier, :local)
-      }
-    }
-  }
-
-  claim if succeeds {
-    every earlier in old @queue.active {
-      if clash_in_main(request, pieces, earlier) { @races.has(request.instruction, earlier, :main) }
-    }
-  }
-
-  // No other copy is reported.
-  claim identical(@races, old @races) or any earlier in old @queue.active {
-    clash_locally(request, earlier.transfer.request) or clash_in_main(request, pieces, earlier)
-  }
 
   proof bounds_work(lists.spans_of(request.main, pieces))
   transfer = @queue.add(request, now, pieces)
@@ -446,8 +372,6 @@ proof fn bounds_work(pieces: [Span]) {
 
 // Returns the cycle at which the program may go on.
 pub fn Memory.wait(edit self, tag: Tag, now: Cycle) -> Cycle {
-  claim @queue.active == (old @queue.active).filter(job => job.transfer.request.tag != tag)
-  claim @races.includes(old @races)
   claim queue.is_first_clear(result, now, tag, old @queue.history)
   claim @log == old @log + [Event.waits(Wait { tag, from: now, until: result })]
 
@@ -463,14 +387,6 @@ pub fn Memory.wait(edit self, tag: Tag, now: Cycle) -> Cycle {
 
 pub fn Memory.halt(edit self, step: Step) {
   claim @log == old @log + [Event.halts(step)]
-  claim @races.includes(old @races)
-  claim every job in @queue.active {
-    match job.transfer.request.direction {
-      :get => job.transfer.request.local.size() == 0 or @races.has(step.instruction, job, :local)
-      :put =>
-        job.main_spans().all(span => span.size() == 0) or @races.has(step.instruction, job, :main)
-    }
-  }
 
   access = Access {
     instruction: step.instruction,

@@ -187,15 +187,7 @@ fn cycles_for(bytes: Span) -> Int { bytes.size().ceil_div(bytes_per_cycle) }
 
 // Retires the copies with this tag, and returns the cycle at which the program may go on.
 pub fn Queue.wait(edit self, tag: Tag, now: Cycle) -> Cycle {
-  // It lasts until every copy with this tag has finished.
-  claim result >= now
-  claim every transfer in @history {
-    if transfer.request.tag == tag { transfer.finish <= result }
-  }
-
-  // If it lasts at all, it ends just as one of them finishes, so it never waits for another tag.
-  claim result == now or finishes_at(@history, tag, result)
-
+  claim is_first_clear(result, now, tag, @history)
   claim @active == (old @active).filter(job => job.transfer.request.tag != tag)
   claim @history == old @history and @seed == old @seed
 

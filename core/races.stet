@@ -169,6 +169,8 @@ internal fn Race.clash(self) -> Clash {
   Clash { instruction: @instruction, queued_by: @transfer.request.instruction, place: @place }
 }
 
+// The claims that use these two are only steps of a proof. They show that a pair of instructions
+// adds its race just once, which bounds how much one instruction can add to the report.
 pub spec fn Races.has(self, instruction: Size, earlier: Job, place: Place) -> Bool {
   @found.has(Clash { instruction, queued_by: earlier.transfer.request.instruction, place })
 }
