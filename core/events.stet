@@ -4,7 +4,7 @@
 
 import ./hazards
 import ./memory { Step }
-import ./queue { Cycle, Job, Tag, Transfer }
+import ./queue { Cycle, ActiveCopy, Tag, Transfer }
 import ./races { Access, Sighting }
 import ./spans { Span }
 
@@ -16,14 +16,14 @@ pub type Event =
   | reads_list(Span, Step, List<Span>)  // With the pieces that it found there.
   | stores(Span, Step)
   | fills(Span, Step, u32)  // With its pattern.
-  | queues(Job)
+  | queues(ActiveCopy)
   | waits(Wait)
   | halts(Step)
 
 pub spec fn copies_in(log: [Event]) -> [Transfer] {
   last = log.last() else return []
   before = copies_in(log[..log.size - 1])
-  if last is :queues(job) { before + [job.transfer] } else { before }
+  if last is :queues(added) { before + [added.transfer] } else { before }
 }
 
 pub spec fn waiting_in(log: [Event]) -> Int {
@@ -43,24 +43,24 @@ pub spec fn stall_in(log: [Event]) -> Int { waiting_in(log) + filling_in(log) }
 
 // What counts toward max_work.
 pub spec fn work_in(log: [Event]) -> Int {
-  log.sum(event => if event is :queues(job) { work_of(job) } else { 0 })
+  log.sum(event => if event is :queues(added) { work_of(added) } else { 0 })
     + log.sum(event => if event is :fills(span, _, _) { (span.end - span.start) / 16 } else { 0 })
     + 64 * sightings_in(log).size
 }
 
 // Each piece counts as a plain copy of its size does, and an empty list counts 64.
-pub spec fn work_of(job: Job) -> Int {
-  pieces = job.main_spans()
+pub spec fn work_of(added: ActiveCopy) -> Int {
+  pieces = added.main_spans()
   if pieces.size == 0 { 64 } else { pieces.sum(piece => 64 + (piece.end - piece.start) / 16) }
 }
 
 // A copy is active from when it's queued until a wait for its tag.
-pub spec fn active_after(log: [Event]) -> [Job] {
+pub spec fn active_after(log: [Event]) -> [ActiveCopy] {
   last = log.last() else return []
   before = active_after(log[..log.size - 1])
   match last {
-    :queues(job) => before + [job]
-    :waits(wait) => before.filter(job => job.transfer.request.tag != wait.tag)
+    :queues(added) => before + [added]
+    :waits(wait) => before.filter(each => each.transfer.request.tag != wait.tag)
     :loads(_, _) | :reads_list(_, _, _) | :stores(_, _) | :fills(_, _, _) | :halts(_) => before
   }
 }
@@ -72,7 +72,7 @@ pub spec fn sightings_in(log: [Event]) -> [Sighting] {
   sightings_in(before) + last.sightings(active_after(before))
 }
 
-pub spec fn Event.sightings(self, active: [Job]) -> [Sighting] {
+pub spec fn Event.sightings(self, active: [ActiveCopy]) -> [Sighting] {
   claim hazards.are_seen(self, active, :local, result)
   claim hazards.are_seen(self, active, :main, result)
   claim hazards.account_for(self, active, result)
@@ -82,7 +82,7 @@ pub spec fn Event.sightings(self, active: [Job]) -> [Sighting] {
       races.sightings(Access { instruction, action: :reads, place: :local, span }, active, now)
     :stores(span, Step { instruction, now }) | :fills(span, Step { instruction, now }, _) =>
       races.sightings(Access { instruction, action: :writes, place: :local, span }, active, now)
-    :queues(Job { transfer: Transfer { request, queued, .. }, pieces }) => {
+    :queues(ActiveCopy { transfer: Transfer { request, queued, .. }, pieces }) => {
       is_get = request.direction is :get
       local = Access {
         instruction: request.instruction,
@@ -122,7 +122,7 @@ pub spec fn is_on_time(log: [Event], seed: u64) -> Bool {
   last = log.last() else return true
   before = log[..log.size - 1]
   is_on_time(before, seed) and match last {
-    :queues(job) => job.is_on_time(copies_in(before), seed)
+    :queues(added) => added.is_on_time(copies_in(before), seed)
     :waits(wait) => queue.is_first_clear(wait.until, wait.from, wait.tag, copies_in(before))
     :loads(_, _) | :reads_list(_, _, _) | :stores(_, _) | :fills(_, _, _) | :halts(_) => true
   }

@@ -5,30 +5,32 @@
 // It goes further than promises.stet, which leaves out some races, and never says what isn't one.
 
 import ./events { Event }
-import ./queue { Job, Request }
+import ./queue { ActiveCopy, Request }
 import ./races { Place, Sighting }
 import ./spans
 
 // Whether each of the event's hazards in this memory was seen.
-pub spec fn are_seen(event: Event, active: [Job], place: Place, seen: [Sighting]) -> Bool {
+pub spec fn are_seen(event: Event, active: [ActiveCopy], place: Place, seen: [Sighting]) -> Bool {
   every earlier in active {
     if is_hazard(event, earlier, place) {
-      any sighting in seen { sighting.job == earlier and sighting.access.place == place }
+      any sighting in seen {
+        sighting.earlier == earlier and sighting.access.place == place
+      }
     }
   }
 }
 
 // Whether nothing but the event's hazards was seen.
-pub spec fn account_for(event: Event, active: [Job], seen: [Sighting]) -> Bool {
+pub spec fn account_for(event: Event, active: [ActiveCopy], seen: [Sighting]) -> Bool {
   every sighting in seen {
-    active.has(sighting.job)
-      and is_hazard(event, sighting.job, sighting.access.place)
+    active.has(sighting.earlier)
+      and is_hazard(event, sighting.earlier, sighting.access.place)
       and is_by(event, sighting.access.instruction)
   }
 }
 
 // The time never comes into it.
-spec fn is_hazard(event: Event, earlier: Job, place: Place) -> Bool {
+spec fn is_hazard(event: Event, earlier: ActiveCopy, place: Place) -> Bool {
   request = earlier.transfer.request
   match event {
     :loads(span, _) | :reads_list(span, _, _) =>
@@ -51,7 +53,7 @@ spec fn clash_locally(later: Request, earlier: Request) -> Bool {
   has_writer and later.local.overlaps(earlier.local) and not is_ordered(later, earlier)
 }
 
-spec fn clash_in_main(later: Job, earlier: Job) -> Bool {
+spec fn clash_in_main(later: ActiveCopy, earlier: ActiveCopy) -> Bool {
   (second, first) = (later.transfer.request, earlier.transfer.request)
   (second.direction is :put or first.direction is :put)
     and spans.meet(later.main_spans(), earlier.main_spans())

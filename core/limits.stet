@@ -1,7 +1,7 @@
 // What stops a program that would otherwise take all of the caller's time or memory.
 
 import ./events
-import ./queue { Job }
+import ./queue { ActiveCopy }
 import ./report { Ending }
 import ./spans { Span }
 
@@ -32,16 +32,16 @@ pub data Options {
 // too. The reading is in the local store, so it adds no race to the report that the copy couldn't.
 pub const most_step_work = 64 + 4096 + 64 * 64
 pub const most_list_work = 8192 * 64 + 4096 + 96 * 64
-pub const most_step_listed = 1 + 64
+pub const most_step_reported = 1 + 64
 
 pub const race_work = 64
 
-pub fn copy_work(job: Job) -> Int {
-  proved require job.main_spans().size <= 8192
+pub fn copy_work(added: ActiveCopy) -> Int {
+  proved require added.main_spans().size <= 8192
 
-  claim result == events.work_of(job)
+  claim result == events.work_of(added)
 
-  pieces = job.pieces else return piece_work(job.transfer.request.main)
+  pieces = added.pieces else return piece_work(added.transfer.request.main)
   max(pieces.in_order.sum(piece_work), 64)
 }
 
@@ -70,16 +70,16 @@ pub fn Budget.ending(self) -> Ending {
   }
 }
 
-// Whether the budget is right for a run that has done this much work, and listed this much.
-pub spec fn Budget.reflects(self, options: Options, work: Int, listed: Int) -> Bool {
+// Whether the budget is right for a run that has done this much work, and reported this much.
+pub spec fn Budget.reflects(self, options: Options, work: Int, reported: Int) -> Bool {
   @max_listed == options.max_listed and match @limit {
     :out_of_work =>
       @max_steps == 0 and work > options.max_work and @work_left >= options.max_work - work
     :report_full =>
-      @max_steps == 0 and listed > options.max_listed and @work_left == options.max_work - work
+      @max_steps == 0 and reported > options.max_listed and @work_left == options.max_work - work
     else => @max_steps == options.max_steps
       and @work_left == options.max_work - work
-      and listed <= options.max_listed
+      and reported <= options.max_listed
   }
 }
 
@@ -91,12 +91,12 @@ pub fn Budget.new(options: Options) -> Budget {
   }
 }
 
-// `listed` is the number of races and copies that the report has so far.
-pub fn Budget.spend(edit self, work: Work, listed: Int) {
+// `reported` is the number of races and copies that the report has so far.
+pub fn Budget.spend(edit self, work: Work, reported: Int) {
   // A list copy spends twice, and max_listed mustn't replace max_work as the ending.
   if work > @work_left or @limit is :out_of_work { return @stop(:out_of_work) }
   @work_left -= work
-  if listed > @max_listed { @stop(:report_full) }
+  if reported > @max_listed { @stop(:report_full) }
 }
 
 fn Budget.stop(edit self, limit: Limit) {

@@ -47,7 +47,7 @@ spec fn most_step_work(program: [Instruction]) -> Int {
 spec fn Core.is_near_limits(self, memory: Memory, program: [Instruction]) -> Bool {
   @steps <= memory.options.max_steps
     and events.work_in(memory.log) <= memory.options.max_work + most_step_work(program)
-    and memory.listed_count() <= memory.options.max_listed + limits.most_step_listed
+    and memory.reported_count() <= memory.options.max_listed + limits.most_step_reported
 }
 
 // A report, and what really happened, for the claims to compare it with.
@@ -79,16 +79,16 @@ pub fn run(program: [Instruction], take data: List<u8>, seed: u64, options: Opti
 
   // And so the spec's promises are kept.
   claim promises.fences_hold(result.log) and promises.waits_are_exact(result.log)
-  claim promises.early_touches_are_listed(result.log, result.report.races)
-  claim promises.collisions_are_listed(result.log, result.report.races)
+  claim promises.early_touches_are_reported(result.log, result.report.races)
+  claim promises.collisions_are_reported(result.log, result.report.races)
   claim promises.harm_is_never_lucky(result.log, result.report.races)
 
   // A run keeps to its limits, give or take its last instruction, and only stops for a true reason.
   spec work = events.work_in(result.log)
-  spec listed = result.report.races.size + result.report.transfers.size
+  spec reported = result.report.races.size + result.report.transfers.size
   claim steps <= options.max_steps
   claim work <= options.max_work + most_step_work(program)
-  claim listed <= options.max_listed + limits.most_step_listed
+  claim reported <= options.max_listed + limits.most_step_reported
   claim match result.report.ending {
     :halted => program[result.report.instruction].operation is :halt
     :faulted(_) => trace.is_impossible(
@@ -99,7 +99,7 @@ pub fn run(program: [Instruction], take data: List<u8>, seed: u64, options: Opti
     )
     :out_of_steps => steps == options.max_steps
     :out_of_work => work > options.max_work
-    :report_full => listed > options.max_listed and work <= options.max_work
+    :report_full => reported > options.max_listed and work <= options.max_work
   }
 
   var core = Core {}
@@ -123,8 +123,8 @@ pub fn run(program: [Instruction], take data: List<u8>, seed: u64, options: Opti
   }
 
   proof promises.keeps_timing(log, seed)
-  proof promises.lists_early_touches(log, report.races)
-  proof promises.lists_collisions(log, report.races)
+  proof promises.reports_early_touches(log, report.races)
+  proof promises.reports_collisions(log, report.races)
   proof promises.excuses_no_harm(log, report.races)
   Run { report, executed: core.executed, log }
 }

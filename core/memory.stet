@@ -5,7 +5,7 @@ import ./events { Event, Wait }
 import ./faults { Fault }
 import ./limits { Budget, Options }
 import ./lists { Pieces }
-import ./queue { Cycle, Direction, Job, Queue, Request, Tag, Transfer }
+import ./queue { Cycle, Direction, ActiveCopy, Queue, Request, Tag, Transfer }
 import ./races { Access, Action, Place, Race, Races }
 import ./spans { Span, local_size }
 import ./watch { Watch }
@@ -30,10 +30,10 @@ pub type Memory {
   local: List<u8>,
   main: List<u8>,
   queue: Queue,
-  in_flight: List<Job>,  // The copies whose bytes haven't been moved, earliest finish first.
+  in_flight: List<ActiveCopy>,  // The copies whose bytes haven't been moved, earliest finish first.
   races: Races,
   watch: Watch,
-  listed: List<Transfer>?,  // Every copy that has been queued, if the options asked.
+  transfers: List<Transfer>?,  // Every copy that has been queued, if the options asked.
   pub readonly budget: Budget,
 
   // The cycles that fills have taken after their first. A second count in the core would slow
@@ -43,12 +43,12 @@ pub type Memory {
   pub readonly log: ProofOnly<List<Event>> = proof_only([]),
 } where local.size == local_size
   claim @main.size <= u32.max_value()
-  claim every job in @in_flight {
-    fits(job.transfer.request.local, job.main_spans(), @main.size)
+  claim every each in @in_flight {
+    fits(each.transfer.request.local, each.main_spans(), @main.size)
   }
 
-  claim every job in @queue.active {
-    job.transfer.request.local.end <= local_size and @watch.covers(job.transfer.request)
+  claim every each in @queue.active {
+    each.transfer.request.local.end <= local_size and @watch.covers(each.transfer.request)
   }
 
   // The races are exactly those in the log, and no copy or wait in it took too long or too little.
@@ -56,17 +56,17 @@ pub type Memory {
   claim events.is_on_time(@log, @seed())
   claim @filling == events.filling_in(@log)
   claim @queue.active == events.active_after(@log) and @queue.history == events.copies_in(@log)
-  claim if @listed is some(listed) { listed == @queue.history }
+  claim if @transfers is some(transfers) { transfers == @queue.history }
 
   // The budget follows the options, and one instruction can't go far past it.
-  claim (@listed is not none) == @options.lists_transfers
-  claim @budget.reflects(@options, events.work_in(@log), @listed_count())
+  claim (@transfers is not none) == @options.lists_transfers
+  claim @budget.reflects(@options, events.work_in(@log), @reported_count())
   claim every method except [into_contents] {
     @seed() == (old self).seed()
       and @options == old @options
       and @main_size() == (old self).main_size()
       and events.work_in(@log) <= events.work_in(old @log) + limits.most_list_work
-      and @listed_count() <= (old self).listed_count() + limits.most_step_listed
+      and @reported_count() <= (old self).reported_count() + limits.most_step_reported
   }
 
   claim every method except [into_contents, copy_list_later, enqueue] {
@@ -84,7 +84,7 @@ pub spec fn Memory.seed(self) -> u64 { @queue.seed }
 
 pub spec fn Memory.main_size(self) -> Int { @main.size }
 
-pub spec fn Memory.listed_count(self) -> Int {
+pub spec fn Memory.reported_count(self) -> Int {
   @races.found.size + if @options.lists_transfers { @queue.history.size } else { 0 }
 }
 
@@ -92,7 +92,7 @@ pub fn Memory.new(take main: List<u8>, seed: u64, options: Options) -> Memory {
   require main.size <= u32.max_value()
 
   claim result.log.size == 0 and result.seed() == seed and result.options == options
-  claim result.main_size() == old main.size and result.listed_count() == 0
+  claim result.main_size() == old main.size and result.reported_count() == 0
 
   Memory {
     local: List.filled(local_size, u8(0)),
@@ -101,14 +101,14 @@ pub fn Memory.new(take main: List<u8>, seed: u64, options: Options) -> Memory {
     in_flight: [],
     races: Races.new(),
     watch: Watch.new(),
-    listed: if options.lists_transfers { List<Transfer>() } else { none },
+    transfers: if options.lists_transfers { List<Transfer>() } else { none },
     budget: Budget.new(options),
     options: proof_only(options),
   }
 }
 
-fn count_listed(recorded: Races, listed: List<Transfer>?) -> Int {
-  recorded.found.size + (listed?.size else 0)
+fn count_reported(recorded: Races, transfers: List<Transfer>?) -> Int {
+  recorded.found.size + (transfers?.size else 0)
 }
 
 pub inline fn Memory.load<n>(edit self, address: u32, step: Step) -> [u8; n] fails Fault {
@@ -143,7 +143,7 @@ inline fn Memory.touch(edit self, span: Span, step: Step, writes: Bool) fails Fa
 
   // The watch only skips an access that has no race.
   prove @watch.may_race(span, writes)
-    or every job in @queue.active { not races.is_race(access, job) }
+    or every each in @queue.active { not races.is_race(access, each) }
   prove @watch.may_race(span, writes) or races.sightings(access, @queue.active, step.now).size == 0
   count = if @watch.may_race(span, writes) {
     @races.check(access, @queue.active, step.now)
@@ -157,7 +157,7 @@ inline fn Memory.touch(edit self, span: Span, step: Step, writes: Bool) fails Fa
   // Only an access that races can tell whether a finished copy's bytes have been moved yet, so the
   // others leave that for later.
   if count > 0 {
-    @budget.spend(count * limits.race_work, count_listed(@races, @listed))
+    @budget.spend(count * limits.race_work, count_reported(@races, @transfers))
     @land(step.now)
   }
 }
@@ -188,7 +188,10 @@ pub fn Memory.fill(edit self, block: Span, pattern: u32, step: Step) -> Cycle fa
   stall = max(block.size().ceil_div(fill_bytes_per_cycle) - 1, 0)
   @filling = Cycle.of(@filling + stall) else queue.clock_overflowed()
   @log = proof_only(@log + [Event.fills(block, step, pattern)])
-  @budget.spend(limits.fill_work(block) + count * limits.race_work, count_listed(@races, @listed))
+  @budget.spend(
+    limits.fill_work(block) + count * limits.race_work,
+    count_reported(@races, @transfers),
+  )
   @land(step.now)
   repeat(pattern, edit @local[block.start..block.end])
   Cycle.of(step.now + stall) else queue.clock_overflowed()
@@ -199,9 +202,9 @@ spec fn repeats(pattern: u32, bytes: [u8]) -> Bool {
   every at, byte in bytes { byte == (pattern >> (8 * (at % 4))) % 256 }
 }
 
-spec fn is_incoming(byte: Int, in_flight: [Job]) -> Bool {
-  any job in in_flight {
-    job.transfer.request.direction is :get and job.transfer.request.local.has(byte)
+spec fn is_incoming(byte: Int, in_flight: [ActiveCopy]) -> Bool {
+  any each in in_flight {
+    each.transfer.request.direction is :get and each.transfer.request.local.has(byte)
   }
 }
 
@@ -246,9 +249,9 @@ pub fn Memory.copy_list_later(edit self, asked: ListRequest, now: Cycle) fails F
       and if fails {
         @log == old @log + [@log[start]]
       } else {
-        @log.last() is some(:queues(job))
-          and @log == old @log + [@log[start]] + [Event.queues(job)]
-          and asked.is_met_by(job, pieces, now)
+        @log.last() is some(:queues(added))
+          and @log == old @log + [@log[start]] + [Event.queues(added)]
+          and asked.is_met_by(added, pieces, now)
       }
   }
 
@@ -276,9 +279,9 @@ pub fn Memory.copy_list_later(edit self, asked: ListRequest, now: Cycle) fails F
   @enqueue(request, Frozen.of(pieces), now)
 }
 
-spec fn ListRequest.is_met_by(self, job: Job, pieces: [Span], now: Int) -> Bool {
-  request = job.transfer.request
-  job.transfer.queued == now
+spec fn ListRequest.is_met_by(self, added: ActiveCopy, pieces: [Span], now: Int) -> Bool {
+  request = added.transfer.request
+  added.transfer.queued == now
     and request.instruction == @instruction
     and request.direction == @direction
     and request.tag == @tag
@@ -287,7 +290,7 @@ spec fn ListRequest.is_met_by(self, job: Job, pieces: [Span], now: Int) -> Bool 
     and count == @entry_count
     and request.local.start == @local
     and request.local.end == @local + pieces.sum(piece => piece.end - piece.start)
-    and job.main_spans() == pieces
+    and added.main_spans() == pieces
     and spans.is_bounds(request.main, pieces)
 }
 
@@ -304,9 +307,9 @@ fn Memory.read_list(edit self, span: Span, step: Step) -> List<Span> fails Fault
 
   claim if succeeds { lists.are_listed(result, @local[span.start..span.end]) }
   claim events.work_in(@log) <= events.work_in(old @log) + 32 * 64
-  claim @listed_count()
-    <= (old self).listed_count()
-      + @queue.active.count(job => @races.has(step.instruction, job, :local))
+  claim @reported_count()
+    <= (old self).reported_count()
+      + @queue.active.count(each => @races.has(step.instruction, each, :local))
 
   if span.end > local_size { fail :outside_local(span) }
 
@@ -315,7 +318,7 @@ fn Memory.read_list(edit self, span: Span, step: Step) -> List<Span> fails Fault
   access = Access { instruction: step.instruction, action: :reads, place: :local, span }
   count = @races.check(access, @queue.active, step.now)
   @log = proof_only(@log + [Event.reads_list(span, step, pieces)])
-  @budget.spend(count * limits.race_work, count_listed(@races, @listed))
+  @budget.spend(count * limits.race_work, count_reported(@races, @transfers))
   pieces
 }
 
@@ -341,26 +344,29 @@ inline fn Memory.enqueue(edit self, request: Request, pieces: Frozen<Pieces>?, n
   claim @local == old @local
   spec piece_count = max(lists.spans_of(request.main, pieces).size, 1)
   claim events.work_in(@log) <= events.work_in(old @log) + 64 * piece_count + 4096 + 64 * 64
-  claim @listed_count()
-    <= (old self).listed_count()
+  claim @reported_count()
+    <= (old self).reported_count()
       + 33
-      + (old @queue.active).count(job => not (old @races).has(request.instruction, job, :local))
+      + (old @queue.active).count(each => not (old @races).has(request.instruction, each, :local))
   claim fails == (old @queue.active.size >= queue.max_active)
   claim if fails { @log == old @log } else { has_queued(@log, old @log, request, pieces, now) }
 
   proof bounds_work(lists.spans_of(request.main, pieces))
   transfer = @queue.add(request, now, pieces)
-  job = Job { transfer, pieces }
+  added = ActiveCopy { transfer, pieces }
   earlier = @queue.active[..@queue.active.size - 1]
-  count = @races.check(races.access_by(job, :local), earlier, now)
-    + @races.check(races.access_by(job, :main), earlier, now)
+  count = @races.check(races.access_by(added, :local), earlier, now)
+    + @races.check(races.access_by(added, :main), earlier, now)
 
   @watch.add(request)
-  if edit @listed is some(listed) { listed.push(transfer) }
-  @log = proof_only(@log + [Event.queues(job)])
-  @budget.spend(limits.copy_work(job) + count * limits.race_work, count_listed(@races, @listed))
+  if edit @transfers is some(transfers) { transfers.push(transfer) }
+  @log = proof_only(@log + [Event.queues(added)])
+  @budget.spend(
+    limits.copy_work(added) + count * limits.race_work,
+    count_reported(@races, @transfers),
+  )
   place = @in_flight.partition_point(each => each.transfer.finish <= transfer.finish)
-  @in_flight.insert(place, Job { transfer, pieces })
+  @in_flight.insert(place, ActiveCopy { transfer, pieces })
 }
 
 proof fn bounds_work(pieces: [Span]) {
@@ -397,7 +403,7 @@ pub fn Memory.halt(edit self, step: Step) {
 
   count = @races.check(access, @queue.active, step.now)
     + @races.check(Access { ..access, place: :main }, @queue.active, step.now)
-  @budget.spend(count * limits.race_work, count_listed(@races, @listed))
+  @budget.spend(count * limits.race_work, count_reported(@races, @transfers))
   @log = proof_only(@log + [Event.halts(step)])
 }
 
@@ -408,12 +414,12 @@ fn Memory.land(edit self, now: Cycle) {
     @local[byte] == (old @local)[byte] or is_incoming(byte, old @in_flight)
   }
 
-  finished = @in_flight.partition_point(job => job.transfer.finish <= now)
+  finished = @in_flight.partition_point(each => each.transfer.finish <= now)
   if finished == 0 { return }
 
-  for job in @in_flight[..finished] {
-    Request { direction, local, main, .. } = job.transfer.request
-    if job.pieces is some(pieces) {
+  for each in @in_flight[..finished] {
+    Request { direction, local, main, .. } = each.transfer.request
+    if each.pieces is some(pieces) {
       move_pieces(direction, edit @local[local.start..local.end], edit @main, pieces.in_order)
     } else {
       move(direction, edit @local[local.start..local.end], edit @main[main.start..main.end])
@@ -450,7 +456,7 @@ pub data Contents { local: List<u8>, main: List<u8>, races: List<Race>, transfer
 // A copy that hasn't finished by now is lost.
 pub fn Memory.into_contents(take self, now: Cycle) -> Contents {
   claim races.is_summary(result.races, events.sightings_in(old @log))
-  claim result.races.size + result.transfers.size == (old self).listed_count()
+  claim result.races.size + result.transfers.size == (old self).reported_count()
   claim result.transfers
     == if old @options.lists_transfers { events.copies_in(old @log) } else { [] }
 
@@ -458,7 +464,7 @@ pub fn Memory.into_contents(take self, now: Cycle) -> Contents {
   Contents {
     local: take @local,
     main: take @main,
-    races: @races.list(),
-    transfers: take @listed else [],
+    races: @races.in_order(),
+    transfers: take @transfers else [],
   }
 }

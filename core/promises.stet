@@ -2,14 +2,14 @@
 // the rule for what a race is, so a mistake in those definitions would show up here.
 
 import ./events { Event, active_after, copies_in, is_on_time, sightings_in }
-import ./queue { Job, Request }
+import ./queue { ActiveCopy, Request }
 import ./races { Place, Race }
 import ./spans
 
 // A fenced copy never starts before earlier copies with its tag have finished.
 pub spec fn fences_hold(log: [Event]) -> Bool {
   every at, event in log {
-    if event is :queues(Job { transfer: later, .. }) and later.request.is_fenced {
+    if event is :queues(ActiveCopy { transfer: later, .. }) and later.request.is_fenced {
       have_finished(log[..at], later.request.tag, later.start)
     }
   }
@@ -22,7 +22,7 @@ pub spec fn waits_are_exact(log: [Event]) -> Bool {
     if event is :waits(wait) {
       have_finished(log[..at], wait.tag, wait.until)
         and (wait.until == wait.from or any earlier in log[..at] {
-          earlier is :queues(Job { transfer, .. })
+          earlier is :queues(ActiveCopy { transfer, .. })
             and transfer.request.tag == wait.tag
             and transfer.finish == wait.until
         })
@@ -32,25 +32,25 @@ pub spec fn waits_are_exact(log: [Event]) -> Bool {
 
 spec fn have_finished(log: [Event], tag: Int, cycle: Int) -> Bool {
   every event in log {
-    if event is :queues(Job { transfer, .. }) and transfer.request.tag == tag {
+    if event is :queues(ActiveCopy { transfer, .. }) and transfer.request.tag == tag {
       transfer.finish <= cycle
     }
   }
 }
 
 // Touching bytes that a get writes, with no wait for its tag in between, is always reported.
-pub spec fn early_touches_are_listed(log: [Event], listed: [Race]) -> Bool {
+pub spec fn early_touches_are_reported(log: [Event], reported: [Race]) -> Bool {
   every at, event in log {
-    every queued_at, earlier in log[..at] {
+    every queued_at, past in log[..at] {
       if event is (:loads(span, step)
             | :reads_list(span, step, _)
             | :stores(span, step)
             | :fills(span, step, _))
-          and earlier is :queues(Job { transfer, .. })
+          and past is :queues(ActiveCopy { transfer, .. })
           and transfer.request.direction is :get
           and span.overlaps(transfer.request.local)
           and has_no_wait(log[..at], queued_at, transfer.request.tag) {
-        has_race(listed, step.instruction, transfer.request, :local)
+        has_race(reported, step.instruction, transfer.request, :local)
       }
     }
   }
@@ -58,28 +58,28 @@ pub spec fn early_touches_are_listed(log: [Event], listed: [Race]) -> Bool {
 
 // Queueing a copy that has a piece on an earlier copy's piece is always reported, if either is a
 // put and there's no wait or fence between them.
-pub spec fn collisions_are_listed(log: [Event], listed: [Race]) -> Bool {
+pub spec fn collisions_are_reported(log: [Event], reported: [Race]) -> Bool {
   every at, event in log {
-    every queued_at, earlier in log[..at] {
+    every queued_at, past in log[..at] {
       if event is :queues(later)
-          and earlier is :queues(job)
-          and collides(later, job)
-          and has_no_wait(log[..at], queued_at, job.transfer.request.tag) {
-        has_race(listed, later.transfer.request.instruction, job.transfer.request, :main)
+          and past is :queues(earlier)
+          and collides(later, earlier)
+          and has_no_wait(log[..at], queued_at, earlier.transfer.request.tag) {
+        has_race(reported, later.transfer.request.instruction, earlier.transfer.request, :main)
       }
     }
   }
 }
 
-spec fn collides(later: Job, earlier: Job) -> Bool {
+spec fn collides(later: ActiveCopy, earlier: ActiveCopy) -> Bool {
   (second, first) = (later.transfer.request, earlier.transfer.request)
   (first.direction is :put or second.direction is :put)
     and not (second.is_fenced and second.tag == first.tag)
     and spans.meet(later.main_spans(), earlier.main_spans())
 }
 
-spec fn has_race(listed: [Race], instruction: Size, earlier: Request, place: Place) -> Bool {
-  any race in listed {
+spec fn has_race(reported: [Race], instruction: Size, earlier: Request, place: Place) -> Bool {
+  any race in reported {
     race.instruction == instruction
       and race.transfer.request.instruction == earlier.instruction
       and race.place == place
@@ -88,26 +88,26 @@ spec fn has_race(listed: [Race], instruction: Size, earlier: Request, place: Pla
 
 // A load, the reading of a list, a store, a fill or a halt that came before its copy had finished
 // is never put down to luck.
-pub spec fn harm_is_never_lucky(log: [Event], listed: [Race]) -> Bool {
+pub spec fn harm_is_never_lucky(log: [Event], reported: [Race]) -> Bool {
   every at, event in log {
-    every queued_at, earlier in log[..at] {
+    every queued_at, past in log[..at] {
       if event is (:loads(_, step)
             | :reads_list(_, step, _)
             | :stores(_, step)
             | :fills(_, step, _)
             | :halts(step))
-          and earlier is :queues(job)
-          and step.now < job.transfer.finish
-          and is_harmed_by(event, job)
-          and has_no_wait(log[..at], queued_at, job.transfer.request.tag) {
-        has_unlucky(listed, step.instruction, job.transfer.request)
+          and past is :queues(earlier)
+          and step.now < earlier.transfer.finish
+          and is_harmed_by(event, earlier)
+          and has_no_wait(log[..at], queued_at, earlier.transfer.request.tag) {
+        has_unlucky(reported, step.instruction, earlier.transfer.request)
       }
     }
   }
 }
 
-spec fn has_unlucky(listed: [Race], instruction: Size, request: Request) -> Bool {
-  any race in listed {
+spec fn has_unlucky(reported: [Race], instruction: Size, request: Request) -> Bool {
+  any race in reported {
     race.instruction == instruction
       and race.transfer.request.instruction == request.instruction
       and not race.was_lucky()
@@ -116,15 +116,15 @@ spec fn has_unlucky(listed: [Race], instruction: Size, request: Request) -> Bool
 
 // While a copy is unfinished, a load may get old bytes, a store or a fill may be lost or sent too
 // soon, and a halt loses the copy.
-spec fn is_harmed_by(event: Event, job: Job) -> Bool {
-  request = job.transfer.request
+spec fn is_harmed_by(event: Event, earlier: ActiveCopy) -> Bool {
+  request = earlier.transfer.request
   match event {
     :loads(span, _) | :reads_list(span, _, _) =>
       request.direction is :get and span.overlaps(request.local)
     :stores(span, _) | :fills(span, _, _) => span.overlaps(request.local)
     :halts(_) => match request.direction {
       :get => request.local.size() > 0
-      :put => job.main_spans().any(span => span.size() > 0)
+      :put => earlier.main_spans().any(span => span.size() > 0)
     }
     :queues(_) | :waits(_) => false
   }
@@ -149,100 +149,100 @@ pub proof fn keeps_timing(log: [Event], seed: u64) {
 
 proof fn copies_are_logged(log: [Event]) {
   claim every event in log {
-    if event is :queues(Job { transfer, .. }) { copies_in(log).has(transfer) }
+    if event is :queues(ActiveCopy { transfer, .. }) { copies_in(log).has(transfer) }
   }
 
   claim every transfer in copies_in(log) {
-    any event in log { event is :queues(job) and job.transfer == transfer }
+    any event in log { event is :queues(earlier) and earlier.transfer == transfer }
   }
 
   if log.size > 0 { copies_are_logged(log[..log.size - 1]) }
 }
 
-pub proof fn lists_early_touches(log: [Event], listed: [Race]) {
-  require races.lists_all(listed, sightings_in(log))
+pub proof fn reports_early_touches(log: [Event], reported: [Race]) {
+  require races.reports_all(reported, sightings_in(log))
 
-  claim early_touches_are_listed(log, listed)
+  claim early_touches_are_reported(log, reported)
 
   if log.last() is some(event) {
     before = log[..log.size - 1]
-    lists_early_touches(before, listed)
+    reports_early_touches(before, reported)
     stays_active(before)
-    sees_touches(event, active_after(before), listed)
+    sees_touches(event, active_after(before), reported)
   }
 }
 
-proof fn sees_touches(event: Event, active: [Job], listed: [Race]) {
-  require races.lists_all(listed, event.sightings(active))
+proof fn sees_touches(event: Event, active: [ActiveCopy], reported: [Race]) {
+  require races.reports_all(reported, event.sightings(active))
 
-  claim every job in active {
+  claim every earlier in active {
     if event is (:loads(span, step)
           | :reads_list(span, step, _)
           | :stores(span, step)
           | :fills(span, step, _))
-        and job.transfer.request.direction is :get
-        and span.overlaps(job.transfer.request.local) {
-      has_race(listed, step.instruction, job.transfer.request, :local)
+        and earlier.transfer.request.direction is :get
+        and span.overlaps(earlier.transfer.request.local) {
+      has_race(reported, step.instruction, earlier.transfer.request, :local)
     }
   }
 }
 
-pub proof fn lists_collisions(log: [Event], listed: [Race]) {
-  require races.lists_all(listed, sightings_in(log))
+pub proof fn reports_collisions(log: [Event], reported: [Race]) {
+  require races.reports_all(reported, sightings_in(log))
 
-  claim collisions_are_listed(log, listed)
+  claim collisions_are_reported(log, reported)
 
   if log.last() is some(event) {
     before = log[..log.size - 1]
-    lists_collisions(before, listed)
+    reports_collisions(before, reported)
     stays_active(before)
-    if event is :queues(later) { sees_collisions(later, active_after(before), listed) }
+    if event is :queues(later) { sees_collisions(later, active_after(before), reported) }
   }
 }
 
-proof fn sees_collisions(later: Job, active: [Job], listed: [Race]) {
-  require races.lists_all(listed, Event.queues(later).sightings(active))
+proof fn sees_collisions(later: ActiveCopy, active: [ActiveCopy], reported: [Race]) {
+  require races.reports_all(reported, Event.queues(later).sightings(active))
 
-  claim every job in active {
-    if collides(later, job) {
-      has_race(listed, later.transfer.request.instruction, job.transfer.request, :main)
+  claim every earlier in active {
+    if collides(later, earlier) {
+      has_race(reported, later.transfer.request.instruction, earlier.transfer.request, :main)
     }
   }
 }
 
-pub proof fn excuses_no_harm(log: [Event], listed: [Race]) {
-  require races.lists_all(listed, sightings_in(log))
+pub proof fn excuses_no_harm(log: [Event], reported: [Race]) {
+  require races.reports_all(reported, sightings_in(log))
 
-  claim harm_is_never_lucky(log, listed)
+  claim harm_is_never_lucky(log, reported)
 
   if log.last() is some(event) {
     before = log[..log.size - 1]
-    excuses_no_harm(before, listed)
+    excuses_no_harm(before, reported)
     stays_active(before)
-    sees_harm(event, active_after(before), listed)
+    sees_harm(event, active_after(before), reported)
   }
 }
 
-proof fn sees_harm(event: Event, active: [Job], listed: [Race]) {
-  require races.lists_all(listed, event.sightings(active))
+proof fn sees_harm(event: Event, active: [ActiveCopy], reported: [Race]) {
+  require races.reports_all(reported, event.sightings(active))
 
-  claim every job in active {
+  claim every earlier in active {
     if event is (:loads(_, step)
           | :reads_list(_, step, _)
           | :stores(_, step)
           | :fills(_, step, _)
           | :halts(step))
-        and step.now < job.transfer.finish
-        and is_harmed_by(event, job) {
-      has_unlucky(listed, step.instruction, job.transfer.request)
+        and step.now < earlier.transfer.finish
+        and is_harmed_by(event, earlier) {
+      has_unlucky(reported, step.instruction, earlier.transfer.request)
     }
   }
 }
 
 proof fn stays_active(log: [Event]) {
   claim every at, event in log {
-    if event is :queues(job) and has_no_wait(log, at, job.transfer.request.tag) {
-      active_after(log).has(job)
+    if event is :queues(earlier) and has_no_wait(log, at, earlier.transfer.request.tag) {
+      active_after(log).has(earlier)
     }
   }
 

@@ -2,6 +2,12 @@
 //
 // A copy is active until the program waits for its tag, even if it finished long before, since a
 // program that hasn't waited can't know that.
+//
+// Three types describe a copy, and each adds to the one before:
+//   Request     what the program asked for
+//   Transfer    a Request with its times, which is what a report shows
+//   ActiveCopy  a Transfer with its list's pieces, which the machine needs until the wait
+// Callers name and print the first two, so their names and fields are part of the interface.
 
 import random
 import ./faults { Fault }
@@ -45,18 +51,20 @@ pub data Request {
 // A copy, with the cycles at which it was queued, starts and finishes.
 pub data Transfer { request: Request, queued: Cycle, start: Cycle, finish: Cycle }
 
-// A copy as the machine holds it. A list copy's pieces are kept out of its Transfer, since a report
-// with a million of those would then take gigabytes.
-pub data Job { transfer: Transfer, pieces: Frozen<Pieces>? }
+// A list copy's pieces are kept out of its Transfer, since a report with a million of those would
+// then take gigabytes.
+pub data ActiveCopy { transfer: Transfer, pieces: Frozen<Pieces>? }
 
-pub spec fn Job.main_spans(self) -> [Span] { lists.spans_of(@transfer.request.main, @pieces) }
+pub spec fn ActiveCopy.main_spans(self) -> [Span] {
+  lists.spans_of(@transfer.request.main, @pieces)
+}
 
 // `finish` is when every copy so far with this tag will have finished. Each tag draws its own
 // delays, so that copies with other tags can't change how long its copies take.
 type TagState { finish: Cycle, delays: random.Rng }
 
 pub type Queue {
-  pub readonly active: List<Job>,
+  pub readonly active: List<ActiveCopy>,
   tags: List<TagState>,
   pub readonly seed: ProofOnly<u64>,
   // Every copy that has been queued.
@@ -98,7 +106,7 @@ pub spec fn is_first_clear(until: Int, now: Int, tag: Int, transfers: [Transfer]
 
 // Whether a copy starts and finishes exactly when it should, given those that were queued before
 // it. The other tags' copies change neither its start nor the delay that it draws.
-pub spec fn Job.is_on_time(self, earlier: [Transfer], seed: u64) -> Bool {
+pub spec fn ActiveCopy.is_on_time(self, earlier: [Transfer], seed: u64) -> Bool {
   Transfer { request: Request { tag, is_fenced, .. }, queued, start, finish } = @transfer
   delay = draw(delays_after(seed, tag, count_with(earlier, tag))).0
   starts_well = if is_fenced {
@@ -151,7 +159,7 @@ pub inline fn Queue.add(
   claim fails == (old @active.size >= max_active)
   claim if fails { identical(self, old self) }
   claim if succeeds {
-    @active == old @active + [Job { transfer: result, pieces }]
+    @active == old @active + [ActiveCopy { transfer: result, pieces }]
       and @history == old @history + [result]
       and @seed == old @seed
   }
@@ -161,7 +169,7 @@ pub inline fn Queue.add(
   }
 
   claim if succeeds {
-    result.queued == now and Job { transfer: result, pieces }.is_on_time(old @history, @seed)
+    result.queued == now and ActiveCopy { transfer: result, pieces }.is_on_time(old @history, @seed)
   }
 
   if @active.size >= max_active { fail :too_many_copies }
@@ -178,7 +186,7 @@ pub inline fn Queue.add(
   tag.finish = max(tag.finish, finish)
 
   transfer = Transfer { request, queued: now, start, finish }
-  @active.push(Job { transfer, pieces })
+  @active.push(ActiveCopy { transfer, pieces })
   @history = proof_only(@history + [transfer])
   transfer
 }
@@ -188,12 +196,12 @@ fn cycles_for(bytes: Span) -> Int { bytes.size().ceil_div(bytes_per_cycle) }
 // Retires the copies with this tag, and returns the cycle at which the program may go on.
 pub fn Queue.wait(edit self, tag: Tag, now: Cycle) -> Cycle {
   claim is_first_clear(result, now, tag, @history)
-  claim @active == (old @active).filter(job => job.transfer.request.tag != tag)
+  claim @active == (old @active).filter(each => each.transfer.request.tag != tag)
   claim @history == old @history and @seed == old @seed
 
   // A search is quicker than a `retain` that has nothing to drop.
-  if @active.any(job => job.transfer.request.tag == tag) {
-    @active.retain(job => job.transfer.request.tag != tag)
+  if @active.any(each => each.transfer.request.tag == tag) {
+    @active.retain(each => each.transfer.request.tag != tag)
   }
 
   max(now, @tags[tag].finish)

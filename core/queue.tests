@@ -35,7 +35,7 @@ test "a wait ends with its own tag's last copy, and retires only that tag" (seed
   _ = queue.add(request(3), 2)
   expect queue.wait(5, 3) == 3
   expect queue.wait(3, 4) == slow.finish
-  expect queue.active.map(job => job.transfer) == [other]
+  expect queue.active.map(each => each.transfer) == [other]
   expect queue.wait(4, 9000) == 9000
 }
 

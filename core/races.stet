@@ -3,7 +3,7 @@
 // The decision never looks at the clock, so lucky timing can't hide a race.
 
 import ./lists { Pieces }
-import ./queue { Job, Request, Tag, Transfer }
+import ./queue { ActiveCopy, Request, Tag, Transfer }
 import ./spans { Span }
 
 pub type Place = local | main
@@ -24,8 +24,8 @@ pub data Access {
 
 spec fn Access.spans(self) -> [Span] { lists.spans_of(@span, @pieces) }
 
-// An instruction used bytes that a copy hadn't been seen to finish with. A race in a loop is listed
-// once, with the bytes, the copy and the cycle of the first time that it happened.
+// An instruction used bytes that a copy hadn't been seen to finish with. A race in a loop is
+// reported once, with the bytes, the copy and the cycle of the first time that it happened.
 pub data Race {
   instruction: Size,
   action: Action,
@@ -45,21 +45,21 @@ pub inline fn action_of(request: Request, place: Place) -> Action {
   if (place is :local) == (request.direction is :get) { :writes } else { :reads }
 }
 
-pub inline fn access_by(job: Job, place: Place) -> Access {
-  request = job.transfer.request
+pub inline fn access_by(later: ActiveCopy, place: Place) -> Access {
+  request = later.transfer.request
   Access {
     instruction: request.instruction,
     action: action_of(request, place),
     place,
     span: if place is :local { request.local } else { request.main },
     fence: if request.is_fenced { request.tag } else { none },
-    pieces: if place is :local { none } else { job.pieces },
+    pieces: if place is :local { none } else { later.pieces },
   }
 }
 
 // The rule, for the claims. A get writes the local store and reads main memory, and a put does the
 // opposite. Two reads never race.
-pub spec fn is_race(access: Access, earlier: Job) -> Bool {
+pub spec fn is_race(access: Access, earlier: ActiveCopy) -> Bool {
   request = earlier.transfer.request
   writes = access.action is :writes
   access.fence != request.tag and match (request.direction, access.place) {
@@ -71,7 +71,7 @@ pub spec fn is_race(access: Access, earlier: Job) -> Bool {
 }
 
 // Whether these are the lowest unbroken run of bytes that an access and a copy both use.
-spec fn are_shared(bytes: Span, access: Access, earlier: Job) -> Bool {
+spec fn are_shared(bytes: Span, access: Access, earlier: ActiveCopy) -> Bool {
   other = if access.place is :local {
     [earlier.transfer.request.local]
   } else {
@@ -82,7 +82,7 @@ spec fn are_shared(bytes: Span, access: Access, earlier: Job) -> Bool {
 }
 
 // Returns the bytes on which an access races with an active copy, if there are any.
-inline fn contested(access: Access, earlier: Job) -> Span? {
+inline fn contested(access: Access, earlier: ActiveCopy) -> Span? {
   claim (result is not none) == is_race(access, earlier)
   claim if result is some(bytes) { are_shared(bytes, access, earlier) }
 
@@ -102,22 +102,24 @@ inline fn contested(access: Access, earlier: Job) -> Span? {
 pub data Clash { instruction: Size, queued_by: Size, place: Place }
 
 // One time that an access raced with a copy. Only proofs keep these.
-pub data Sighting { access: Access, job: Job, cycle: Int }
+pub data Sighting { access: Access, earlier: ActiveCopy, cycle: Int }
 
-pub spec fn sightings(access: Access, active: [Job], cycle: Int) -> [Sighting] {
-  active.filter(job => is_race(access, job)).map(job => Sighting { access, job, cycle })
+pub spec fn sightings(access: Access, active: [ActiveCopy], cycle: Int) -> [Sighting] {
+  active
+    .filter(earlier => is_race(access, earlier))
+    .map(earlier => Sighting { access, earlier, cycle })
 }
 
 spec fn Sighting.clash(self) -> Clash {
   Clash {
     instruction: @access.instruction,
-    queued_by: @job.transfer.request.instruction,
+    queued_by: @earlier.transfer.request.instruction,
     place: @access.place,
   }
 }
 
 // A copy's bytes are in place for an instruction that runs at the very cycle when it finishes.
-spec fn Sighting.is_unlucky(self) -> Bool { @cycle < @job.transfer.finish }
+spec fn Sighting.is_unlucky(self) -> Bool { @cycle < @earlier.transfer.finish }
 
 // Whether a race has the details of the first sighting of its clash, and the right counts.
 spec fn Race.sums_up(self, clash: Clash, seen: [Sighting]) -> Bool {
@@ -130,30 +132,31 @@ spec fn Race.sums_up(self, clash: Clash, seen: [Sighting]) -> Bool {
 }
 
 spec fn Race.describes(self, sighting: Sighting) -> Bool {
-  Sighting { access, job, cycle } = sighting
+  Sighting { access, earlier, cycle } = sighting
   @instruction == access.instruction
     and @action == access.action
     and @place == access.place
-    and @transfer == job.transfer
+    and @transfer == earlier.transfer
     and @cycle == cycle
-    and are_shared(@bytes, access, job)
+    and are_shared(@bytes, access, earlier)
 }
 
-// Whether every sighting has its race in the list, and not as a lucky one unless it was.
-pub spec fn lists_all(listed: [Race], seen: [Sighting]) -> Bool {
+// Whether every sighting has its race in the report, and not as a lucky one unless it was.
+pub spec fn reports_all(reported: [Race], seen: [Sighting]) -> Bool {
   every sighting in seen {
-    any race in listed {
+    any race in reported {
       race.clash() == sighting.clash() and not (sighting.is_unlucky() and race.was_lucky())
     }
   }
 }
 
-// Whether a list has every race that was seen, once each and with the right details, and no others.
-pub spec fn is_summary(listed: [Race], seen: [Sighting]) -> Bool {
-  lists_all(listed, seen)
-    and (every race in listed { race.sums_up(race.clash(), seen) })
-    and every at, race in listed {
-      every other in listed[..at] { other.clash() != race.clash() }
+// Whether a report has every race that was seen, once each and with the right details, and no
+// others.
+pub spec fn is_summary(reported: [Race], seen: [Sighting]) -> Bool {
+  reports_all(reported, seen)
+    and (every race in reported { race.sums_up(race.clash(), seen) })
+    and every at, race in reported {
+      every other in reported[..at] { other.clash() != race.clash() }
     }
 }
 
@@ -171,7 +174,7 @@ internal fn Race.clash(self) -> Clash {
 
 // The claims that use these two are only steps of a proof. They show that a pair of instructions
 // adds its race just once, which bounds how much one instruction can add to the report.
-pub spec fn Races.has(self, instruction: Size, earlier: Job, place: Place) -> Bool {
+pub spec fn Races.has(self, instruction: Size, earlier: ActiveCopy, place: Place) -> Bool {
   @found.has(Clash { instruction, queued_by: earlier.transfer.request.instruction, place })
 }
 
@@ -185,41 +188,41 @@ pub fn Races.new() -> Races {
   Races {}
 }
 
-inline fn Races.record(edit self, access: Access, job: Job, bytes: Span, cycle: Int) {
-  proved require are_shared(bytes, access, job)
-  claim @seen == old @seen + [Sighting { access, job, cycle }]
+inline fn Races.record(edit self, access: Access, earlier: ActiveCopy, bytes: Span, cycle: Int) {
+  proved require are_shared(bytes, access, earlier)
+  claim @seen == old @seen + [Sighting { access, earlier, cycle }]
   claim @found.size
-    == old @found.size + Int(not (old self).has(access.instruction, job, access.place))
-  claim @includes(old self) and @has(access.instruction, job, access.place)
+    == old @found.size + Int(not (old self).has(access.instruction, earlier, access.place))
+  claim @includes(old self) and @has(access.instruction, earlier, access.place)
 
   Access { instruction, action, place, .. } = access
-  transfer = job.transfer
+  transfer = earlier.transfer
   first = Race { instruction, action, place, bytes, transfer, cycle, times: 0, unlucky_times: 0 }
   edit race = @found.get_or_insert(first.clash(), first)
   race.times = race.times.checked_add(1) else count_overflowed()
   if cycle < transfer.finish { race.unlucky_times += 1 }
-  @seen = proof_only(@seen + [Sighting { access, job, cycle }])
+  @seen = proof_only(@seen + [Sighting { access, earlier, cycle }])
 }
 
 pub fn count_overflowed() -> never { panic("max_steps keeps a race's count in range") }
 
 // Records the access's race with each of the active copies, and returns how many it had.
-pub inline fn Races.check(edit self, access: Access, active: [Job], now: Int) -> Size {
-  claim result == active.count(job => is_race(access, job))
+pub inline fn Races.check(edit self, access: Access, active: [ActiveCopy], now: Int) -> Size {
+  claim result == active.count(each => is_race(access, each))
   claim @seen == old @seen + sightings(access, active, now)
   claim old @found.size <= @found.size <= old @found.size + result
   claim @found.size
     <= old @found.size
-      + active.count(job => not (old self).has(access.instruction, job, access.place))
+      + active.count(each => not (old self).has(access.instruction, each, access.place))
   claim if result > 0 { @includes(old self) } else { identical(self, old self) }
-  claim every job in active {
-    if is_race(access, job) { @has(access.instruction, job, access.place) }
+  claim every earlier in active {
+    if is_race(access, earlier) { @has(access.instruction, earlier, access.place) }
   }
 
   var count = 0
-  for job in active {
-    bytes = contested(access, job) else continue
-    @record(access, job, bytes, now)
+  for earlier in active {
+    bytes = contested(access, earlier) else continue
+    @record(access, earlier, bytes, now)
     count += 1
   }
 
@@ -227,7 +230,7 @@ pub inline fn Races.check(edit self, access: Access, active: [Job], now: Int) ->
 }
 
 // Returns the races in the order they were first seen.
-pub fn Races.list(self) -> List<Race> {
+pub fn Races.in_order(self) -> List<Race> {
   claim every clash, _ in @found {
     any race in result { race.clash() == clash }
   }

@@ -3,7 +3,7 @@
 import ./events { Event }
 import ./instructions { Instruction, Operation }
 import ./memory { Step }
-import ./queue { Job }
+import ./queue { ActiveCopy }
 import ./spans { Span }
 
 // An instruction that ran, and the scalar registers that it found.
@@ -131,7 +131,7 @@ spec fn Executed.asks_for(self, event: Event, instruction: Instruction, cycle: I
       and @is_at(step, cycle)
       and is_span(span, @scalars[a], @scalars[b])
       and pattern == @scalars[c] +% constant
-    :queues(Job { transfer, pieces }) => {
+    :queues(ActiveCopy { transfer, pieces }) => {
       request = transfer.request
       is_copy(operation)
         and request.instruction == @position
@@ -166,16 +166,16 @@ spec fn Executed.asks_to_move(
   cycle: Int,
 ) -> Bool {
   Instruction { operation, fields: [a, _, c, d], constant } = instruction
-  :queues(job) = event else return false
-  request = job.transfer.request
+  :queues(added) = event else return false
+  request = added.transfer.request
   request.instruction == @position
-    and job.transfer.queued == cycle
+    and added.transfer.queued == cycle
     and (request.direction is :get) == (operation is :get_list | :fenced_get_list)
     and request.is_fenced == (operation is :fenced_get_list | :fenced_put_list)
     and request.tag == @scalars[d] +% constant
     and request.entry_count is some(count)
     and count == @scalars[c]
-    and job.main_spans() == pieces
+    and added.main_spans() == pieces
     and is_span(request.local, @scalars[a], pieces.sum(piece => piece.end - piece.start))
     and spans.is_bounds(request.main, pieces)
 }

@@ -1,7 +1,7 @@
 // A coarse map of the local store that says where the active copies are. Most loads and stores are
 // far from all of them, and can skip the exact check.
 
-import ./queue { Direction, Job, Request, Tag, tag_count }
+import ./queue { Direction, ActiveCopy, Request, Tag, tag_count }
 import ./spans { Span, local_size }
 
 pub const line_size = 64
@@ -45,18 +45,18 @@ pub fn Watch.add(edit self, request: Request) {
 
 // Forgets a tag's copies. Those that are left may share their lines, so they're marked again,
 // but only there, to leave a runaway loop the time for searching its lists.
-pub fn Watch.forget(edit self, tag: Tag, active: [Job]) {
-  proved require every job in active { @covers(job.transfer.request) }
+pub fn Watch.forget(edit self, tag: Tag, active: [ActiveCopy]) {
+  proved require every each in active { @covers(each.transfer.request) }
 
-  claim every job in active { @covers(job.transfer.request) }
+  claim every each in active { @covers(each.transfer.request) }
 
   (first, end) = replace(edit @reach[tag], (line_count, 0))
   if first >= end { return }
 
   @written[first..end].fill(false)
   @used[first..end].fill(false)
-  for job in active {
-    request = job.transfer.request
+  for each in active {
+    request = each.transfer.request
     (its_first, its_end) = lines_of(request.local)
     (from, to) = (max(first, its_first), min(end, its_end))
     if from < to { @mark(from, to, request.direction) }
