@@ -6,6 +6,11 @@ import ./spans { Span, has_byte }
 
 pub const entry_size = 8
 
+// Returns the bytes that a list takes up.
+pub fn span_at(address: u32, entry_count: u32) -> Span {
+  Span { start: address, end: Int(address) + entry_size * Int(entry_count) }
+}
+
 // Whether these are the pieces that a list's bytes name.
 pub spec fn are_listed(pieces: [Span], list: [u8]) -> Bool {
   8 * pieces.size == list.size and every at, piece in pieces {

@@ -4,7 +4,8 @@ import ./events { Event }
 import ./faults { Fault }
 import ./instructions { Instruction }
 import ./limits { Options, Steps }
-import ./memory { ListRequest, Memory, Step }
+import ./lists
+import ./memory { Memory, Step }
 import ./promises
 import ./queue { Cycle, Request, Tag }
 import ./races
@@ -208,9 +209,11 @@ inline fn Core.execute(edit self, program: [Instruction], edit memory: Memory) -
       :vector_multiply_add =>
         @vectors[a] = vectors.multiply_add(@vectors[b], @vectors[c], @vectors[d])
       :get | :put | :fenced_get | :fenced_put =>
-        memory.copy_later(@request(program[@position]), @now())
-      :get_list | :put_list | :fenced_get_list | :fenced_put_list =>
-        memory.copy_list_later(@list_request(program[@position]), @now())
+        memory.copy_later(@request(program[@position], @scalars[b], @scalars[c]), @now())
+      :get_list | :put_list | :fenced_get_list | :fenced_put_list => {
+        empty = @request(program[@position], main: 0, size: 0)
+        memory.copy_list_later(empty, lists.span_at(@scalars[b], @scalars[c]), @now())
+      }
       :wait => @stall_until(memory.wait(tag_for(@scalars[a] +% constant), @now()))
       :fill => {
         block = Span.at(@scalars[a], @scalars[b])
@@ -226,28 +229,18 @@ inline fn Core.execute(edit self, program: [Instruction], edit memory: Memory) -
   memory.budget.ending()
 }
 
-fn Core.request(self, instruction: Instruction) -> Request fails Fault {
-  Instruction { operation, fields: [local, main, size, tag], constant } = instruction
+// Every kind of copy has its local address first and its tag last.
+inline fn Core.request(self, instruction: Instruction, main: u32, size: u32) -> Request
+    fails Fault {
+  Instruction { operation, fields: [local, _, _, tag], constant } = instruction
+  is_get = operation is :get | :fenced_get | :get_list | :fenced_get_list
   Request {
     instruction: @position,
-    direction: if operation is :get | :fenced_get { :get } else { :put },
+    direction: if is_get { :get } else { :put },
     tag: tag_for(@scalars[tag] +% constant),
-    is_fenced: operation is :fenced_get | :fenced_put,
-    local: Span.at(@scalars[local], @scalars[size]),
-    main: Span.at(@scalars[main], @scalars[size]),
-  }
-}
-
-fn Core.list_request(self, instruction: Instruction) -> ListRequest fails Fault {
-  Instruction { operation, fields: [local, list, count, tag], constant } = instruction
-  ListRequest {
-    instruction: @position,
-    direction: if operation is :get_list | :fenced_get_list { :get } else { :put },
-    tag: tag_for(@scalars[tag] +% constant),
-    is_fenced: operation is :fenced_get_list | :fenced_put_list,
-    local: @scalars[local],
-    list: @scalars[list],
-    entry_count: @scalars[count],
+    is_fenced: operation is :fenced_get | :fenced_put | :fenced_get_list | :fenced_put_list,
+    local: Span.at(@scalars[local], size),
+    main: Span.at(main, size),
   }
 }
 

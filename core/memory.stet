@@ -15,17 +15,6 @@ const fill_bytes_per_cycle = 16
 // Which instruction is running, and at which cycle.
 pub data Step { instruction: Size, now: Cycle }
 
-// What a list copy's instruction asks for. `local` and `list` are addresses in the local store.
-pub data ListRequest {
-  instruction: Size,
-  direction: Direction,
-  tag: Tag,
-  is_fenced: Bool,
-  local: u32,
-  list: u32,
-  entry_count: u32,
-}
-
 pub type Memory {
   local: List<u8>,
   main: List<u8>,
@@ -230,20 +219,21 @@ pub fn Memory.copy_later(edit self, request: Request, now: Cycle) fails Fault {
   @enqueue(request, none, now)
 }
 
-pub fn Memory.copy_list_later(edit self, asked: ListRequest, now: Cycle) fails Fault {
-  spec list_end = asked.list + 8 * asked.entry_count
+// Reads a list from the local store, and queues the `empty` copy with the list's pieces added.
+pub fn Memory.copy_list_later(edit self, empty: Request, list: Span, now: Cycle) fails Fault {
+  proved require empty.local.end <= u32.max_value() and list.size() % lists.entry_size == 0
+
   spec start = old @log.size
-  claim if list_end > local_size { fails and @log == old @log }
+  claim if list.end > local_size { fails and @log == old @log }
 
   // The pieces are those that the local store lists.
-  claim if list_end <= local_size {
+  claim if list.end <= local_size {
     @log.get(start) is some(:reads_list(span, step, pieces))
-      and span.start == asked.list
-      and span.end == list_end
-      and step == Step { instruction: asked.instruction, now }
+      and span == list
+      and step == Step { instruction: empty.instruction, now }
       and lists.are_listed(pieces, @local[span.start..span.end])
       and fails
-        == (asked.local + pieces.sum(piece => piece.end - piece.start) > local_size
+        == (empty.local.start + pieces.sum(piece => piece.end - piece.start) > local_size
           or pieces.any(piece => piece.end > @main.size)
           or old @queue.active.size >= queue.max_active)
       and if fails {
@@ -251,45 +241,35 @@ pub fn Memory.copy_list_later(edit self, asked: ListRequest, now: Cycle) fails F
       } else {
         @log.last() is some(:queues(added))
           and @log == old @log + [@log[start]] + [Event.queues(added)]
-          and asked.is_met_by(added, pieces, now)
+          and added.transfer.queued == now
+          and is_grown_from(added, empty, pieces)
       }
   }
 
-  ListRequest { instruction, direction, tag, is_fenced, entry_count, .. } = asked
-  list = Span { start: asked.list, end: Int(asked.list) + lists.entry_size * Int(entry_count) }
-  entries = @read_list(list, Step { instruction, now })
+  entries = @read_list(list, Step { instruction: empty.instruction, now })
 
-  local = Span { start: asked.local, end: Int(asked.local) + entries.sum(piece => piece.size()) }
+  local = Span { ..empty.local, end: empty.local.start + entries.sum(piece => piece.size()) }
   if local.end > local_size { fail :outside_local(local) }
   if entries.find_where(piece => piece.end > @main.size) is some(entry) {
     fail :entry_outside_main(entry, entries[entry])
   }
 
+  entry_count = u16(entries.size)
   pieces = Pieces.new(entries)
-  request = Request {
-    instruction,
-    direction,
-    tag,
-    is_fenced,
-    local,
-    main: pieces.bounds(),
-    entry_count: u16(entry_count),
-  }
-
+  request = Request { ..empty, local, main: pieces.bounds(), entry_count }
   @enqueue(request, Frozen.of(pieces), now)
 }
 
-spec fn ListRequest.is_met_by(self, added: ActiveCopy, pieces: [Span], now: Int) -> Bool {
+spec fn is_grown_from(added: ActiveCopy, empty: Request, pieces: [Span]) -> Bool {
   request = added.transfer.request
-  added.transfer.queued == now
-    and request.instruction == @instruction
-    and request.direction == @direction
-    and request.tag == @tag
-    and request.is_fenced == @is_fenced
+  request.instruction == empty.instruction
+    and request.direction == empty.direction
+    and request.tag == empty.tag
+    and request.is_fenced == empty.is_fenced
     and request.entry_count is some(count)
-    and count == @entry_count
-    and request.local.start == @local
-    and request.local.end == @local + pieces.sum(piece => piece.end - piece.start)
+    and count == pieces.size
+    and request.local.start == empty.local.start
+    and request.local.end == empty.local.start + pieces.sum(piece => piece.end - piece.start)
     and added.main_spans() == pieces
     and spans.is_bounds(request.main, pieces)
 }
