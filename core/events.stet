@@ -3,6 +3,7 @@
 // would change both.
 
 import ./hazards
+import ./lists { Region }
 import ./memory { Step }
 import ./queue { Cycle, ActiveCopy, Tag, Transfer }
 import ./races { Access, Sighting }
@@ -79,16 +80,24 @@ pub spec fn Event.sightings(self, active: [ActiveCopy]) -> [Sighting] {
 
   match self {
     :loads(span, Step { instruction, now }) | :reads_list(span, Step { instruction, now }, _) =>
-      races.sightings(Access { instruction, action: :reads, place: :local, span }, active, now)
+      races.sightings(
+        Access { instruction, action: :reads, place: :local, region: Region { span } },
+        active,
+        now,
+      )
     :stores(span, Step { instruction, now }) | :fills(span, Step { instruction, now }, _) =>
-      races.sightings(Access { instruction, action: :writes, place: :local, span }, active, now)
+      races.sightings(
+        Access { instruction, action: :writes, place: :local, region: Region { span } },
+        active,
+        now,
+      )
     :queues(ActiveCopy { transfer: Transfer { request, queued, .. }, pieces }) => {
       is_get = request.direction is :get
       local = Access {
         instruction: request.instruction,
         action: if is_get { :writes } else { :reads },
         place: :local,
-        span: request.local,
+        region: Region { span: request.local },
         fence: if request.is_fenced { request.tag } else { none },
       }
 
@@ -96,8 +105,7 @@ pub spec fn Event.sightings(self, active: [ActiveCopy]) -> [Sighting] {
         ..local,
         action: if is_get { :reads } else { :writes },
         place: :main,
-        span: request.main,
-        pieces,
+        region: Region { span: request.main, pieces: pieces?.value },
       }
 
       races.sightings(local, active, queued) + races.sightings(main, active, queued)
@@ -108,7 +116,7 @@ pub spec fn Event.sightings(self, active: [ActiveCopy]) -> [Sighting] {
         instruction,
         action: :halts,
         place: :local,
-        span: Span { start: 0, end: (1 << 46) - 1 },
+        region: Region { span: Span { start: 0, end: (1 << 46) - 1 } },
       }
 
       races.sightings(local, active, now)

@@ -60,11 +60,6 @@ fn Pieces.run(self, at: Size) -> Span {
   Span { start: @starts[at], end: @ends.keys[at] }
 }
 
-// What a copy uses of main memory, which is its pieces if it has a list, and otherwise its span.
-pub spec fn spans_of(span: Span, pieces: Frozen<Pieces>?) -> [Span] {
-  if pieces is some(list) { list.in_order } else { [span] }
-}
-
 pub fn Pieces.new(take in_order: List<Span>) -> Pieces {
   proved require every piece in in_order { piece.end <= u32.max_value() }
 
@@ -112,26 +107,26 @@ pub fn Pieces.bounds(self) -> Span {
   Span { start: @starts[0], end: @ends.keys[@starts.size - 1] }
 }
 
-// Returns the lowest unbroken run of bytes that two sides both use, if there are any. A side that
-// has pieces uses only those, and not all of its span.
-pub inline fn first_shared(
-  our_span: Span,
-  our_pieces: Frozen<Pieces>?,
-  their_span: Span,
-  their_pieces: Frozen<Pieces>?,
-) -> Span? {
-  spec our_spans = spans_of(our_span, our_pieces)
-  spec their_spans = spans_of(their_span, their_pieces)
-  claim (result is not none) == spans.meet(our_spans, their_spans)
-  claim if result is some(bytes) { spans.is_lowest_shared(bytes, our_spans, their_spans) }
+// The bytes that an access or a copy uses in one memory. If it has pieces, it uses only those, and
+// otherwise all of its span.
+pub data Region { span: Span, pieces: read Pieces? = none }
 
-  if our_pieces is some(ours) {
-    if their_pieces is some(theirs) { return ours.first_shared_with(theirs.value) }
-    return ours.first_in(their_span)
+pub spec fn Region.spans(self) -> [Span] {
+  if @pieces is some(list) { list.in_order } else { [@span] }
+}
+
+// Returns the lowest unbroken run of bytes that are in both regions, if there are any.
+pub inline fn Region.first_shared_with(self, other: Region) -> Span? {
+  claim (result is not none) == spans.meet(@spans(), other.spans())
+  claim if result is some(bytes) { spans.is_lowest_shared(bytes, @spans(), other.spans()) }
+
+  if @pieces is some(ours) {
+    if other.pieces is some(theirs) { return ours.first_shared_with(theirs) }
+    return ours.first_in(other.span)
   }
 
-  if their_pieces is some(theirs) { return theirs.first_in(our_span) }
-  our_span.shared_with(their_span)
+  if other.pieces is some(theirs) { return theirs.first_in(@span) }
+  @span.shared_with(other.span)
 }
 
 spec fn is_answer(found: Span?, ours: [Span], theirs: [Span]) -> Bool {

@@ -4,7 +4,7 @@
 import ./events { Event, Wait }
 import ./faults { Fault }
 import ./limits { Budget, Options }
-import ./lists { Pieces }
+import ./lists { Pieces, Region }
 import ./queue { Cycle, Direction, ActiveCopy, Queue, Request, Tag, Transfer }
 import ./races { Access, Action, Place, Race, Races }
 import ./spans { Span, local_size }
@@ -128,7 +128,7 @@ inline fn Memory.touch(edit self, span: Span, step: Step, writes: Bool) fails Fa
   if span.end > local_size { fail :outside_local(span) }
 
   action: Action = if writes { :writes } else { :reads }
-  access = Access { instruction: step.instruction, action, place: :local, span }
+  access = Access { instruction: step.instruction, action, place: :local, region: Region { span } }
 
   // The watch only skips an access that has no race.
   prove @watch.may_race(span, writes)
@@ -172,7 +172,13 @@ pub fn Memory.fill(edit self, block: Span, pattern: u32, step: Step) -> Cycle fa
 
   if block.end > local_size { fail :outside_local(block) }
 
-  access = Access { instruction: step.instruction, action: :writes, place: :local, span: block }
+  access = Access {
+    instruction: step.instruction,
+    action: :writes,
+    place: :local,
+    region: Region { span: block },
+  }
+
   count = @races.check(access, @queue.active, step.now)
   stall = max(block.size().ceil_div(fill_bytes_per_cycle) - 1, 0)
   @filling = Cycle.of(@filling + stall) else queue.clock_overflowed()
@@ -295,7 +301,13 @@ fn Memory.read_list(edit self, span: Span, step: Step) -> List<Span> fails Fault
 
   @land(step.now)
   pieces = lists.decode(@local[span.start..span.end])
-  access = Access { instruction: step.instruction, action: :reads, place: :local, span }
+  access = Access {
+    instruction: step.instruction,
+    action: :reads,
+    place: :local,
+    region: Region { span },
+  }
+
   count = @races.check(access, @queue.active, step.now)
   @log = proof_only(@log + [Event.reads_list(span, step, pieces)])
   @budget.spend(count * limits.race_work, count_reported(@races, @transfers))
@@ -318,11 +330,11 @@ spec fn has_queued(
 
 inline fn Memory.enqueue(edit self, request: Request, pieces: Frozen<Pieces>?, now: Cycle)
     fails Fault {
-  proved require fits(request.local, lists.spans_of(request.main, pieces), @main.size)
-  proved require lists.spans_of(request.main, pieces).size <= 8192
+  proved require fits(request.local, request.main_spans(pieces), @main.size)
+  proved require request.main_spans(pieces).size <= 8192
 
   claim @local == old @local
-  spec piece_count = max(lists.spans_of(request.main, pieces).size, 1)
+  spec piece_count = max(request.main_spans(pieces).size, 1)
   claim events.work_in(@log) <= events.work_in(old @log) + 64 * piece_count + 4096 + 64 * 64
   claim @reported_count()
     <= (old self).reported_count()
@@ -331,7 +343,7 @@ inline fn Memory.enqueue(edit self, request: Request, pieces: Frozen<Pieces>?, n
   claim fails == (old @queue.active.size >= queue.max_active)
   claim if fails { @log == old @log } else { has_queued(@log, old @log, request, pieces, now) }
 
-  proof bounds_work(lists.spans_of(request.main, pieces))
+  proof bounds_work(request.main_spans(pieces))
   transfer = @queue.add(request, now, pieces)
   added = ActiveCopy { transfer, pieces }
   earlier = @queue.active[..@queue.active.size - 1]
@@ -378,7 +390,7 @@ pub fn Memory.halt(edit self, step: Step) {
     instruction: step.instruction,
     action: :halts,
     place: :local,
-    span: Span.everything(),
+    region: Region { span: Span.everything() },
   }
 
   count = @races.check(access, @queue.active, step.now)

@@ -11,7 +11,7 @@
 
 import random
 import ./faults { Fault }
-import ./lists { Pieces }
+import ./lists { Pieces, Region }
 import ./spans { Span }
 
 pub const tag_count = 32
@@ -55,8 +55,17 @@ pub data Transfer { request: Request, queued: Cycle, start: Cycle, finish: Cycle
 // then take gigabytes.
 pub data ActiveCopy { transfer: Transfer, pieces: Frozen<Pieces>? }
 
-pub spec fn ActiveCopy.main_spans(self) -> [Span] {
-  lists.spans_of(@transfer.request.main, @pieces)
+pub inline fn ActiveCopy.local(self) -> Region { Region { span: @transfer.request.local } }
+
+pub inline fn ActiveCopy.main(self) -> Region {
+  Region { span: @transfer.request.main, pieces: @pieces?.value }
+}
+
+pub spec fn ActiveCopy.main_spans(self) -> [Span] { @transfer.request.main_spans(@pieces) }
+
+// What a copy will use of main memory, which is its pieces if it has a list.
+pub spec fn Request.main_spans(self, pieces: Frozen<Pieces>?) -> [Span] {
+  if pieces is some(list) { list.in_order } else { [@main] }
 }
 
 // `finish` is when every copy so far with this tag will have finished. Each tag draws its own
@@ -154,7 +163,7 @@ pub inline fn Queue.add(
   now: Cycle,
   pieces: Frozen<Pieces>? = none,
 ) -> Transfer fails Fault {
-  proved require lists.spans_of(request.main, pieces).size <= 8192
+  proved require request.main_spans(pieces).size <= 8192
 
   claim fails == (old @active.size >= max_active)
   claim if fails { identical(self, old self) }

@@ -2,7 +2,7 @@
 //
 // The decision never looks at the clock, so lucky timing can't hide a race.
 
-import ./lists { Pieces }
+import ./lists { Region }
 import ./queue { ActiveCopy, Request, Tag, Transfer }
 import ./spans { Span }
 
@@ -12,17 +12,15 @@ pub type Place = local | main
 pub type Action = reads | writes | halts
 
 // `fence` is the tag whose earlier copies are sure to have finished first, if it's a fenced copy.
-// A list copy's access to main memory uses only its `pieces`.
 pub data Access {
   instruction: Size,
   action: Action,
   place: Place,
-  span: Span,
+  region: Region,
   fence: Tag? = none,
-  pieces: Frozen<Pieces>? = none,
 }
 
-spec fn Access.spans(self) -> [Span] { lists.spans_of(@span, @pieces) }
+spec fn Access.spans(self) -> [Span] { @region.spans() }
 
 // An instruction used bytes that a copy hadn't been seen to finish with. A race in a loop is
 // reported once, with the bytes, the copy and the cycle of the first time that it happened.
@@ -51,9 +49,8 @@ pub inline fn access_by(later: ActiveCopy, place: Place) -> Access {
     instruction: request.instruction,
     action: action_of(request, place),
     place,
-    span: if place is :local { request.local } else { request.main },
+    region: if place is :local { later.local() } else { later.main() },
     fence: if request.is_fenced { request.tag } else { none },
-    pieces: if place is :local { none } else { later.pieces },
   }
 }
 
@@ -93,8 +90,8 @@ inline fn contested(access: Access, earlier: ActiveCopy) -> Span? {
 
   if access.fence == request.tag { return none }
   match access.place {
-    :local => lists.first_shared(access.span, access.pieces, request.local, none)
-    :main => lists.first_shared(access.span, access.pieces, request.main, earlier.pieces)
+    :local => access.region.first_shared_with(earlier.local())
+    :main => access.region.first_shared_with(earlier.main())
   }
 }
 
