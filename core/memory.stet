@@ -344,21 +344,20 @@ inline fn Memory.enqueue(edit self, request: Request, pieces: Frozen<Pieces>?, n
   claim if fails { @log == old @log } else { has_queued(@log, old @log, request, pieces, now) }
 
   proof bounds_work(request.main_spans(pieces))
-  transfer = @queue.add(request, now, pieces)
-  added = ActiveCopy { transfer, pieces }
+  added = @queue.add(request, pieces, now)
   earlier = @queue.active[..@queue.active.size - 1]
   count = @races.check(races.access_by(added, :local), earlier, now)
     + @races.check(races.access_by(added, :main), earlier, now)
 
   @watch.add(request)
-  if edit @transfers is some(transfers) { transfers.push(transfer) }
+  if edit @transfers is some(transfers) { transfers.push(added.transfer) }
   @log = proof_only(@log + [Event.queues(added)])
   @budget.spend(
     limits.copy_work(added) + count * limits.race_work,
     count_reported(@races, @transfers),
   )
-  place = @in_flight.partition_point(each => each.transfer.finish <= transfer.finish)
-  @in_flight.insert(place, ActiveCopy { transfer, pieces })
+  place = @in_flight.partition_point(each => each.transfer.finish <= added.transfer.finish)
+  @in_flight.insert(place, added)
 }
 
 proof fn bounds_work(pieces: [Span]) {

@@ -157,28 +157,31 @@ pub fn Queue.new(seed: u64) -> Queue {
   Queue { active: [], tags, seed: proof_only(seed) }
 }
 
+// Gives a copy its times, and makes it active. Only a list copy has pieces.
 pub inline fn Queue.add(
   edit self,
   request: Request,
+  pieces: Frozen<Pieces>?,
   now: Cycle,
-  pieces: Frozen<Pieces>? = none,
-) -> Transfer fails Fault {
+) -> ActiveCopy fails Fault {
   proved require request.main_spans(pieces).size <= 8192
 
   claim fails == (old @active.size >= max_active)
   claim if fails { identical(self, old self) }
   claim if succeeds {
-    @active == old @active + [ActiveCopy { transfer: result, pieces }]
-      and @history == old @history + [result]
+    @active == old @active + [result]
+      and @history == old @history + [result.transfer]
       and @seed == old @seed
   }
 
   claim if succeeds {
-    result.request == request and now <= result.start < result.finish
+    result.transfer.request == request and result.pieces == pieces
   }
 
   claim if succeeds {
-    result.queued == now and ActiveCopy { transfer: result, pieces }.is_on_time(old @history, @seed)
+    result.transfer.queued == now
+      and now <= result.transfer.start < result.transfer.finish
+      and result.is_on_time(old @history, @seed)
   }
 
   if @active.size >= max_active { fail :too_many_copies }
@@ -194,10 +197,10 @@ pub inline fn Queue.add(
   finish = Cycle.of(start + duration) else clock_overflowed()
   tag.finish = max(tag.finish, finish)
 
-  transfer = Transfer { request, queued: now, start, finish }
-  @active.push(ActiveCopy { transfer, pieces })
-  @history = proof_only(@history + [transfer])
-  transfer
+  added = ActiveCopy { transfer: Transfer { request, queued: now, start, finish }, pieces }
+  @active.push(added)
+  @history = proof_only(@history + [added.transfer])
+  added
 }
 
 fn cycles_for(bytes: Span) -> Int { bytes.size().ceil_div(bytes_per_cycle) }
