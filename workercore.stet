@@ -17,9 +17,6 @@ import ./core/races
 import ./core/report
 import ./core/spans
 import ./core/wording
-import ./core/lists
-
-pub type Pieces = lists.Pieces
 
 pub type Cycle = queue.Cycle
 

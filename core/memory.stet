@@ -330,11 +330,11 @@ spec fn has_queued(
 
 inline fn Memory.enqueue(edit self, request: Request, pieces: Frozen<Pieces>?, now: Cycle)
     fails Fault {
-  proved require fits(request.local, request.main_spans(pieces), @main.size)
-  proved require request.main_spans(pieces).size <= 8192
+  proved require fits(request.local, queue.main_spans_of(request, pieces), @main.size)
+  proved require queue.main_spans_of(request, pieces).size <= 8192
 
   claim @local == old @local
-  spec piece_count = max(request.main_spans(pieces).size, 1)
+  spec piece_count = max(queue.main_spans_of(request, pieces).size, 1)
   claim events.work_in(@log) <= events.work_in(old @log) + 64 * piece_count + 4096 + 64 * 64
   claim @reported_count()
     <= (old self).reported_count()
@@ -343,7 +343,7 @@ inline fn Memory.enqueue(edit self, request: Request, pieces: Frozen<Pieces>?, n
   claim fails == (old @queue.active.size >= queue.max_active)
   claim if fails { @log == old @log } else { has_queued(@log, old @log, request, pieces, now) }
 
-  proof bounds_work(request.main_spans(pieces))
+  proof bounds_work(queue.main_spans_of(request, pieces))
   added = @queue.add(request, pieces, now)
   earlier = @queue.active[..@queue.active.size - 1]
   count = @races.check(races.access_by(added, :local), earlier, now)

@@ -61,11 +61,11 @@ pub inline fn ActiveCopy.main(self) -> Region {
   Region { span: @transfer.request.main, pieces: @pieces?.value }
 }
 
-pub spec fn ActiveCopy.main_spans(self) -> [Span] { @transfer.request.main_spans(@pieces) }
+pub spec fn ActiveCopy.main_spans(self) -> [Span] { main_spans_of(@transfer.request, @pieces) }
 
 // What a copy will use of main memory, which is its pieces if it has a list.
-pub spec fn Request.main_spans(self, pieces: Frozen<Pieces>?) -> [Span] {
-  if pieces is some(list) { list.in_order } else { [@main] }
+pub spec fn main_spans_of(request: Request, pieces: Frozen<Pieces>?) -> [Span] {
+  if pieces is some(list) { list.in_order } else { [request.main] }
 }
 
 // `finish` is when every copy so far with this tag will have finished. Each tag draws its own
@@ -164,7 +164,7 @@ pub inline fn Queue.add(
   pieces: Frozen<Pieces>?,
   now: Cycle,
 ) -> ActiveCopy fails Fault {
-  proved require request.main_spans(pieces).size <= 8192
+  proved require main_spans_of(request, pieces).size <= 8192
 
   claim fails == (old @active.size >= max_active)
   claim if fails { identical(self, old self) }
