@@ -27,14 +27,10 @@ pub data Options {
   max_listed: Size = 1_000_000,
 }
 
-// The most that one instruction can add. It's a copy of the whole local store, which races with 32
-// others in both memories. A list copy can do that in 8,192 pieces, and race in reading its list
-// too. The reading is in the local store, so it adds no race to the report that the copy couldn't.
-pub const most_step_work = 64 + 4096 + 64 * 64
-pub const most_list_work = 8192 * 64 + 4096 + 96 * 64
-pub const most_step_reported = 1 + 64
-
-pub const race_work = 64
+// What counts toward max_work. A list copy pays work_per_copy for each entry, and at least once.
+const work_per_copy = 64
+pub const work_per_race = 64
+const bytes_per_work = 16
 
 pub fn copy_work(added: ActiveCopy) -> Int {
   proved require added.main_spans().size <= 8192
@@ -42,12 +38,12 @@ pub fn copy_work(added: ActiveCopy) -> Int {
   claim result == events.work_of(added)
 
   pieces = added.pieces else return piece_work(added.transfer.request.main)
-  max(pieces.in_order.sum(piece_work), 64)
+  max(pieces.in_order.sum(piece_work), work_per_copy)
 }
 
-fn piece_work(piece: Span) -> Int { 64 + piece.size() / 16 }
+fn piece_work(piece: Span) -> Int { work_per_copy + piece.size() / bytes_per_work }
 
-pub fn fill_work(block: Span) -> Int { block.size() / 16 }
+pub fn fill_work(block: Span) -> Int { block.size() / bytes_per_work }
 
 // The machine loads this before each instruction, so it's kept smaller than an Ending.
 type Limit = out_of_steps | out_of_work | report_full

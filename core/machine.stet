@@ -6,6 +6,7 @@ import ./instructions { Instruction }
 import ./limits { Options, Steps }
 import ./lists
 import ./memory { Memory, Step }
+import ./overshoot
 import ./promises
 import ./queue { Cycle, Request, Tag }
 import ./races
@@ -42,13 +43,13 @@ spec fn Core.is_logged_in(self, log: [Event], program: [Instruction]) -> Bool {
 
 spec fn most_step_work(program: [Instruction]) -> Int {
   has_lists = any each in program { trace.is_list_copy(each.operation) }
-  if has_lists { limits.most_list_work } else { limits.most_step_work }
+  if has_lists { overshoot.list_work } else { overshoot.plain_work }
 }
 
 spec fn Core.is_near_limits(self, memory: Memory, program: [Instruction]) -> Bool {
   @steps <= memory.options.max_steps
     and events.work_in(memory.log) <= memory.options.max_work + most_step_work(program)
-    and memory.reported_count() <= memory.options.max_listed + limits.most_step_reported
+    and memory.reported_count() <= memory.options.max_listed + overshoot.reported
 }
 
 // A report, and what really happened, for the claims to compare it with.
@@ -89,7 +90,7 @@ pub fn run(program: [Instruction], take data: List<u8>, seed: u64, options: Opti
   spec reported = result.report.races.size + result.report.transfers.size
   claim steps <= options.max_steps
   claim work <= options.max_work + most_step_work(program)
-  claim reported <= options.max_listed + limits.most_step_reported
+  claim reported <= options.max_listed + overshoot.reported
   claim match result.report.ending {
     :halted => program[result.report.instruction].operation is :halt
     :faulted(_) => trace.is_impossible(

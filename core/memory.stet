@@ -5,6 +5,7 @@ import ./events { Event, Wait }
 import ./faults { Fault }
 import ./limits { Budget, Options }
 import ./lists { Pieces, Region }
+import ./overshoot
 import ./queue { Cycle, Direction, ActiveCopy, Queue, Request, Tag, Transfer }
 import ./races { Access, Action, Place, Race, Races }
 import ./spans { Span, local_size }
@@ -54,12 +55,12 @@ pub type Memory {
     @seed() == (old self).seed()
       and @options == old @options
       and @main_size() == (old self).main_size()
-      and events.work_in(@log) <= events.work_in(old @log) + limits.most_list_work
-      and @reported_count() <= (old self).reported_count() + limits.most_step_reported
+      and events.work_in(@log) <= events.work_in(old @log) + overshoot.list_work
+      and @reported_count() <= (old self).reported_count() + overshoot.reported
   }
 
   claim every method except [into_contents, copy_list_later, enqueue] {
-    events.work_in(@log) <= events.work_in(old @log) + limits.most_step_work
+    events.work_in(@log) <= events.work_in(old @log) + overshoot.plain_work
   }
 
 // Whether a copy is inside both memories, and has as many bytes in one as in the other.
@@ -146,7 +147,7 @@ inline fn Memory.touch(edit self, span: Span, step: Step, writes: Bool) fails Fa
   // Only an access that races can tell whether a finished copy's bytes have been moved yet, so the
   // others leave that for later.
   if count > 0 {
-    @budget.spend(count * limits.race_work, count_reported(@races, @transfers))
+    @budget.spend(count * limits.work_per_race, count_reported(@races, @transfers))
     @land(step.now)
   }
 }
@@ -184,7 +185,7 @@ pub fn Memory.fill(edit self, block: Span, pattern: u32, step: Step) -> Cycle fa
   @filling = Cycle.of(@filling + stall) else queue.clock_overflowed()
   @log = proof_only(@log + [Event.fills(block, step, pattern)])
   @budget.spend(
-    limits.fill_work(block) + count * limits.race_work,
+    limits.fill_work(block) + count * limits.work_per_race,
     count_reported(@races, @transfers),
   )
   @land(step.now)
@@ -292,7 +293,10 @@ fn Memory.read_list(edit self, span: Span, step: Step) -> List<Span> fails Fault
   }
 
   claim if succeeds { lists.are_listed(result, @local[span.start..span.end]) }
-  claim events.work_in(@log) <= events.work_in(old @log) + 32 * 64
+
+  // These are steps toward a list copy's bounds in overshoot.stet, and `enqueue` has the rest. The
+  // report only gains races in the local store, one at most for each active copy.
+  claim events.work_in(@log) <= events.work_in(old @log) + overshoot.access_work
   claim @reported_count()
     <= (old self).reported_count()
       + @queue.active.count(each => @races.has(step.instruction, each, :local))
@@ -310,7 +314,7 @@ fn Memory.read_list(edit self, span: Span, step: Step) -> List<Span> fails Fault
 
   count = @races.check(access, @queue.active, step.now)
   @log = proof_only(@log + [Event.reads_list(span, step, pieces)])
-  @budget.spend(count * limits.race_work, count_reported(@races, @transfers))
+  @budget.spend(count * limits.work_per_race, count_reported(@races, @transfers))
   pieces
 }
 
@@ -334,16 +338,19 @@ inline fn Memory.enqueue(edit self, request: Request, pieces: Frozen<Pieces>?, n
   proved require queue.main_spans_of(request, pieces).size <= 8192
 
   claim @local == old @local
-  spec piece_count = max(queue.main_spans_of(request, pieces).size, 1)
-  claim events.work_in(@log) <= events.work_in(old @log) + 64 * piece_count + 4096 + 64 * 64
-  claim @reported_count()
-    <= (old self).reported_count()
-      + 33
-      + (old @queue.active).count(each => not (old @races).has(request.instruction, each, :local))
   claim fails == (old @queue.active.size >= queue.max_active)
   claim if fails { @log == old @log } else { has_queued(@log, old @log, request, pieces, now) }
 
-  proof bounds_work(queue.main_spans_of(request, pieces))
+  // These are steps toward the bounds in overshoot.stet. A race in the local store is only new if
+  // `read_list` hasn't just found it, so the two together add no more than a plain copy can.
+  spec piece_count = queue.main_spans_of(request, pieces).size
+  claim events.work_in(@log) <= events.work_in(old @log) + overshoot.copy_work(piece_count)
+  claim @reported_count()
+    <= (old self).reported_count()
+      + overshoot.reported_outside_local
+      + (old @queue.active).count(each => not (old @races).has(request.instruction, each, :local))
+
+  proof overshoot.bounds_work(queue.main_spans_of(request, pieces))
   added = @queue.add(request, pieces, now)
   earlier = @queue.active[..@queue.active.size - 1]
   count = @races.check(races.access_by(added, :local), earlier, now)
@@ -353,18 +360,11 @@ inline fn Memory.enqueue(edit self, request: Request, pieces: Frozen<Pieces>?, n
   if edit @transfers is some(transfers) { transfers.push(added.transfer) }
   @log = proof_only(@log + [Event.queues(added)])
   @budget.spend(
-    limits.copy_work(added) + count * limits.race_work,
+    limits.copy_work(added) + count * limits.work_per_race,
     count_reported(@races, @transfers),
   )
   place = @in_flight.partition_point(each => each.transfer.finish <= added.transfer.finish)
   @in_flight.insert(place, added)
-}
-
-proof fn bounds_work(pieces: [Span]) {
-  claim 16 * pieces.sum(piece => 64 + (piece.end - piece.start) / 16)
-    <= 16 * 64 * pieces.size + pieces.sum(piece => piece.end - piece.start)
-
-  if pieces.size > 0 { bounds_work(pieces[..pieces.size - 1]) }
 }
 
 // Returns the cycle at which the program may go on.
@@ -394,7 +394,7 @@ pub fn Memory.halt(edit self, step: Step) {
 
   count = @races.check(access, @queue.active, step.now)
     + @races.check(Access { ..access, place: :main }, @queue.active, step.now)
-  @budget.spend(count * limits.race_work, count_reported(@races, @transfers))
+  @budget.spend(count * limits.work_per_race, count_reported(@races, @transfers))
   @log = proof_only(@log + [Event.halts(step)])
 }
 
