@@ -3,8 +3,8 @@
 // would change both.
 
 import ./hazards
+import ./ledger { Step }
 import ./lists { Region }
-import ./memory { Step }
 import ./queue { Cycle, ActiveCopy, Tag, Transfer }
 import ./races { Access, Sighting }
 import ./spans { Span }

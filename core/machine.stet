@@ -3,9 +3,10 @@
 import ./events { Event }
 import ./faults { Fault }
 import ./instructions { Instruction }
+import ./ledger { Step }
 import ./limits { Options, Steps }
 import ./lists
-import ./memory { Memory, Step }
+import ./memory { Memory }
 import ./overshoot
 import ./promises
 import ./queue { Cycle, Request, Tag }
@@ -47,9 +48,10 @@ spec fn most_step_work(program: [Instruction]) -> Int {
 }
 
 spec fn Core.is_near_limits(self, memory: Memory, program: [Instruction]) -> Bool {
-  @steps <= memory.options.max_steps
-    and events.work_in(memory.log) <= memory.options.max_work + most_step_work(program)
-    and memory.reported_count() <= memory.options.max_listed + overshoot.reported
+  @steps <= memory.ledger.options.max_steps
+    and events.work_in(memory.ledger.log)
+      <= memory.ledger.options.max_work + most_step_work(program)
+    and memory.ledger.reported_count() <= memory.ledger.options.max_listed + overshoot.reported
 }
 
 // A report, and what really happened, for the claims to compare it with.
@@ -109,7 +111,7 @@ pub fn run(program: [Instruction], take data: List<u8>, seed: u64, options: Opti
   var memory = Memory.new(data, seed, options)
   ending = core.execute(program, edit memory) catch fault { :faulted(fault) }
 
-  log = memory.log
+  log = memory.ledger.log
   waiting = core.stall - memory.filling
   contents = memory.into_contents(core.now())
   report = Report {
@@ -135,34 +137,34 @@ pub fn run(program: [Instruction], take data: List<u8>, seed: u64, options: Opti
 inline fn Core.execute(edit self, program: [Instruction], edit memory: Memory) -> Ending
     fails Fault {
   proved require instructions.is_closed(program) and @position < program.size
-  proved require @is_logged_in(memory.log, program) and @executed.size == @steps
+  proved require @is_logged_in(memory.ledger.log, program) and @executed.size == @steps
   proved require @is_near_limits(memory, program)
 
-  claim @stall == events.stall_in(memory.log)
+  claim @stall == events.stall_in(memory.ledger.log)
   claim if fails {
     trace.is_log_of_fault(
-      memory.log,
+      memory.ledger.log,
       @executed,
       Executed { position: @position, scalars: @scalars },
       program,
     )
   } else {
-    trace.is_log_of(memory.log, @executed, program)
+    trace.is_log_of(memory.ledger.log, @executed, program)
   }
 
   claim @executed.size == @steps + Int(succeeds and result is :halted)
-  claim memory.seed() == (old memory).seed() and memory.options == old memory.options
+  claim memory.seed() == (old memory).seed() and memory.ledger.options == old memory.ledger.options
   claim @is_near_limits(memory, program) and @position < program.size
   claim if fails {
-    trace.is_impossible(program[@position], @scalars, (old memory).main_size(), memory.log)
+    trace.is_impossible(program[@position], @scalars, (old memory).main_size(), memory.ledger.log)
   } else if result is :halted {
     program[@position].operation is :halt
   } else {
-    result == memory.budget.ending() and @steps >= memory.budget.max_steps
+    result == memory.ledger.budget.ending() and @steps >= memory.ledger.budget.max_steps
   }
 
-  while @steps < memory.budget.max_steps {
-    invariant @is_logged_in(memory.log, program) and @executed.size == @steps
+  while @steps < memory.ledger.budget.max_steps {
+    invariant @is_logged_in(memory.ledger.log, program) and @executed.size == @steps
     invariant @is_near_limits(memory, program)
     decreases (1 << 48) - @steps
 
@@ -227,7 +229,7 @@ inline fn Core.execute(edit self, program: [Instruction], edit memory: Memory) -
     @executed = proof_only(executed)
   }
 
-  memory.budget.ending()
+  memory.ledger.budget.ending()
 }
 
 // Every kind of copy has its local address first and its tag last.

@@ -1,215 +1,167 @@
-// The local store and main memory. Their fields are private, so that an instruction can only reach
-// a byte through a method that checks the access.
+// What an instruction can ask of the local store and main memory. The storage is private, so that
+// an instruction can only reach a byte through a method that checks the access.
+//
+// Each method claims when it faults, and what it adds to the log. What it does to the races, the
+// active copies and the budget follows from that, by the claims on Memory and Ledger.
 
 import ./events { Event, Wait }
 import ./faults { Fault }
-import ./limits { Budget, Options }
-import ./lists { Pieces, Region }
+import ./fills
+import ./ledger { Ledger, Step, Usage }
+import ./limits { Options }
+import ./lists { Pieces }
 import ./overshoot
-import ./queue { Cycle, Direction, ActiveCopy, Queue, Request, Tag, Transfer }
-import ./races { Access, Action, Place, Race, Races }
+import ./queue { ActiveCopy, Cycle, Queue, Request, Tag, Transfer }
+import ./races { Race }
 import ./spans { Span, local_size }
+import ./storage { Storage }
 import ./watch { Watch }
 
-const fill_bytes_per_cycle = 16
-
-// Which instruction is running, and at which cycle.
-pub data Step { instruction: Size, now: Cycle }
-
 pub type Memory {
-  local: List<u8>,
-  main: List<u8>,
+  storage: Storage,
   queue: Queue,
-  in_flight: List<ActiveCopy>,  // The copies whose bytes haven't been moved, earliest finish first.
-  races: Races,
   watch: Watch,
-  transfers: List<Transfer>?,  // Every copy that has been queued, if the options asked.
-  pub readonly budget: Budget,
+  pub readonly ledger: Ledger,
 
   // The cycles that fills have taken after their first. A second count in the core would slow
   // every instruction down.
   pub readonly filling: Cycle = 0,
-  pub readonly options: ProofOnly<Options>,
-  pub readonly log: ProofOnly<List<Event>> = proof_only([]),
-} where local.size == local_size
-  claim @main.size <= u32.max_value()
-  claim every each in @in_flight {
-    fits(each.transfer.request.local, each.main_spans(), @main.size)
+}
+  claim every flying in @storage.in_flight { @queue.active.has(flying) }
+  claim every active in @queue.active {
+    active.transfer.request.local.end <= local_size and @watch.covers(active.transfer.request)
   }
 
-  claim every each in @queue.active {
-    each.transfer.request.local.end <= local_size and @watch.covers(each.transfer.request)
-  }
+  // The copies are those in the log, and nothing in it took too long or too little.
+  claim @queue.active == events.active_after(@ledger.log)
+  claim @queue.history == events.copies_in(@ledger.log)
+  claim events.is_on_time(@ledger.log, @seed())
+  claim @filling == events.filling_in(@ledger.log)
 
-  // The races are exactly those in the log, and no copy or wait in it took too long or too little.
-  claim @races.seen == events.sightings_in(@log)
-  claim events.is_on_time(@log, @seed())
-  claim @filling == events.filling_in(@log)
-  claim @queue.active == events.active_after(@log) and @queue.history == events.copies_in(@log)
-  claim if @transfers is some(transfers) { transfers == @queue.history }
-
-  // The budget follows the options, and one instruction can't go far past it.
-  claim (@transfers is not none) == @options.lists_transfers
-  claim @budget.reflects(@options, events.work_in(@log), @reported_count())
+  // One instruction can't go far past the budget.
   claim every method except [into_contents] {
     @seed() == (old self).seed()
-      and @options == old @options
+      and @ledger.options == old @ledger.options
       and @main_size() == (old self).main_size()
-      and events.work_in(@log) <= events.work_in(old @log) + overshoot.list_work
-      and @reported_count() <= (old self).reported_count() + overshoot.reported
+      and @work() <= (old self).work() + overshoot.list_work
+      and @ledger.reported_count() <= (old @ledger).reported_count() + overshoot.reported
   }
 
   claim every method except [into_contents, copy_list_later, enqueue] {
-    events.work_in(@log) <= events.work_in(old @log) + overshoot.plain_work
+    @work() <= (old self).work() + overshoot.plain_work
   }
-
-// Whether a copy is inside both memories, and has as many bytes in one as in the other.
-spec fn fits(local: Span, main: [Span], main_size: Int) -> Bool {
-  local.end <= local_size
-    and main.sum(span => span.end - span.start) == local.end - local.start
-    and every span in main { span.end <= main_size }
-}
 
 pub spec fn Memory.seed(self) -> u64 { @queue.seed }
 
-pub spec fn Memory.main_size(self) -> Int { @main.size }
+pub spec fn Memory.main_size(self) -> Int { @storage.main.size }
 
-pub spec fn Memory.reported_count(self) -> Int {
-  @races.found.size + if @options.lists_transfers { @queue.history.size } else { 0 }
-}
+spec fn Memory.work(self) -> Int { events.work_in(@ledger.log) }
 
 pub fn Memory.new(take main: List<u8>, seed: u64, options: Options) -> Memory {
   require main.size <= u32.max_value()
 
-  claim result.log.size == 0 and result.seed() == seed and result.options == options
-  claim result.main_size() == old main.size and result.reported_count() == 0
+  claim result.ledger.log.size == 0 and result.seed() == seed and result.ledger.options == options
+  claim result.main_size() == old main.size and result.ledger.reported_count() == 0
 
   Memory {
-    local: List.filled(local_size, u8(0)),
-    main,
+    storage: Storage.new(main),
     queue: Queue.new(seed),
-    in_flight: [],
-    races: Races.new(),
     watch: Watch.new(),
-    transfers: if options.lists_transfers { List<Transfer>() } else { none },
-    budget: Budget.new(options),
-    options: proof_only(options),
+    ledger: Ledger.new(options),
   }
 }
 
-fn count_reported(recorded: Races, transfers: List<Transfer>?) -> Int {
-  recorded.found.size + (transfers?.size else 0)
+// Records an access to the local store, and brings its bytes up to date. If a finished copy were
+// left to land afterward, a read would miss a get's bytes, a get would undo a store or a fill, and
+// a put would send it. Only a copy that the access races with could do any of that.
+inline fn admit(usage: Usage, active: [ActiveCopy], edit book: Ledger, edit bytes: Storage) {
+  proved require active == events.active_after(book.log) and usage.is_faithful(active)
+  proved require every flying in bytes.in_flight { active.has(flying) }
+
+  claim every flying in bytes.in_flight {
+    if races.is_race(usage.local, flying) { flying.transfer.finish > usage.now }
+  }
+
+  race_count = book.record(usage, active)
+  if race_count > 0 { bytes.land(usage.now) }
 }
 
 pub inline fn Memory.load<n>(edit self, address: u32, step: Step) -> [u8; n] fails Fault {
+  spec event = Event.loads(Span.at(address, u32(n)), step)
   claim fails == (address + n > local_size)
-  claim @log == old @log + if succeeds { [Event.loads(Span.at(address, u32(n)), step)] } else { [] }
+  claim @ledger.log == old @ledger.log + if succeeds { [event] } else { [] }
 
   span = Span.at(address, u32(n))
   @touch(span, step, writes: false)
 
   var bytes = [u8(0); n]
-  bytes.copy_from(@local[span.start..span.end])
+  bytes.copy_from(@storage.local[span.start..span.end])
   bytes
 }
 
 pub inline fn Memory.store<n>(edit self, address: u32, bytes: [u8; n], step: Step) fails Fault {
+  spec event = Event.stores(Span.at(address, u32(n)), step)
   claim fails == (address + n > local_size)
-  claim @log
-    == old @log + if succeeds { [Event.stores(Span.at(address, u32(n)), step)] } else { [] }
+  claim @ledger.log == old @ledger.log + if succeeds { [event] } else { [] }
 
   span = Span.at(address, u32(n))
   @touch(span, step, writes: true)
-  @local[span.start..span.end].copy_from(bytes)
+  @storage.write(span, bytes)
 }
 
+// Admits a load or a store. Unlike a fill or a list, it's short enough for the watch to judge.
 inline fn Memory.touch(edit self, span: Span, step: Step, writes: Bool) fails Fault {
   proved require 1 <= span.size() <= watch.line_size
 
   if span.end > local_size { fail :outside_local(span) }
 
-  action: Action = if writes { :writes } else { :reads }
-  access = Access { instruction: step.instruction, action, place: :local, region: Region { span } }
-
-  // The watch only skips an access that has no race.
-  prove @watch.may_race(span, writes)
-    or every each in @queue.active { not races.is_race(access, each) }
-  prove @watch.may_race(span, writes) or races.sightings(access, @queue.active, step.now).size == 0
-  count = if @watch.may_race(span, writes) {
-    @races.check(access, @queue.active, step.now)
+  spec event = if writes { Event.stores(span, step) } else { Event.loads(span, step) }
+  if @watch.may_race(span, writes) {
+    usage = Usage.of_local(proof_only(event), if writes { :writes } else { :reads }, span, step)
+    admit(usage, @queue.active, edit @ledger, edit @storage)
   } else {
-    0
-  }
-
-  @log =
-    proof_only(@log + [if writes { Event.stores(span, step) } else { Event.loads(span, step) }])
-
-  // Only an access that races can tell whether a finished copy's bytes have been moved yet, so the
-  // others leave that for later.
-  if count > 0 {
-    @budget.spend(count * limits.work_per_race, count_reported(@races, @transfers))
-    @land(step.now)
+    // The watch only skips an access that has no race.
+    @ledger.record_harmless(proof_only(event))
   }
 }
 
-// This is like a store, but a block may be too long for the watch, so it gets the exact check. All
-// of it is written in the fill's first cycle, so a copy that finishes any later is unlucky.
-// Returns its last cycle.
+// All of the block is written in the fill's first cycle, so a copy that finishes any later is
+// unlucky. Returns its last cycle.
 pub fn Memory.fill(edit self, block: Span, pattern: u32, step: Step) -> Cycle fails Fault {
+  spec event = Event.fills(block, step, pattern)
   claim fails == (block.end > local_size)
   claim if fails { identical(self, old self) }
   claim if succeeds {
-    @log == old @log + [Event.fills(block, step, pattern)]
-      and result == step.now + @filling - old @filling
+    @ledger.log == old @ledger.log + [event] and result == step.now + @filling - old @filling
   }
 
   // The pattern is in every byte of the block.
-  claim if succeeds { repeats(pattern, @local[block.start..block.end]) }
+  claim if succeeds {
+    fills.repeats(pattern, @storage.local[block.start..block.end])
+  }
+
+  // No copy that had finished is left to overwrite the pattern, or to send it.
+  claim every flying in @storage.in_flight {
+    if succeeds and flying.transfer.request.local.overlaps(block) {
+      flying.transfer.finish > step.now
+    }
+  }
 
   // Any other byte is left alone, unless a get was on its way to it.
   claim every byte in 0..local_size {
-    block.has(byte) or @local[byte] == (old @local)[byte] or is_incoming(byte, old @in_flight)
+    block.has(byte)
+      or @storage.local[byte] == (old @storage.local)[byte]
+      or (old @storage).is_incoming(byte)
   }
 
   if block.end > local_size { fail :outside_local(block) }
 
-  access = Access {
-    instruction: step.instruction,
-    action: :writes,
-    place: :local,
-    region: Region { span: block },
-  }
+  admit(Usage.of_fill(block, pattern, step), @queue.active, edit @ledger, edit @storage)
+  @storage.fill(block, pattern)
 
-  count = @races.check(access, @queue.active, step.now)
-  stall = max(block.size().ceil_div(fill_bytes_per_cycle) - 1, 0)
+  stall = fills.extra_cycles(block)
   @filling = Cycle.of(@filling + stall) else queue.clock_overflowed()
-  @log = proof_only(@log + [Event.fills(block, step, pattern)])
-  @budget.spend(
-    limits.fill_work(block) + count * limits.work_per_race,
-    count_reported(@races, @transfers),
-  )
-  @land(step.now)
-  repeat(pattern, edit @local[block.start..block.end])
   Cycle.of(step.now + stall) else queue.clock_overflowed()
-}
-
-// Whether these are a pattern's four bytes over and over, lowest first.
-spec fn repeats(pattern: u32, bytes: [u8]) -> Bool {
-  every at, byte in bytes { byte == (pattern >> (8 * (at % 4))) % 256 }
-}
-
-spec fn is_incoming(byte: Int, in_flight: [ActiveCopy]) -> Bool {
-  any each in in_flight {
-    each.transfer.request.direction is :get and each.transfer.request.local.has(byte)
-  }
-}
-
-fn repeat(pattern: u32, edit block: [u8]) {
-  claim repeats(pattern, block)
-
-  words = block.size / 4
-  for word in 0..words { block.store_le32(4 * word, pattern) }
-  for at in 4 * words..block.size { block[at] = pattern.le_bytes()[at % 4] }
 }
 
 pub fn Memory.copy_later(edit self, request: Request, now: Cycle) fails Fault {
@@ -217,12 +169,16 @@ pub fn Memory.copy_later(edit self, request: Request, now: Cycle) fails Fault {
 
   claim fails
     == (request.local.end > local_size
-      or request.main.end > old @main.size
+      or request.main.end > old @storage.main.size
       or old @queue.active.size >= queue.max_active)
-  claim if fails { @log == old @log } else { has_queued(@log, old @log, request, none, now) }
+  claim if fails {
+    @ledger.log == old @ledger.log
+  } else {
+    has_queued(@ledger.log, old @ledger.log, request, none, now)
+  }
 
   if request.local.end > local_size { fail :outside_local(request.local) }
-  if request.main.end > @main.size { fail :outside_main(request.main) }
+  if request.main.end > @storage.main.size { fail :outside_main(request.main) }
   @enqueue(request, none, now)
 }
 
@@ -230,24 +186,24 @@ pub fn Memory.copy_later(edit self, request: Request, now: Cycle) fails Fault {
 pub fn Memory.copy_list_later(edit self, empty: Request, list: Span, now: Cycle) fails Fault {
   proved require empty.local.end <= u32.max_value() and list.size() % lists.entry_size == 0
 
-  spec start = old @log.size
-  claim if list.end > local_size { fails and @log == old @log }
+  spec start = old @ledger.log.size
+  claim if list.end > local_size { fails and @ledger.log == old @ledger.log }
 
   // The pieces are those that the local store lists.
   claim if list.end <= local_size {
-    @log.get(start) is some(:reads_list(span, step, pieces))
+    @ledger.log.get(start) is some(:reads_list(span, step, pieces))
       and span == list
       and step == Step { instruction: empty.instruction, now }
-      and lists.are_listed(pieces, @local[span.start..span.end])
+      and lists.are_listed(pieces, @storage.local[span.start..span.end])
       and fails
         == (empty.local.start + pieces.sum(piece => piece.end - piece.start) > local_size
-          or pieces.any(piece => piece.end > @main.size)
+          or pieces.any(piece => piece.end > @storage.main.size)
           or old @queue.active.size >= queue.max_active)
       and if fails {
-        @log == old @log + [@log[start]]
+        @ledger.log == old @ledger.log + [@ledger.log[start]]
       } else {
-        @log.last() is some(:queues(added))
-          and @log == old @log + [@log[start]] + [Event.queues(added)]
+        @ledger.log.last() is some(:queues(added))
+          and @ledger.log == old @ledger.log + [@ledger.log[start]] + [Event.queues(added)]
           and added.transfer.queued == now
           and is_grown_from(added, empty, pieces)
       }
@@ -257,7 +213,7 @@ pub fn Memory.copy_list_later(edit self, empty: Request, list: Span, now: Cycle)
 
   local = Span { ..empty.local, end: empty.local.start + entries.sum(piece => piece.size()) }
   if local.end > local_size { fail :outside_local(local) }
-  if entries.find_where(piece => piece.end > @main.size) is some(entry) {
+  if entries.find_where(piece => piece.end > @storage.main.size) is some(entry) {
     fail :entry_outside_main(entry, entries[entry])
   }
 
@@ -281,40 +237,35 @@ spec fn is_grown_from(added: ActiveCopy, empty: Request, pieces: [Span]) -> Bool
     and spans.is_bounds(request.main, pieces)
 }
 
-// This is like a load, but a list may be too long for the watch, so it always gets the exact check.
 fn Memory.read_list(edit self, span: Span, step: Step) -> List<Span> fails Fault {
   require span.size() % lists.entry_size == 0
 
   claim fails == (span.end > local_size)
   claim if fails {
-    @log == old @log
+    @ledger.log == old @ledger.log
   } else {
-    @log == old @log + [Event.reads_list(span, step, result)]
+    @ledger.log == old @ledger.log + [Event.reads_list(span, step, result)]
   }
 
-  claim if succeeds { lists.are_listed(result, @local[span.start..span.end]) }
+  claim if succeeds {
+    lists.are_listed(result, @storage.local[span.start..span.end])
+  }
 
   // These are steps toward a list copy's bounds in overshoot.stet, and `enqueue` has the rest. The
   // report only gains races in the local store, one at most for each active copy.
-  claim events.work_in(@log) <= events.work_in(old @log) + overshoot.access_work
-  claim @reported_count()
-    <= (old self).reported_count()
-      + @queue.active.count(each => @races.has(step.instruction, each, :local))
+  claim @work() <= (old self).work() + overshoot.access_work
+  claim @ledger.reported_count()
+    <= (old @ledger).reported_count()
+      + @queue.active.count(each => @ledger.races.has(step.instruction, each, :local))
 
   if span.end > local_size { fail :outside_local(span) }
 
-  @land(step.now)
-  pieces = lists.decode(@local[span.start..span.end])
-  access = Access {
-    instruction: step.instruction,
-    action: :reads,
-    place: :local,
-    region: Region { span },
-  }
-
-  count = @races.check(access, @queue.active, step.now)
-  @log = proof_only(@log + [Event.reads_list(span, step, pieces)])
-  @budget.spend(count * limits.work_per_race, count_reported(@races, @transfers))
+  // The pieces aren't known until the bytes are up to date.
+  spec event = Event.reads_list(span, step, [])
+  usage = Usage.of_local(proof_only(event), :reads, span, step)
+  admit(usage, @queue.active, edit @ledger, edit @storage)
+  pieces = lists.decode(@storage.local[span.start..span.end])
+  @ledger.note_pieces(pieces)
   pieces
 }
 
@@ -326,136 +277,79 @@ spec fn has_queued(
   now: Int,
 ) -> Bool {
   log.last() is some(:queues(added))
-    and added.transfer.request == request
-    and added.transfer.queued == now
-    and added.pieces == pieces
+    and added.is_made_from(request, pieces, now)
     and log == before + [Event.queues(added)]
 }
 
 inline fn Memory.enqueue(edit self, request: Request, pieces: Frozen<Pieces>?, now: Cycle)
     fails Fault {
-  proved require fits(request.local, queue.main_spans_of(request, pieces), @main.size)
+  proved require storage.fits(request.local, queue.main_spans_of(request, pieces), @main_size())
   proved require queue.main_spans_of(request, pieces).size <= 8192
 
-  claim @local == old @local
+  claim @storage.local == old @storage.local
   claim fails == (old @queue.active.size >= queue.max_active)
-  claim if fails { @log == old @log } else { has_queued(@log, old @log, request, pieces, now) }
+  claim if fails {
+    @ledger.log == old @ledger.log
+  } else {
+    has_queued(@ledger.log, old @ledger.log, request, pieces, now)
+  }
 
   // These are steps toward the bounds in overshoot.stet. A race in the local store is only new if
   // `read_list` hasn't just found it, so the two together add no more than a plain copy can.
-  spec piece_count = queue.main_spans_of(request, pieces).size
-  claim events.work_in(@log) <= events.work_in(old @log) + overshoot.copy_work(piece_count)
-  claim @reported_count()
-    <= (old self).reported_count()
+  spec main_spans = queue.main_spans_of(request, pieces)
+  claim @work() <= (old self).work() + overshoot.copy_work(main_spans.size)
+  claim @ledger.reported_count()
+    <= (old @ledger).reported_count()
       + overshoot.reported_outside_local
-      + (old @queue.active).count(each => not (old @races).has(request.instruction, each, :local))
+      + (old @queue.active).count(
+        each => not (old @ledger.races).has(request.instruction, each, :local)
+      )
 
-  proof overshoot.bounds_work(queue.main_spans_of(request, pieces))
-  added = @queue.add(request, pieces, now)
-  earlier = @queue.active[..@queue.active.size - 1]
-  count = @races.check(races.access_by(added, :local), earlier, now)
-    + @races.check(races.access_by(added, :main), earlier, now)
-
+  proof overshoot.bounds_work(main_spans)
+  @queue.add(request, pieces, now)
+  last = @queue.active.size - 1
+  added = @queue.active[last]
+  _ = @ledger.record(Usage.of_copy(added), @queue.active[..last])
   @watch.add(request)
-  if edit @transfers is some(transfers) { transfers.push(added.transfer) }
-  @log = proof_only(@log + [Event.queues(added)])
-  @budget.spend(
-    limits.copy_work(added) + count * limits.work_per_race,
-    count_reported(@races, @transfers),
-  )
-  place = @in_flight.partition_point(each => each.transfer.finish <= added.transfer.finish)
-  @in_flight.insert(place, added)
+  @storage.add(added)
 }
 
 // Returns the cycle at which the program may go on.
 pub fn Memory.wait(edit self, tag: Tag, now: Cycle) -> Cycle {
   claim queue.is_first_clear(result, now, tag, old @queue.history)
-  claim @log == old @log + [Event.waits(Wait { tag, from: now, until: result })]
+  claim @ledger.log == old @ledger.log + [Event.waits(Wait { tag, from: now, until: result })]
 
   active_count = @queue.active.size
   resumed = @queue.wait(tag, now)
 
   // This can be slow, and max_work only bounds the waits that retire a copy.
   if @queue.active.size < active_count { @watch.forget(tag, @queue.active) }
-  @log = proof_only(@log + [Event.waits(Wait { tag, from: now, until: resumed })])
-  @land(resumed)
+  @ledger.record_harmless(proof_only(Event.waits(Wait { tag, from: now, until: resumed })))
+
+  // This step saves the prover a long search.
+  prove @queue.active == events.active_after(@ledger.log)
+
+  // Nothing can race with the retired copies now, so no access would land them.
+  @storage.land(resumed)
   resumed
 }
 
 pub fn Memory.halt(edit self, step: Step) {
-  claim @log == old @log + [Event.halts(step)]
+  claim @ledger.log == old @ledger.log + [Event.halts(step)]
 
-  access = Access {
-    instruction: step.instruction,
-    action: :halts,
-    place: :local,
-    region: Region { span: Span.everything() },
-  }
-
-  count = @races.check(access, @queue.active, step.now)
-    + @races.check(Access { ..access, place: :main }, @queue.active, step.now)
-  @budget.spend(count * limits.work_per_race, count_reported(@races, @transfers))
-  @log = proof_only(@log + [Event.halts(step)])
-}
-
-// Moves the bytes of the copies that have finished. A copy reads and writes all of its bytes at its
-// last moment, so that using either of its buffers too soon does visible harm.
-fn Memory.land(edit self, now: Cycle) {
-  claim every byte in 0..local_size {
-    @local[byte] == (old @local)[byte] or is_incoming(byte, old @in_flight)
-  }
-
-  finished = @in_flight.partition_point(each => each.transfer.finish <= now)
-  if finished == 0 { return }
-
-  for each in @in_flight[..finished] {
-    Request { direction, local, main, .. } = each.transfer.request
-    if each.pieces is some(pieces) {
-      move_pieces(direction, edit @local[local.start..local.end], edit @main, pieces.in_order)
-    } else {
-      move(direction, edit @local[local.start..local.end], edit @main[main.start..main.end])
-    }
-  }
-
-  @in_flight.remove_range(0, finished)
-}
-
-fn move_pieces(direction: Direction, edit packed: [u8], edit main: [u8], pieces: [Span]) {
-  proved require pieces.sum(piece => piece.end - piece.start) == packed.size
-  proved require every piece in pieces { piece.end <= main.size }
-
-  var at = 0
-  for index, piece in pieces {
-    invariant at == pieces[..index].sum(each => each.end - each.start)
-
-    move(direction, edit packed[at..at + piece.size()], edit main[piece.start..piece.end])
-    at += piece.size()
-  }
-}
-
-inline fn move(direction: Direction, edit local: [u8], edit main: [u8]) {
-  require local.size == main.size
-
-  match direction {
-    :get => local.copy_from(main)
-    :put => main.copy_from(local)
-  }
+  _ = @ledger.record(Usage.of_halt(step), @queue.active)
 }
 
 pub data Contents { local: List<u8>, main: List<u8>, races: List<Race>, transfers: List<Transfer> }
 
 // A copy that hasn't finished by now is lost.
 pub fn Memory.into_contents(take self, now: Cycle) -> Contents {
-  claim races.is_summary(result.races, events.sightings_in(old @log))
-  claim result.races.size + result.transfers.size == (old self).reported_count()
+  claim races.is_summary(result.races, events.sightings_in(old @ledger.log))
+  claim result.races.size + result.transfers.size == (old @ledger).reported_count()
   claim result.transfers
-    == if old @options.lists_transfers { events.copies_in(old @log) } else { [] }
+    == if old @ledger.options.lists_transfers { events.copies_in(old @ledger.log) } else { [] }
 
-  @land(now)
-  Contents {
-    local: take @local,
-    main: take @main,
-    races: @races.in_order(),
-    transfers: take @transfers else [],
-  }
+  (local, main) = (take @storage).into_bytes(now)
+  (found, transfers) = (take @ledger).into_findings()
+  Contents { local, main, races: found, transfers }
 }

@@ -68,6 +68,15 @@ pub spec fn main_spans_of(request: Request, pieces: Frozen<Pieces>?) -> [Span] {
   if pieces is some(list) { list.in_order } else { [request.main] }
 }
 
+pub spec fn ActiveCopy.is_made_from(
+  self,
+  request: Request,
+  pieces: Frozen<Pieces>?,
+  now: Int,
+) -> Bool {
+  @transfer.request == request and @pieces == pieces and @transfer.queued == now
+}
+
 // `finish` is when every copy so far with this tag will have finished. Each tag draws its own
 // delays, so that copies with other tags can't change how long its copies take.
 type TagState { finish: Cycle, delays: random.Rng }
@@ -90,6 +99,7 @@ pub type Queue {
     }
   }
 
+  claim every active in @active { @history.has(active.transfer) }
   claim every transfer in @history { transfer.finish <= @tags[transfer.request.tag].finish }
   claim every tag in 0..tag_count {
     @tags[tag].finish == 0 or finishes_at(@history, tag, @tags[tag].finish)
@@ -158,30 +168,20 @@ pub fn Queue.new(seed: u64) -> Queue {
 }
 
 // Gives a copy its times, and makes it active. Only a list copy has pieces.
-pub inline fn Queue.add(
-  edit self,
-  request: Request,
-  pieces: Frozen<Pieces>?,
-  now: Cycle,
-) -> ActiveCopy fails Fault {
+pub inline fn Queue.add(edit self, request: Request, pieces: Frozen<Pieces>?, now: Cycle)
+    fails Fault {
   proved require main_spans_of(request, pieces).size <= 8192
 
   claim fails == (old @active.size >= max_active)
   claim if fails { identical(self, old self) }
   claim if succeeds {
-    @active == old @active + [result]
-      and @history == old @history + [result.transfer]
+    @active.last() is some(added)
+      and @active == old @active + [added]
+      and @history == old @history + [added.transfer]
       and @seed == old @seed
-  }
-
-  claim if succeeds {
-    result.transfer.request == request and result.pieces == pieces
-  }
-
-  claim if succeeds {
-    result.transfer.queued == now
-      and now <= result.transfer.start < result.transfer.finish
-      and result.is_on_time(old @history, @seed)
+      and added.is_made_from(request, pieces, now)
+      and now <= added.transfer.start < added.transfer.finish
+      and added.is_on_time(old @history, @seed)
   }
 
   if @active.size >= max_active { fail :too_many_copies }
@@ -197,10 +197,9 @@ pub inline fn Queue.add(
   finish = Cycle.of(start + duration) else clock_overflowed()
   tag.finish = max(tag.finish, finish)
 
-  added = ActiveCopy { transfer: Transfer { request, queued: now, start, finish }, pieces }
-  @active.push(added)
-  @history = proof_only(@history + [added.transfer])
-  added
+  transfer = Transfer { request, queued: now, start, finish }
+  @active.push(ActiveCopy { transfer, pieces })
+  @history = proof_only(@history + [transfer])
 }
 
 fn cycles_for(bytes: Span) -> Int { bytes.size().ceil_div(bytes_per_cycle) }

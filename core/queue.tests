@@ -4,7 +4,8 @@ fn request(tag: Tag, is_fenced: Bool = false, size: u32 = 16) -> Request {
 }
 
 fn Queue.add_plain(edit self, plain: Request, now: Cycle) -> Transfer {
-  @add(plain, none, now).transfer
+  @add(plain, none, now)
+  @active[@active.size - 1].transfer
 }
 
 test "the seed decides a copy's delay, from 64 to 319 cycles more than its bytes take" {
@@ -63,7 +64,7 @@ test "a list copy draws one delay, and each piece's time is rounded up" (seed: u
   var plain = Queue.new(seed), with_list = Queue.new(seed)
   pieces = Pieces.new([Span.at(200, 17), Span.at(16, 3), Span.at(100, 0)])
   list = Request { ..request(0, size: 20), main: pieces.bounds(), entry_count: 3 }
-  expect with_list.add(list, Frozen.of(pieces), 0).transfer.finish
-    == plain.add_plain(request(0, size: 0), 0).finish + 3
+  with_list.add(list, Frozen.of(pieces), 0)
+  expect with_list.active[0].transfer.finish == plain.add_plain(request(0, size: 0), 0).finish + 3
   expect with_list.add_plain(request(0), 1) == plain.add_plain(request(0), 1)
 }

@@ -2,7 +2,7 @@
 
 import ./events { Event }
 import ./instructions { Instruction, Operation }
-import ./memory { Step }
+import ./ledger { Step }
 import ./queue { ActiveCopy }
 import ./spans { Span }
 
