@@ -334,7 +334,9 @@ pub fn Memory.wait(edit self, tag: Tag, now: Cycle) -> Cycle {
   resumed
 }
 
-pub fn Memory.halt(edit self, step: Step) {
+// Unless this is inlined, the compiler builds the machine's loop for AVX2. That speeds up vertices
+// and long fills, but slows scalar code and loads near a copy by a twentieth.
+pub inline fn Memory.halt(edit self, step: Step) {
   claim @ledger.log == old @ledger.log + [Event.halts(step)]
 
   _ = @ledger.record(Usage.of_halt(step), @queue.active)
