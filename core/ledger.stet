@@ -38,7 +38,7 @@ pub inline fn Usage.of_fill(block: Span, pattern: u32, step: Step) -> Usage {
 }
 
 pub inline fn Usage.of_copy(added: ActiveCopy) -> Usage {
-  proved require added.main_spans().size <= 8192
+  proved require added.main_spans().size <= lists.max_entries
 
   Usage {
     event: proof_only(Event.queues(added)),

@@ -1,6 +1,7 @@
 // What stops a program that would otherwise take all of the caller's time or memory.
 
 import ./events
+import ./lists
 import ./queue { ActiveCopy }
 import ./report { Ending }
 import ./spans { Span }
@@ -33,7 +34,7 @@ pub const work_per_race = 64
 const bytes_per_work = 16
 
 pub fn copy_work(added: ActiveCopy) -> Int {
-  proved require added.main_spans().size <= 8192
+  proved require added.main_spans().size <= lists.max_entries
 
   claim result == events.work_of(added)
 

@@ -6,6 +6,9 @@ import ./spans { Span, has_byte }
 
 pub const entry_size = 8
 
+// A list has to fit in the local store.
+pub const max_entries = spans.local_size / entry_size
+
 // Returns the bytes that a list takes up.
 pub fn span_at(address: u32, entry_count: u32) -> Span {
   Span { start: address, end: Int(address) + entry_size * Int(entry_count) }

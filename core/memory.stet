@@ -284,7 +284,7 @@ spec fn has_queued(
 inline fn Memory.enqueue(edit self, request: Request, pieces: Frozen<Pieces>?, now: Cycle)
     fails Fault {
   proved require storage.fits(request.local, queue.main_spans_of(request, pieces), @main_size())
-  proved require queue.main_spans_of(request, pieces).size <= 8192
+  proved require queue.main_spans_of(request, pieces).size <= lists.max_entries
 
   claim @storage.local == old @storage.local
   claim fails == (old @queue.active.size >= queue.max_active)

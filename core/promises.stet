@@ -1,5 +1,6 @@
 // The spec's three promises, in the programmer's terms. They don't use the list of active copies or
-// the rule for what a race is, so a mistake in those definitions would show up here.
+// the rule for what a race is, so a mistake in those definitions would show up here. The races
+// that these leave out are restated in hazards.stet.
 
 import ./events { Event, active_after, copies_in, is_on_time, sightings_in }
 import ./queue { ActiveCopy, Request }

@@ -24,8 +24,7 @@ const bytes_per_cycle = 16
 
 pub type Tag = u8 where it < tag_count
 
-// A list has to fit in the local store.
-pub type EntryCount = u16 where it <= 8192
+pub type EntryCount = u16 where it <= lists.max_entries
 
 // Under the limit on a run's steps, the clock can't get halfway through this range.
 pub type Cycle = Int where 0 <= it <= 1 << 62
@@ -170,7 +169,7 @@ pub fn Queue.new(seed: u64) -> Queue {
 // Gives a copy its times, and makes it active. Only a list copy has pieces.
 pub inline fn Queue.add(edit self, request: Request, pieces: Frozen<Pieces>?, now: Cycle)
     fails Fault {
-  proved require main_spans_of(request, pieces).size <= 8192
+  proved require main_spans_of(request, pieces).size <= lists.max_entries
 
   claim fails == (old @active.size >= max_active)
   claim if fails { identical(self, old self) }

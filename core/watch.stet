@@ -46,17 +46,17 @@ pub fn Watch.add(edit self, request: Request) {
 // Forgets a tag's copies. Those that are left may share their lines, so they're marked again,
 // but only there, to leave a runaway loop the time for searching its lists.
 pub fn Watch.forget(edit self, tag: Tag, active: [ActiveCopy]) {
-  proved require every each in active { @covers(each.transfer.request) }
+  proved require every kept in active { @covers(kept.transfer.request) }
 
-  claim every each in active { @covers(each.transfer.request) }
+  claim every kept in active { @covers(kept.transfer.request) }
 
   (first, end) = replace(edit @reach[tag], (line_count, 0))
   if first >= end { return }
 
   @written[first..end].fill(false)
   @used[first..end].fill(false)
-  for each in active {
-    request = each.transfer.request
+  for kept in active {
+    request = kept.transfer.request
     (its_first, its_end) = lines_of(request.local)
     (from, to) = (max(first, its_first), min(end, its_end))
     if from < to { @mark(from, to, request.direction) }
