@@ -1,17 +1,24 @@
 # workercore
-An invented worker processor for practicing double buffering. It computes on vertices in a 64 KiB local store, and moves them to and from main memory with tagged background copies. You give it program bytes, data and a seed. It gives you the results, the time spent waiting, and every race, including those where the timing happened to be lucky.
+This Stet package simulates an invented worker processor, so that you can practice double buffering and see your timing mistakes. The processor computes on vertices in a 64 KiB local store, and moves them to and from main memory with background copies. Each copy has a tag, which your program can wait for. Using a buffer before that wait, while a copy may still need it, is a *race*.
 
-## Using it
-Add it to your project with `stet add PATH/TO/THIS/FOLDER local/workercore`.
+You give the package a program, its data and a seed, which decides how long each copy takes. It gives you the results, the time spent waiting, and every race, including those where the timing happened to be lucky.
+
+## Your first run
+In an empty folder, create a program and add this package to it. Replace `PATH/TO/WORKERCORE` with the folder that this README is in.
+
+    stet new . tool empty
+    stet add PATH/TO/WORKERCORE local/workercore
+
+Replace src/main.stet with this program. It's meant to double one vertex, but it loads the vertex before waiting for the copy that fetches it.
 
 ```stet
 import local/workercore
 
 const source = """
   get   r0, r0, r1, 0   ; Fetch all of the data to local address 0, with tag 0.
-  vload v0, [0]         ; Too soon! Put "wait 0" above this line.
-  vadd  v0, v0, v0
+  vload v0, [0]         ; This is too soon!
   wait  0
+  vadd  v0, v0, v0
   vstore v0, [0]
   put   r0, r0, r1, 0
   wait  0
@@ -29,11 +36,69 @@ fn main() {
   Console.print("x is {F32.from_bits(report.main.load_le32(0))}")
 }
 ```
+
+Run it with `stet run`. It reports the race, and the answer is wrong:
+
 ```text
-Halted after 383 cycles, 376 of them waiting, with 1 race.
+Halted after 384 cycles, 377 of them waiting, with 1 race.
 - line 2 reads local bytes 0x0000..0x0010, which the get at line 1 writes, before a wait for tag 0. At cycle 1 the copy hadn't finished.
 x is 0
 ```
+
+To mend it, move the first `wait` above the `vload`, so that the source begins like this:
+
+```text
+  get   r0, r0, r1, 0
+  wait  0
+  vload v0, [0]
+  vadd  v0, v0, v0
+```
+
+Now `stet run` reports no races, and x has been doubled:
+
+```text
+Halted after 385 cycles, 378 of them waiting, with 0 races.
+x is 2
+```
+
+## The double buffering demo
+The demo transforms a mesh with one buffer ([single.asm](demo/single.asm)), with two ([double.asm](demo/double.asm)), and with two of the usual mistakes. It then updates indexed vertices with two buffers and list copies ([indexed.asm](demo/indexed.asm)). Run it in this package's folder:
+
+    stet run demo/main.stet
+
+```text
+One buffer: of 100 seeds, 100 give the right mesh and 0 report races.
+  Halted after 5,068 cycles, 2,209 of them waiting, with 0 races.
+Two buffers: of 100 seeds, 100 give the right mesh and 0 report races.
+  Halted after 3,399 cycles, 509 of them waiting, with 0 races.
+Two buffers, without the fence: of 100 seeds, 27 give the right mesh and 100 report races.
+  Halted after 3,399 cycles, 509 of them waiting, with 1 race.
+  - line 26 writes local bytes 0x0400..0x0600, which the put at line 44 reads, before a wait for tag 0. At cycle 976 the copy hadn't finished. That was the first of 2 times.
+Two buffers, waiting only for the first chunk: of 100 seeds, 100 give the right mesh and 100 report races.
+  Halted after 3,395 cycles, 509 of them waiting, with 5 races.
+  - line 32 reads local bytes 0x0600..0x0608, which the get at line 26 writes, before a wait for tag 1. At cycle 978 the copy had finished, but only by luck. That was the first of 256 times.
+  - line 40 writes local bytes 0x0600..0x0608, which the get at line 26 writes, before a wait for tag 1. At cycle 986 the copy had finished, but only by luck. That was the first of 256 times.
+  - and 3 more
+Indexed vertices, with two buffers: of 100 seeds, 100 give the right mesh and 0 report races.
+  Halted after 80,545 cycles, 1,139 of them waiting, with 0 races.
+```
+
+The second buffer removes most of the waiting. The second mistake gives the right mesh for every seed, and is reported all the same. To practice, edit double.asm and run the demo again.
+
+The benchmark times the simulator itself. Depending on the machine, it runs double.asm at about 2 to 3.5 ns an instruction.
+
+    stet build bench/main.stet -o tmp/bench && tmp/bench 10000000
+
+## What you can rely on
+All three promises in [SPEC.md](SPEC.md) are proved, for every program, data and seed:
+- A fenced copy never starts before earlier copies with its tag have finished.
+- Touching bytes that an unfinished copy will write is always reported, even if the timing was lucky.
+- Waiting on a tag never waits for other tags' copies.
+
+The proofs take as given which instructions ran, and what the registers and the local store held. Those are only tested, and so are the results that a program computes and the bytes that its source assembles to. [What's proved](#whats-proved) has the finer points, after the reference.
+
+## Calling the package
+`assemble` turns source into a program's bytes, `run` runs them and returns a report, and `explain` puts a report into words.
 
 `run` fails only if the program's bytes are malformed, which those from `assemble` never are, or the data is 4 GiB or more. Otherwise look at the report's `ending` and `races` before you trust its results.
 
@@ -52,11 +117,6 @@ Three limits in `Options` stop a runaway program. The report then has everything
 | `max_steps` | A billion | Instructions. A fill of any size is one | `:out_of_steps` |
 | `max_work` | 4 billion | 64 for each copy, 1 for each whole 16 bytes in it, and 64 each time a race happens. Each entry of a list counts as a copy, and an empty list counts 64. A fill counts 1 for each whole 16 bytes | `:out_of_work` |
 | `max_listed` | A million | The report's `races` and `transfers` together | `:report_full` |
-
-The demo transforms a mesh with one buffer ([single.asm](demo/single.asm)), with two ([double.asm](demo/double.asm)), and with two of the usual mistakes. It then updates indexed vertices with two buffers and list copies ([indexed.asm](demo/indexed.asm)), which for 4,096 of them spends about 1,100 of 80,500 cycles waiting. The benchmark runs double.asm at about 3.5 ns an instruction, or 25 million vertices a second.
-
-    stet build demo/main.stet -o tmp/demo && tmp/demo
-    stet build bench/main.stet -o tmp/bench && tmp/bench 10000000
 
 ## The machine
 There are 16 scalar registers of 32 bits, and 16 vector registers of four floats. `r0` is always 0, `r1` starts as the size of main memory, and the other registers and the local store start as zeros. Memory is little-endian and needs no alignment. The program is kept apart from both memories, and has to end with `halt` or `jump`. An instruction takes one cycle, though a wait or a fill can take more. An address outside its memory is a fault, which ends the run.

@@ -1,9 +1,26 @@
 import workercore { Options }
+import ./helpers { run }
 
 fn explained(source: Str, options: Options = Options { max_steps: 2000 }) -> List<Text> {
   program = workercore.assemble(source)
   report = workercore.run(program.bytes, [1, 2, 3, 4], 0, options)
   workercore.explain(report, program.lines).lines().map(line => "{line}")
+}
+
+test "README.md's first run has a race, and its mended one doubles x" {
+  vertex = [1.0, 2.0, 3.0, 1.0].flat_map(lane => copy F32(lane).bits().le_bytes()[..])
+  rest = "vadd v0, v0, v0 | vstore v0, [0] | put r0, r0, r1, 0 | wait 0"
+
+  hasty = run("get r0, r0, r1, 0 | vload v0, [0] | wait 0 | {rest}", vertex, 7)
+  expect F32.from_bits(hasty.main.load_le32(0)) == 0.0
+  expect workercore.explain(hasty, [1, 2])
+    == "Halted after 384 cycles, 377 of them waiting, with 1 race.\n"
+      + "- line 2 reads local bytes 0x0000..0x0010, which the get at line 1 writes, before a wait "
+      + "for tag 0. At cycle 1 the copy hadn't finished."
+
+  mended = run("get r0, r0, r1, 0 | wait 0 | vload v0, [0] | {rest}", vertex, 7)
+  expect F32.from_bits(mended.main.load_le32(0)) == 2.0
+  expect workercore.explain(mended) == "Halted after 385 cycles, 378 of them waiting, with 0 races."
 }
 
 test "each ending is explained" {
