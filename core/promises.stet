@@ -169,6 +169,8 @@ pub proof fn reports_early_touches(log: [Event], reported: [Race]) {
     before = log[..log.size - 1]
     reports_early_touches(before, reported)
     stays_active(before)
+
+    // A get that hasn't been waited for is still active, so the last event is checked against it.
     sees_touches(event, active_after(before), reported)
   }
 }

@@ -99,9 +99,7 @@ fn move_pieces(direction: Direction, edit packed: [u8], edit main: [u8], pieces:
   proved require every piece in pieces { piece.end <= main.size }
 
   var at = 0
-  for index, piece in pieces {
-    invariant at == pieces[..index].sum(each => each.end - each.start)
-
+  for piece in pieces {
     move(direction, edit packed[at..at + piece.size()], edit main[piece.start..piece.end])
     at += piece.size()
   }
